@@ -1,0 +1,55 @@
+// Exact geometry on the site plan. Everything is in whole millimetres. x runs east, and y south.
+
+// 100 km, which keeps every squared distance inside an Int.
+pub const max_length = 100_000_000
+
+pub type Coordinate = Int where -max_length <= it <= max_length
+pub type Length = Int where 0 <= it <= max_length
+
+pub data Point { x: Coordinate, y: Coordinate }
+
+// A rectangle that's square to the grid. Its width runs east-west, and its depth north-south.
+pub data Rect { centre: Point, width: Length, depth: Length }
+
+pub fn Point.squared_distance(self, other: Point) -> Int {
+  claim result >= 0
+
+  (@x - other.x) * (@x - other.x) + (@y - other.y) * (@y - other.y)
+}
+
+// The gaps are negative where the two overlap. They're doubled, so that half of an odd size needs
+// no rounding.
+fn Rect.double_gap_x(self, other: Rect) -> Int {
+  2 * (@centre.x - other.centre.x).abs() - @width - other.width
+}
+
+fn Rect.double_gap_y(self, other: Rect) -> Int {
+  2 * (@centre.y - other.centre.y).abs() - @depth - other.depth
+}
+
+// Rectangles that only touch don't overlap.
+pub fn Rect.overlaps(self, other: Rect) -> Bool {
+  // They overlap unless one is wholly east, west, north or south of the other.
+  claim result
+    == not (2 * @centre.x + @width <= 2 * other.centre.x - other.width
+      or 2 * other.centre.x + other.width <= 2 * @centre.x - @width
+      or 2 * @centre.y + @depth <= 2 * other.centre.y - other.depth
+      or 2 * other.centre.y + other.depth <= 2 * @centre.y - @depth)
+
+  @double_gap_x(other) < 0 and @double_gap_y(other) < 0
+}
+
+// A point on the edge isn't covered.
+pub fn Rect.covers(self, point: Point) -> Bool {
+  @overlaps(Rect { centre: point, width: 0, depth: 0 })
+}
+
+// Returns true if the two don't overlap, and the shortest line between them is at least
+// `clearance`.
+pub fn Rect.keeps_clear_of(self, other: Rect, clearance: Length) -> Bool {
+  claim if result { not @overlaps(other) }
+
+  gap_x = max(@double_gap_x(other), 0)
+  gap_y = max(@double_gap_y(other), 0)
+  not @overlaps(other) and gap_x * gap_x + gap_y * gap_y >= 4 * clearance * clearance
+}
