@@ -53,3 +53,18 @@ pub fn Rect.keeps_clear_of(self, other: Rect, clearance: Length) -> Bool {
   gap_y = max(@double_gap_y(other), 0)
   not @overlaps(other) and gap_x * gap_x + gap_y * gap_y >= 4 * clearance * clearance
 }
+
+pub proof fn clear_if_far_north_or_south(rect: Rect, other: Rect, clearance: Length) {
+  claim if 2 * (rect.centre.y - other.centre.y).abs() >= rect.depth + other.depth + 2 * clearance {
+    rect.keeps_clear_of(other, clearance)
+  }
+}
+
+pub proof fn clear_if_farther_east_or_west(rect: Rect, near: Rect, far: Rect, clearance: Length) {
+  require near.width == far.width and near.depth == far.depth and near.centre.y == far.centre.y
+
+  claim if (rect.centre.x - near.centre.x).abs() <= (rect.centre.x - far.centre.x).abs()
+      and rect.keeps_clear_of(near, clearance) {
+    rect.keeps_clear_of(far, clearance)
+  }
+}
