@@ -1,13 +1,4 @@
-fn site_of(rows: [Str], trench_clearance: Length = 0) -> Site {
-  Site {
-    cell_size: 1000,
-    columns: rows[0].size,
-    rows: rows.map(
-      row => row.char_list().map(symbol => Ground.of_symbol(symbol) else panic("a typo"))
-    ),
-    trench_clearance,
-  }
-}
+import ./samples { site_of }
 
 fn bears(site: Site, column: Size, row: Size, width: Length, depth: Length) -> Bool {
   middle = Cell { column, row }

@@ -1,0 +1,136 @@
+// What the builder gives us, and the rule for doing one lift from one place.
+import ./chart { Chart, Kilograms, Span }
+import ./geometry { Length, Point, Rect }
+import ./site { Cell, Site, Survey }
+
+// The length and width are those of the footprint, with the outriggers out. `rigging` is the weight
+// of the hook block and slings, which counts toward every load.
+pub data Crane { length: Length, width: Length, rigging: Kilograms, chart: Chart }
+
+// `placed` is the ground that the panel covers once it's set down. The hook is then over its
+// centre.
+pub data Panel { name: Text, weight: Kilograms, delivery: Point, placed: Rect } where weight > 0
+
+// The panels are in lifting order, and a lift is known by its panel's index.
+pub data Job { site: Site, crane: Crane, panels: List<Panel> }
+
+// The way that the crane's length runs.
+pub table Heading | label: Str {
+  east_west       | "east-west"
+  north_south     | "north-south"
+}
+
+// The crane turns about the middle of this cell.
+pub data Place { cell: Cell, heading: Heading }
+
+pub fn Job.footprint(self, place: Place) -> Rect {
+  require @site.has(place.cell)
+
+  centre = @site.centre(place.cell)
+  match place.heading {
+    :east_west => Rect { centre, width: @crane.length, depth: @crane.width }
+    :north_south => Rect { centre, width: @crane.width, depth: @crane.length }
+  }
+}
+
+pub fn Crane.load(self, panel: Panel) -> Int { panel.weight + @rigging }
+
+pub fn Panel.span_from(self, crane: Point) -> Span {
+  Span.of_lift(crane, @delivery, @placed.centre)
+}
+
+// Returns true if the panel is within reach and capacity all the way.
+pub fn Crane.can_carry(self, panel: Panel, centre: Point) -> Bool {
+  @chart.capacity(panel.span_from(centre)) is some(capacity) and @load(panel) <= capacity
+}
+
+pub spec fn Job.can_stand(self, place: Place) -> Bool {
+  @site.has(place.cell) and @site.bears(@footprint(place))
+}
+
+// The whole rule for one lift. The panel that's being set down counts as placed.
+pub spec fn Job.can_lift(self, place: Place, lift: Int) -> Bool {
+  0 <= lift < @panels.size
+    and @can_stand(place)
+    and @crane.can_carry(@panels[lift], @footprint(place).centre)
+    and not @footprint(place).covers(@panels[lift].delivery)
+    and every placed in 0..lift + 1 { not @footprint(place).overlaps(@panels[placed].placed) }
+}
+
+// A place whose ground bears the crane. `first_clash` is the first lift whose panel lands on the
+// footprint, or the number of lifts if none does.
+pub data Stand { place: Place, footprint: Rect, first_clash: Size }
+
+pub spec fn Stand.is_on(self, job: Job) -> Bool {
+  job.can_stand(@place)
+    and @footprint == job.footprint(@place)
+    and @first_clash <= job.panels.size
+    and (@first_clash == job.panels.size or @footprint.overlaps(job.panels[@first_clash].placed))
+    and every lift in 0..@first_clash { not @footprint.overlaps(job.panels[lift].placed) }
+}
+
+pub fn Stand.can_lift(self, job: Job, lift: Size) -> Bool {
+  require lift < job.panels.size
+
+  claim if @is_on(job) { result == job.can_lift(@place, lift) }
+
+  panel = job.panels[lift]
+  lift < @first_clash
+    and job.crane.can_carry(panel, @footprint.centre)
+    and not @footprint.covers(panel.delivery)
+}
+
+spec fn Job.is_listed(self, place: Place, stands: [Stand]) -> Bool {
+  if @can_stand(place) {
+    any stand in stands { stand.place == place }
+  }
+}
+
+pub spec fn Job.lists_every_stand(self, stands: [Stand]) -> Bool {
+  (every stand in stands { stand.is_on(self) }) and every place: Place { @is_listed(place, stands) }
+}
+
+// Returns every place where the ground bears the crane, in reading order.
+pub fn Job.stands(self) -> List<Stand> {
+  claim @lists_every_stand(result)
+
+  survey = Survey.new(@site)
+  var stands = List<Stand>()
+  for row in 0..@site.rows.size {
+    invariant every place: Place {
+      if place.cell.row < row { @is_listed(place, stands) }
+    }
+
+    for column in 0..@site.columns {
+      invariant every place: Place {
+        if place.cell.row < row or (place.cell.row == row and place.cell.column < column) {
+          @is_listed(place, stands)
+        }
+      }
+
+      cell = Cell { column, row }
+      if @stand_at(survey, Place { cell, heading: :east_west }) is some(stand) {
+        stands.push(stand)
+      }
+
+      if @stand_at(survey, Place { cell, heading: :north_south }) is some(stand) {
+        stands.push(stand)
+      }
+    }
+  }
+
+  stands
+}
+
+fn Job.stand_at(self, survey: Survey, place: Place) -> Stand? {
+  proved require survey.site == @site and @site.has(place.cell)
+
+  claim (result is not none) == @can_stand(place)
+  claim if result is some(stand) { stand.place == place and stand.is_on(self) }
+
+  footprint = @footprint(place)
+  if not survey.bears(place.cell, footprint) { return none }
+
+  first_clash = @panels.find_where(panel => footprint.overlaps(panel.placed)) else @panels.size
+  Stand { place, footprint, first_clash }
+}

@@ -1,0 +1,45 @@
+import ./samples { job_of, panel }
+
+// Returns the columns from which the crane can do the lift, lying east-west.
+fn columns_for(job: Job, lift: Size) -> List<Int> {
+  job.stands()
+    .filter(stand => stand.place.heading == :east_west and stand.can_lift(job, lift))
+    .map(stand => Int(stand.place.cell.column))
+}
+
+test "the crane is tried both ways round" {
+  var job = job_of(["#.#", "...", "#.#"], [])
+  job.crane.length = 3000
+  middle = Cell { column: 1, row: 1 }
+  expect job.stands().map(stand => stand.place)
+    == Heading.all.map(heading => Place { cell: middle, heading })
+
+  job.site.rows[0][1] = :trench
+  expect job.stands().map(stand => stand.place) == [Place { cell: middle, heading: :east_west }]
+}
+
+test "both ends have to be between the near and far limits" {
+  expect columns_for(job_of([".........."], [panel((4, 0), (6, 0))]), 0) == [3, 5, 7]
+}
+
+test "a heavier panel has a shorter reach, and the rigging counts" {
+  var job = job_of([".........."], [panel((4, 0), (6, 0))])
+  job.crane.rigging = 1
+  expect columns_for(job, 0) == [5]
+}
+
+test "the crane may stand where a later panel goes, but not an earlier one" {
+  job = job_of(
+    [".........."],
+    [panel((4, 0), (6, 0)), panel((4, 0), (5, 0)), panel((4, 0), (6, 0))],
+  )
+  expect columns_for(job, 0) == [3, 5, 7]
+  expect columns_for(job, 2) == [3, 7]
+}
+
+test "the crane doesn't set a panel down on itself, or stand on its delivery point" {
+  var job = job_of([".........."], [each(panel((3, 0), (6, 0)), panel((6, 0), (3, 0)))])
+  expect columns_for(job, 0) == [4, 5]
+  job.crane.length = 2002
+  expect columns_for(job, 0) == []
+}
