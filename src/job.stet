@@ -44,6 +44,16 @@ pub fn Crane.can_carry(self, panel: Panel, centre: Point) -> Bool {
   @chart.capacity(panel.span_from(centre)) is some(capacity) and @load(panel) <= capacity
 }
 
+// How hard one lift works the crane. `percent` is the load's share of the capacity, rounded up.
+pub data Effort { span: Span, capacity: Kilograms, percent: Int }
+
+// Only for a lift that the crane can carry.
+pub fn Crane.effort(self, panel: Panel, centre: Point) -> Effort {
+  span = panel.span_from(centre)
+  capacity = @chart.capacity(span) else panic("the lift is within reach")
+  Effort { span, capacity, percent: (100 * @load(panel)).ceil_div(capacity) }
+}
+
 pub spec fn Job.can_stand(self, place: Place) -> Bool {
   @site.has(place.cell) and @site.bears(@footprint(place))
 }

@@ -1,0 +1,105 @@
+// Divides the lifting order among as few crane positions as possible.
+//
+// Whether a place suits a lift doesn't depend on where the crane stood before. So it never pays to
+// move early, and each stop simply goes on until no place can do one more lift.
+import ./job { Job, Place, Stand }
+
+// One crane position, for the lifts in first..end. `workable` has every place that can do them all.
+pub data Stop { first: Size, end: Size, place: Place, workable: List<Place> }
+
+// No place at all can do this lift.
+pub data NoPlace { lift: Size }
+
+pub spec fn can_do(job: Job, place: Place, first: Int, end: Int) -> Bool {
+  every lift in first..end { job.can_lift(place, lift) }
+}
+
+// The stops follow on from each other, and safely do the lifts in 0..end.
+pub spec fn do_lifts(job: Job, stops: [Stop], end: Int) -> Bool {
+  (if stops.size == 0 {
+    end == 0
+  } else {
+    stops[0].first == 0 and stops[stops.size - 1].end == end
+  })
+    and (every i in 1..stops.size { stops[i].first == stops[i - 1].end })
+    and every stop in stops {
+      stop.first < stop.end and can_do(job, stop.place, stop.first, stop.end)
+    }
+}
+
+pub spec fn maps_exactly(job: Job, stop: Stop) -> Bool {
+  every place: Place {
+    stop.workable.has(place) == can_do(job, place, stop.first, stop.end)
+  }
+}
+
+spec fn is_longest(job: Job, stop: Stop) -> Bool {
+  every place: Place { not can_do(job, place, stop.first, stop.end + 1) }
+}
+
+pub fn plan(job: Job) -> List<Stop> {
+  claim if succeeds { do_lifts(job, result, job.panels.size) }
+  claim if succeeds {
+    every stop in result { maps_exactly(job, stop) and is_longest(job, stop) }
+  }
+
+  stands = job.stands()
+  var stops = List<Stop>(), first: Size = 0
+  while first < job.panels.size {
+    invariant first <= job.panels.size and do_lifts(job, stops, first)
+    invariant every stop in stops { maps_exactly(job, stop) and is_longest(job, stop) }
+
+    stop = longest_stop(job, stands, first) else fail NoPlace { lift: first }
+    first = stop.end
+    stops.push(stop)
+  }
+
+  stops
+}
+
+fn longest_stop(job: Job, stands: [Stand], first: Size) -> Stop? {
+  proved require first < job.panels.size and job.lists_every_stand(stands)
+
+  claim if result is none {
+    every place: Place { not job.can_lift(place, first) }
+  }
+
+  claim if result is some(stop) {
+    stop.first == first
+      and first < stop.end <= job.panels.size
+      and can_do(job, stop.place, first, stop.end)
+      and maps_exactly(job, stop)
+      and is_longest(job, stop)
+  }
+
+  var workable = stands.filter(stand => stand.can_lift(job, first)), end = first + 1
+  if workable.is_empty() { return none }
+
+  while end < job.panels.size and workable.any(stand => stand.can_lift(job, end)) {
+    invariant first < end <= job.panels.size and workable.size > 0
+    invariant every stand in workable { stand.is_on(job) and can_do(job, stand.place, first, end) }
+    invariant every stand in stands {
+      if can_do(job, stand.place, first, end) { workable.has(stand) }
+    }
+
+    workable.retain(stand => stand.can_lift(job, end))
+    end += 1
+  }
+
+  best =
+    workable.find_min_by(stand => drawbacks(job, stand, first, end)) else panic("a stand is left")
+  Stop { first, end, place: workable[best].place, workable: workable.map(stand => stand.place) }
+}
+
+// Ranks the workable places. The best is off the ground where later panels go, then has the most
+// capacity to spare in its hardest lift, and then has the shortest longest reach.
+fn drawbacks(job: Job, stand: Stand, first: Size, end: Size) -> (Bool, Int, Int) {
+  var peak_percent = 0, longest_squared = 0
+  for panel in job.panels[first..end] {
+    effort = job.crane.effort(panel, stand.footprint.centre)
+    peak_percent = max(peak_percent, effort.percent)
+    longest_squared = max(longest_squared, effort.span.far_squared)
+  }
+
+  (stand.first_clash < job.panels.size, peak_percent, longest_squared)
+}
