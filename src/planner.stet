@@ -40,7 +40,19 @@ spec fn is_longest(job: Job, stop: Stop) -> Bool {
 pub fn plan(job: Job) -> List<Stop> {
   claim if succeeds { do_lifts(job, result, job.panels.size) }
   claim if succeeds {
-    every stop in result { maps_exactly(job, stop) and is_longest(job, stop) }
+    every stop in result { maps_exactly(job, stop) }
+  }
+
+  // No safe plan has fewer stops.
+  claim if succeeds {
+    every rival: List<Stop> {
+      if do_lifts(job, rival, job.panels.size) { result.size <= rival.size }
+    }
+  }
+
+  // It only gives up on a lift that's impossible from everywhere.
+  claim if fails NoPlace { lift } {
+    lift < job.panels.size and every place: Place { not job.can_lift(place, lift) }
   }
 
   stands = job.stands()
@@ -54,7 +66,27 @@ pub fn plan(job: Job) -> List<Stop> {
     stops.push(stop)
   }
 
+  prove every rival: List<Stop> {
+    if do_lifts(job, rival, job.panels.size) { stops.size <= rival.size }
+  } by {
+    if do_lifts(job, rival, job.panels.size) and 0 < rival.size < stops.size {
+      stays_ahead(job, stops, rival, rival.size - 1)
+    }
+  }
+
   stops
+}
+
+// After the same number of stops, no rival plan has done more lifts than we have.
+proof fn stays_ahead(job: Job, stops: [Stop], rival: [Stop], i: Int) {
+  require do_lifts(job, stops, job.panels.size) and every stop in stops { is_longest(job, stop) }
+  require do_lifts(job, rival, job.panels.size)
+  require 0 <= i < min(stops.size, rival.size)
+
+  claim rival[i].end <= stops[i].end
+
+  if i > 0 { stays_ahead(job, stops, rival, i - 1) }
+  prove not can_do(job, rival[i].place, stops[i].first, stops[i].end + 1)
 }
 
 fn longest_stop(job: Job, stands: [Stand], first: Size) -> Stop? {

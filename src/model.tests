@@ -1,0 +1,165 @@
+// Compares the planner with a slow model that's written from the spec's words. The model calls none
+// of the program's rules, and tries every way to divide the lifts.
+import random
+import ./chart { Chart, Row }
+import ./geometry { Point, Rect }
+import ./job { Crane, Heading, Job, Panel, Place }
+import ./planner { NoPlace }
+import ./site { Cell, Ground, Site }
+
+// A rectangle by its sides, in half millimetres.
+type Sides { west: Int, east: Int, north: Int, south: Int }
+
+fn sides(x: Int, y: Int, width: Int, depth: Int) -> Sides {
+  Sides { west: 2 * x - width, east: 2 * x + width, north: 2 * y - depth, south: 2 * y + depth }
+}
+
+fn Sides.meets(self, other: Sides) -> Bool {
+  @west < other.east and other.west < @east and @north < other.south and other.north < @south
+}
+
+fn ground_is_good(site: Site, crane: Sides) -> Bool {
+  size = site.cell_size
+  if crane.west < 0 or crane.east > 2 * size * site.columns { return false }
+  if crane.north < 0 or crane.south > 2 * size * site.rows.size { return false }
+  for y, row in site.rows {
+    for x, ground in row {
+      cell = sides(x * size + size / 2, y * size + size / 2, size, size)
+      if ground != :firm and crane.meets(cell) { return false }
+
+      across = max(0, max(cell.west - crane.east, crane.west - cell.east))
+      down = max(0, max(cell.north - crane.south, crane.north - cell.south))
+      is_near = across.pow(2) + down.pow(2) < (2 * site.trench_clearance).pow(2)
+      if ground == :trench and is_near { return false }
+    }
+  }
+
+  true
+}
+
+fn holds_at(rows: [Row], squared: Int, load: Int) -> Bool {
+  inner = rows.last_where(row => row.reach * row.reach <= squared) else return false
+  outer = rows.first_where(row => row.reach * row.reach >= squared) else return false
+  load <= inner.capacity and load <= outer.capacity
+}
+
+fn is_safe(job: Job, place: Place, lift: Int) -> Bool {
+  x = place.cell.column * job.site.cell_size + job.site.cell_size / 2
+  y = place.cell.row * job.site.cell_size + job.site.cell_size / 2
+  crane = match place.heading {
+    :east_west => sides(x, y, job.crane.length, job.crane.width)
+    :north_south => sides(x, y, job.crane.width, job.crane.length)
+  }
+
+  panel = job.panels[lift]
+  if crane.meets(sides(panel.delivery.x, panel.delivery.y, 0, 0)) { return false }
+  for earlier in job.panels[..lift + 1] {
+    Rect { centre, width, depth } = earlier.placed
+    if crane.meets(sides(centre.x, centre.y, width, depth)) { return false }
+  }
+
+  from = (panel.delivery.x - x).pow(2) + (panel.delivery.y - y).pow(2)
+  to = (panel.placed.centre.x - x).pow(2) + (panel.placed.centre.y - y).pow(2)
+  for squared in min(from, to)..=max(from, to) {
+    if not holds_at(job.crane.chart.rows, squared, panel.weight + job.crane.rigging) {
+      return false
+    }
+  }
+
+  ground_is_good(job.site, crane)
+}
+
+// Returns the fewest groups that the lifts from `first` on can be divided into.
+fn fewest(safe_places: [List<Place>], first: Int) -> Int {
+  if first == safe_places.size { return 0 }
+
+  var best = Int.max_value()
+  for end in first + 1..=safe_places.size {
+    if not shared_places(safe_places[first..end]).is_empty() {
+      best = min(best, 1 + fewest(safe_places, end))
+    }
+  }
+
+  best
+}
+
+fn shared_places(safe_places: [List<Place>]) -> List<Place> {
+  safe_places[0].filter(place => safe_places.all(places => places.has(place)))
+}
+
+const grid_columns = 12
+const grid_rows = 5
+
+// Its cells are 2 mm wide, so that reaches often fall exactly on a row and edges often touch.
+fn random_job(seed: u32) -> Job {
+  var rng = random.new(seed)
+  var grid = List.filled(grid_rows, List.filled(grid_columns, Ground.firm))
+  for _ in 0..rng.below(7) {
+    grid[rng.below(grid_rows)][rng.below(grid_columns)] = Ground.all[rng.below(3)]
+  }
+
+  var chart_rows = List<Row>(), reach = rng.below(3)
+  for _ in 0..3 + rng.below(3) {
+    chart_rows.push(Row { reach, capacity: 3 + rng.below(9) })
+    reach += 1 + rng.below(5)
+  }
+
+  var panels = List<Panel>()
+  for _ in 0..rng.below(10) {
+    centre = Point { x: 2 + rng.below(2 * grid_columns - 4), y: rng.below(2 * grid_rows) }
+    panels.push(Panel {
+      name: "P",
+      weight: 1 + rng.below(4),
+      delivery: Point { x: centre.x - 4 + rng.below(9), y: rng.below(2 * grid_rows + 4) - 2 },
+      placed: Rect { centre, width: 1 + rng.below(5), depth: 1 + rng.below(3) },
+    })
+  }
+
+  Job {
+    site: Site { cell_size: 2, columns: grid_columns, rows: grid, trench_clearance: rng.below(4) },
+    crane: Crane {
+      length: 1 + rng.below(6),
+      width: 1 + rng.below(3),
+      rigging: rng.below(2),
+      chart: Chart { rows: chart_rows },
+    },
+    panels,
+  }
+}
+
+// Returns the number of stops, or none if there's no plan.
+fn compare_with_model(job: Job) -> Int? {
+  places = List.filled_by(2 * grid_columns * grid_rows, i => {
+    Place {
+      cell: Cell { column: i / 2 % grid_columns, row: i / 2 / grid_columns },
+      heading: Heading.all[i % 2],
+    }
+  })
+
+  safe_places =
+    List.filled_by(job.panels.size, lift => places.filter(place => is_safe(job, place, lift)))
+  if safe_places.find_where(found => found.is_empty()) is some(lift) {
+    expect planner.plan(job) fails NoPlace { lift }
+    return none
+  }
+
+  stops = planner.plan(job)
+  expect stops.size == fewest(safe_places, 0)
+  var next = 0
+  for stop in stops {
+    expect stop.first == next
+    expect stop.workable == shared_places(safe_places[stop.first..stop.end])
+    expect stop.workable.has(stop.place)
+    next = stop.end
+  }
+
+  expect next == job.panels.size
+  stops.size
+}
+
+test "the planner agrees with the model" (seed: u32) { _ = compare_with_model(random_job(seed)) }
+
+test "the random jobs include impossible ones, and plans of one, two and three stops" {
+  outcomes = List.filled_by(200, seed => compare_with_model(random_job(u32(seed))))
+  for expected in [none, 1, 2, 3] { expect outcomes.count(outcome => outcome == expected) >= 10 }
+}
