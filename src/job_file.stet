@@ -1,0 +1,94 @@
+// Reads a job from JSON. The file is in metres and kilograms, and nothing in it is rounded or
+// given a default.
+import json { Json }
+import ./chart { Chart, Kilograms, Row, max_kilograms }
+import ./geometry { Point, Rect, max_length }
+import ./job { Crane, Job, Panel }
+import ./site { Ground, Site }
+
+type Metres = Decimal(3)
+type Offset = Metres where -100_000 <= it <= 100_000, "must be within 100 km"
+type Distance = Metres where 0 <= it <= 100_000, "must be from 0 to 100 km"
+type Extent = Metres where 0 < it <= 100_000, "must be above 0, and at most 100 km"
+type Weight = Int where 1 <= it <= max_kilograms
+
+data JobEntry is Json { site: SiteEntry, crane: CraneEntry, panels: List<PanelEntry> }
+data SiteEntry is Json { cell_size: Extent, trench_clearance: Distance, plan: List<Text> }
+data CraneEntry is Json { length: Extent, width: Extent, rigging: Kilograms, loads: List<RowEntry> }
+data RowEntry is Json { reach: Distance, capacity: Kilograms }
+
+data PanelEntry is Json {
+  name: Text,
+  weight: Weight,
+  delivery: [Offset; 2],
+  position: [Offset; 2],
+  size: [Extent; 2],
+}
+
+pub data InvalidJob { message: Text }
+
+pub fn read(text: Str) -> Job {
+  entry = json.decode_strict<JobEntry>(text) catch e { fail InvalidJob { message: "{e}" } }
+  if entry.panels.is_empty() { fail invalid("panels", "needs at least one panel") }
+  Job {
+    site: entry.site.site(),
+    crane: entry.crane.crane(),
+    panels: entry.panels.map(panel => panel.panel()),
+  }
+}
+
+fn invalid(path: Str, reason: Str) -> InvalidJob { InvalidJob { message: "\"{path}\": {reason}" } }
+
+fn SiteEntry.site(self) -> Site {
+  cell_size = @cell_size.units
+  if cell_size % 2 != 0 {
+    fail invalid("site.cell_size", "must be an even number of millimetres")
+  }
+
+  if @plan.is_empty() or @plan[0].is_empty() {
+    fail invalid("site.plan", "needs at least one cell")
+  }
+
+  columns = @plan[0].char_count()
+  if max(columns, @plan.size) > max_length / cell_size {
+    fail invalid("site.plan", "must be at most 100 km across")
+  }
+
+  var rows = List<List<Ground>>()
+  for index, line in @plan {
+    path = "site.plan[{index}]"
+    row = line.char_list().map(symbol => {
+      Ground.of_symbol(symbol)
+        else fail invalid(path, "has '{symbol}', but a cell is '.', 'T' or '#'")
+    })
+
+    if row.size != columns {
+      fail invalid(path, "is {row.size} cells long, but the first row is {columns}")
+    }
+
+    rows.push(row)
+  }
+
+  Site { cell_size, columns, rows, trench_clearance: @trench_clearance.units }
+}
+
+fn CraneEntry.crane(self) -> Crane {
+  if @loads.is_empty() { fail invalid("crane.loads", "needs at least one row") }
+
+  // Rows that are out of order are refused, since sorting would turn a typo into a longer reach.
+  for index in 1..@loads.size {
+    if @loads[index].reach <= @loads[index - 1].reach {
+      fail invalid("crane.loads[{index}].reach", "must be more than the reach before it")
+    }
+  }
+
+  rows = @loads.map(row => Row { reach: row.reach.units, capacity: row.capacity })
+  Crane { length: @length.units, width: @width.units, rigging: @rigging, chart: Chart { rows } }
+}
+
+fn PanelEntry.panel(self) -> Panel {
+  placed = Rect { centre: point(@position), width: @size[0].units, depth: @size[1].units }
+  Panel { name: @name, weight: @weight, delivery: point(@delivery), placed }
+}
+
+fn point(pair: [Offset; 2]) -> Point { Point { x: pair[0].units, y: pair[1].units } }

@@ -1,0 +1,73 @@
+const sample = """
+  \{
+    "site": \{"cell_size": 0.5, "trench_clearance": 1.25, "plan": [".T#", "..."]},
+    "crane": \{
+      "length": 7.2, "width": 5, "rigging": 150,
+      "loads": [\{"reach": 3, "capacity": 9000}, \{"reach": 10.5, "capacity": 2000}]
+    },
+    "panels": [
+      \{"name": "Gable", "weight": 1200, "delivery": [-2, 0.001], "position": [4, 6], "size": [3, 0.2]}
+    ]
+  }
+  """
+
+// Returns the message for the sample with one change.
+fn complaint(before: Str, after: Str) -> Text {
+  _ = read(sample.replace(before, after)) catch e { return e.message }
+  "accepted"
+}
+
+test "every number is read exactly, in millimetres and kilograms" {
+  rows = [Row { reach: 3000, capacity: 9000 }, Row { reach: 10_500, capacity: 2000 }]
+  placed = Rect { centre: Point { x: 4000, y: 6000 }, width: 3000, depth: 200 }
+  expect read(sample) == Job {
+    site: Site {
+      cell_size: 500,
+      columns: 3,
+      rows: [[:firm, :trench, :out_of_bounds], [:firm, :firm, :firm]],
+      trench_clearance: 1250,
+    },
+    crane: Crane { length: 7200, width: 5000, rigging: 150, chart: Chart { rows } },
+    panels: [Panel { name: "Gable", weight: 1200, delivery: Point { x: -2000, y: 1 }, placed }],
+  }
+}
+
+test "a mistake in the plan is refused" {
+  expect complaint(`"..."`, `".."`) == `"site.plan[1]": is 2 cells long, but the first row is 3`
+  expect complaint(".T#", ".t#") == `"site.plan[0]": has 't', but a cell is '.', 'T' or '#'`
+  expect complaint(`".T#", "..."`, each("", `""`)) == `"site.plan": needs at least one cell`
+  expect complaint(": 0.5", ": 0.125") == `"site.cell_size": must be an even number of millimetres`
+  expect complaint(": 0.5", ": 40000") == `"site.plan": must be at most 100 km across`
+}
+
+test "a load table has to have rows, in rising order" {
+  expect complaint("10.5", each("3", "2"))
+    == `"crane.loads[1].reach": must be more than the reach before it`
+  expect complaint(`{"reach": 3, "capacity": 9000}, {"reach": 10.5, "capacity": 2000}`, "")
+    == `"crane.loads": needs at least one row`
+}
+
+test "there has to be a panel" {
+  expect complaint(sample.lines()[7], "") == `"panels": needs at least one panel`
+}
+
+test "a bad number or name is refused with its path" {
+  expect complaint("1200", "0") == `"panels[0].weight": must be 1 to 1000000000`
+  expect complaint("0.001", "0.0001")
+    == `"panels[0].delivery[1]": must have at most 3 digits after the point`
+  expect complaint("-2,", "-100000.001,") == `"panels[0].delivery[0]": must be within 100 km`
+  expect complaint("[3, 0.2]", "[3, 0]")
+    == `"panels[0].size[1]": must be above 0, and at most 100 km`
+  expect complaint("[4, 6]", "[4, 6, 2]")
+    == `"panels[0].position[2]": has the wrong number of items`
+  expect complaint(`"rigging": 150,`, "") == `"crane.rigging": is needed`
+  expect complaint("rigging", "riging")
+    == `"crane": line 4: riging isn't allowed here. Did you mean rigging?`
+}
+
+test "a damaged file is read or refused, and never panics" (position: u16, new_byte: u8?) {
+  var bytes = copy sample.bytes
+  index = Int(position) % bytes.size
+  if new_byte is some(byte) { bytes[index] = byte } else { bytes.truncate(index) }
+  _ = read(bytes.utf8_lossy()) catch InvalidJob(_) { return }
+}
