@@ -6,6 +6,9 @@ pub const max_length = 100_000_000
 pub type Coordinate = Int where -max_length <= it <= max_length
 pub type Length = Int where 0 <= it <= max_length
 
+// People read and write metres. The `units` of these are millimetres.
+pub type Metres = Decimal(3)
+
 pub data Point { x: Coordinate, y: Coordinate }
 
 // A rectangle that's square to the grid. Its width runs east-west, and its depth north-south.

@@ -2,11 +2,10 @@
 // given a default.
 import json { Json }
 import ./chart { Chart, Kilograms, Row, max_kilograms }
-import ./geometry { Point, Rect, max_length }
+import ./geometry { Metres, Point, Rect, max_length }
 import ./job { Crane, Job, Panel }
 import ./site { Ground, Site }
 
-type Metres = Decimal(3)
 type Offset = Metres where -100_000 <= it <= 100_000, "must be within 100 km"
 type Distance = Metres where 0 <= it <= 100_000, "must be from 0 to 100 km"
 type Extent = Metres where 0 < it <= 100_000, "must be above 0, and at most 100 km"

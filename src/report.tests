@@ -1,0 +1,33 @@
+import ./planner
+import ./samples { job_of, panel }
+
+test "a reach is rounded up, and only if it has to be" {
+  expect [0, 24_999_999, 25_000_000, 25_000_001].map(reach_text)
+    == ["0.000", "5.000", "5.000", "5.001"]
+}
+
+test "a position on ground that a later panel needs is pointed out" {
+  job = job_of(["###..###"], [panel((0, 0), (2, 0)), panel((5, 0), (3, 0), weight: 333)])
+  expect describe_plan(job, planner.plan(job)) == """
+    2 lifts from 2 crane positions.
+
+    Position 1: lift 1, from (3.5, 0.5), lying east-west
+
+    Lift  Panel  Pick-up m  Set-down m  Load kg  Capacity kg  Used
+       1  P          3.000       1.000      500          500  100%
+
+    The crane has to leave this place before lift 2 (P), which lands on it.
+
+    Position 2: lift 2, from (4.5, 0.5), lying east-west
+
+    Lift  Panel  Pick-up m  Set-down m  Load kg  Capacity kg  Used
+       2  P          1.000       1.000      333        1,000   34%
+
+    """
+}
+
+test "a panel's name can't control the terminal" {
+  var job = job_of(["###..###"], [panel((0, 0), (2, 0)), panel((5, 0), (3, 0))])
+  job.panels[1].name = "\u{1b}[2J"
+  expect not describe_plan(job, planner.plan(job)).has(0x1b)
+}
