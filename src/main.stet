@@ -22,7 +22,8 @@ const no_plan = 1
 const bad_input = 2
 const lost_output = 3
 
-fn run(options: Options) {
+// Returns the exit code.
+fn run(options: Options) -> u8 {
   text = io.read_text(options.job.path()) catch e {
     fail Failure { exit_code: bad_input, message: "{e}" }
   }
@@ -31,11 +32,17 @@ fn run(options: Options) {
     fail Failure { exit_code: bad_input, message }
   }
 
-  stops = planner.plan(job) catch NoPlace { lift } {
-    fail Failure { exit_code: no_plan, message: "no plan: no place suits lift {lift + 1}" }
+  stops = planner.plan(job) catch NoPlace(_) {
+    print(report.describe_no_plan(job))
+    return no_plan
   }
 
-  io.with_stdout(add => add(report.describe_plan(job, stops))) catch e {
+  print(report.describe_plan(job, stops))
+  0
+}
+
+fn print(text: Str) {
+  io.with_stdout(add => add(text)) catch e {
     fail Failure { exit_code: lost_output, message: "the output is incomplete: {e}" }
   }
 }
@@ -43,8 +50,6 @@ fn run(options: Options) {
 fn main() -> u8 {
   options = cli.read<Options>("crane") catch e { return cli.report(e) }
   run(options) catch failure {
-    return io.report(failure.exit_code, "crane: {system.unquoted_line(failure.message)}")
+    io.report(failure.exit_code, "crane: {system.unquoted_line(failure.message)}")
   }
-
-  0
 }

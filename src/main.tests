@@ -18,8 +18,14 @@ test "the example needs two positions" with scenarios {
 test "a lift that's impossible exits with 1" with scenarios {
   with_tool(() => {
     write_file("job.json", bungalow.replace(`"weight": 600`, `"weight": 60000`))
-    expect run_command("job.json")
-      == CommandResult { exit_code: 1, stderr: "crane: no plan: no place suits lift 10\n" }
+    expect run_command("job.json") == CommandResult {
+      exit_code: 1,
+      stdout: """
+        There's no plan.
+        No place suits lift 10 (Porch): the load is 60,150 kg, and the best place can carry 8,500 kg.
+
+        """,
+    }
   })
 }
 

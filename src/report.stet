@@ -3,6 +3,7 @@ import printf
 import unicode
 import ./geometry { Metres, Point }
 import ./job { Job }
+import ./obstacles
 import ./planner { Stop }
 
 pub fn describe_plan(job: Job, stops: [Stop]) -> Text {
@@ -56,6 +57,25 @@ fn lift_table(job: Job, stop: Stop) -> Text {
 fn first_in_the_way(job: Job, stop: Stop) -> Int? {
   footprint = job.footprint(stop.place)
   job.panels.find_where(panel => footprint.overlaps(panel.placed))
+}
+
+// Gives the reason for every impossible lift, and not only the first.
+pub fn describe_no_plan(job: Job) -> Text {
+  stands = job.stands()
+  var text = "There's no plan.\n"
+  for lift, panel in job.panels {
+    obstacle = obstacles.find(job, stands, lift) else continue
+    reason: Text = match obstacle {
+      :no_ground => return text + "The crane's footprint fits nowhere on the firm ground.\n"
+      :out_of_reach => "the crane can't stand anywhere that has both ends within its reach"
+      :too_heavy(best_capacity) => "the load is {job.crane.load(panel).with_commas()} kg, and the best place can carry {best_capacity.with_commas()} kg"
+      :panels_in_the_way => "every place that could carry it is on a placed panel, or on its own delivery point or position"
+    }
+
+    text.add("No place suits {lift_name(job, lift)}: {reason}.\n")
+  }
+
+  text
 }
 
 fn lift_name(job: Job, lift: Int) -> Text {

@@ -31,3 +31,31 @@ test "a panel's name can't control the terminal" {
   job.panels[1].name = "\u{1b}[2J"
   expect not describe_plan(job, planner.plan(job)).has(0x1b)
 }
+
+test "each impossible lift is given its reason" {
+  job = job_of(
+    ["###.####"],
+    [
+      panel((0, 0), (2, 0)),
+      panel((0, 0), (7, 0)),
+      panel((0, 0), (2, 0), weight: 501),
+      panel((0, 0), (2, 0)),
+      panel((3, 0), (3, 0)),
+      panel((0, 0), (2, 0)),
+    ],
+  )
+  expect describe_no_plan(job) == """
+    There's no plan.
+    No place suits lift 2 (P): the crane can't stand anywhere that has both ends within its reach.
+    No place suits lift 3 (P): the load is 501 kg, and the best place can carry 500 kg.
+    No place suits lift 5 (P): the crane can't stand anywhere that has both ends within its reach.
+    No place suits lift 6 (P): every place that could carry it is on a placed panel, or on its own delivery point or position.
+
+    """
+}
+
+test "a crane that fits nowhere is reported once" {
+  job = job_of(["#T#"], [panel((0, 0), (2, 0)), panel((0, 0), (2, 0))])
+  expect describe_no_plan(job)
+    == "There's no plan.\nThe crane's footprint fits nowhere on the firm ground.\n"
+}
