@@ -17,3 +17,70 @@ Lift  Panel             Pick-up m  Set-down m  Load kg  Capacity kg  Used
    8  Roof, west            8.515      12.350    1,250        2,200   57%
    9  Roof, east            8.515       7.107    1,250        3,900   33%
   10  Porch                 8.515       4.528      750        3,900   20%
+
+Workable places for position 1
+
+   0         5         10        15        20        25        30
+ 0 # # # # # # # # # # # # # # # # # # # # # # # # # # # # # # # # # #
+ 1 # # # # # # # . . . . . . . . . . . . . . . . . . . . . . . . . . #
+ 2 # # # # # . . . . . . . . . . . . . . . . . . . . . . . . . . . . #
+ 3 # # # . . . . . . . . . . . . . . . . . . . . . . . . . . . . . . #
+ 4 # . . . . . . . . . . . . . . . . . . . . . . . . . . . . . . . . #
+ 5 # . . . . . . . . . . P P P P P P P # # # # # . . . . . . . . . . #
+ 6 # . . . . . . . . . . P # # # # P P # # # # # . . . . . . . . . . #
+ 7 # . . . . . . . . . . P # # # # P P # # # # # . . . . . . . . . . #
+ 8 # . . . . . . . . . . P # # # # P P # # # # # . . . . . . . . . . #
+ 9 # . . . . . . . . . . P # # # # P P # # # # # . . . . . . . . . . #
+10 # . . . . . . . . . . P # # # # P P # # # # # . . . . . . . . . . #
+11 # . . . . . + + | . . P # # # # P P # # # # # . . . . . . . . . . #
+12 # . . | + + + + | . . P P P P P P P # # # # # . . . . . . . . . . #
+13 # . . . + + + + @ . . . . . . . . T . . . . . . . . . . . . . . . #
+14 # . . . . + + + | . . . . . . . . T . . . . . . . . . . . . . . . #
+15 # . . . . . + + + - - - . . . . . T . . . . . . . . . . . . . . . #
+16 # . . . . . . . + + + + | . . . . T . . . . . . . . . . . . . . . #
+17 # . . . . . . . . . + + | . . . . T . . . . . . . . . . . . . . . #
+18 # . . . . . . . . . . . . . . . . T . . . . . . . . . . . . . . . #
+19 # . . . . . . . . . . . . . . . . T . . . . . . . . . . . . . . . #
+20 # . . . . . . . . . . . . . . . . T . . . . . . . . . . . . . . . #
+21 # . . . . . . . . . . . . . . . . T . . . . . . . . . . . . . . . #
+22 # . . . . . . . . D . . . . . . . T . . . . . . . . . . . . . . . #
+23 # . . . . . . . . . . . . . . . . T . . . . . . . . . . . . . . . #
+
+Workable places for position 2
+
+   0         5         10        15        20        25        30
+ 0 # # # # # # # # # # # # # # # # # # # # # # # # # # # # # # # # # #
+ 1 # # # # # # # . . . . . . . . . . . . . . . . . . . . . . . . . . #
+ 2 # # # # # . . . . . . . . . . . . . . . . . . . . . . . . . . . . #
+ 3 # # # . . . . . . . . . . . . . . . . . . . . . . . . . . . . . . #
+ 4 # . . . . . . . . . . . . . . . . . . . . . . . . . . . . . . . . #
+ 5 # . . . . . . . . . . P P P P P P P P P P P P . . . . . . . . . . #
+ 6 # . . . . . . . . . . P P P P P P P P P P P P . . . . . . . . . . #
+ 7 # . . . . . . . . . . P P P P P P P P P P P P . . . . . . . . . . #
+ 8 # . . . . . . . . . . P P P P P P P P P P P P . . . . . . . . . . #
+ 9 # . . . . . . . . . . P P P P P P P P P P P P . . . . . . . . . . #
+10 # . . . . . . . . . . P P P P P P P P P P P P . . . . . . . . . . #
+11 # . . . . . . . . . . P P P P P P P P P P P P . . | + + . . . . . #
+12 # . . . . . . . . . . P P P P P P P P P P P P . . | + + + + | . . #
+13 # . . . . . . . . . . . . . . . . T . P P P P . . @ + + + + . . . #
+14 # . . . . . . . . . . . . . . . . T . P P P P . . | + + + . . . . #
+15 # . . . . . . . . . . . . . . . . T . . . . . . . | + + . . . . . #
+16 # . . . . . . . . . . . . . . . . T . . . . . . . | . . . . . . . #
+17 # . . . . . . . . . . . . . . . . T . . . . . - . . . . . . . . . #
+18 # . . . . . . . . . . . . . . . . T . . . . . . . . . . . . . . . #
+19 # . . . . . . . . . . . . . . . . T . . . . . . . . . . . . . . . #
+20 # . . . . . . . . . . . . . . . . T . . . . . . . . . . . . . . . #
+21 # . . . . . . . . . . . . . . . . T . . . . . . . . . . . . . . . #
+22 # . . . . . . . . . . . . . . . . T . . . . . . . D . . . . . . . #
+23 # . . . . . . . . . . . . . . . . T . . . . . . . . . . . . . . . #
+
+Key to the maps. A place is where the middle of the crane stands.
+  @  the chosen place
+  +  workable either way
+  |  workable, lying north-south
+  -  workable, lying east-west
+  D  delivery point
+  P  panel in place by the last lift
+  #  out of bounds
+  T  trench
+  .  firm ground

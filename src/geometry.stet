@@ -9,6 +9,10 @@ pub type Length = Int where 0 <= it <= max_length
 // People read and write metres. The `units` of these are millimetres.
 pub type Metres = Decimal(3)
 
+pub fn metres_text(millimetres: Int) -> Text {
+  Metres.units(millimetres).text().without_trailing_zeros()
+}
+
 pub data Point { x: Coordinate, y: Coordinate }
 
 // A rectangle that's square to the grid. Its width runs east-west, and its depth north-south.

@@ -38,6 +38,7 @@ fn run(options: Options) -> u8 {
   }
 
   print(report.describe_plan(job, stops))
+  print(report.describe_maps(job, stops))
   0
 }
 

@@ -1,10 +1,11 @@
 // Compares the planner with a slow model that's written from the spec's words. The model calls none
 // of the program's rules, and tries every way to divide the lifts.
 import random
+import ./site_map
 import ./chart { Chart, Row }
 import ./geometry { Point, Rect }
 import ./job { Crane, Heading, Job, Panel, Place }
-import ./planner { NoPlace }
+import ./planner { NoPlace, Stop }
 import ./site { Cell, Ground, Site }
 
 // A rectangle by its sides, in half millimetres.
@@ -127,6 +128,21 @@ fn random_job(seed: u32) -> Job {
   }
 }
 
+fn expect_map_shows(job: Job, stop: Stop, workable: [Place]) {
+  for row, line in site_map.draw(job, stop).lines()[1..] {
+    for column, symbol in line.words().list()[1..] {
+      cell = Cell { column, row }
+      east_west = workable.has(Place { cell, heading: :east_west })
+      north_south = workable.has(Place { cell, heading: :north_south })
+      expect (symbol == "@") == (cell == stop.place.cell)
+      if symbol == "@" { continue }
+
+      expect (symbol == "-" or symbol == "+") == east_west
+      expect (symbol == "|" or symbol == "+") == north_south
+    }
+  }
+}
+
 // Returns the number of stops, or none if there's no plan.
 fn compare_with_model(job: Job) -> Int? {
   places = List.filled_by(2 * grid_columns * grid_rows, i => {
@@ -150,6 +166,7 @@ fn compare_with_model(job: Job) -> Int? {
     expect stop.first == next
     expect stop.workable == shared_places(safe_places[stop.first..stop.end])
     expect stop.workable.has(stop.place)
+    expect_map_shows(job, stop, shared_places(safe_places[stop.first..stop.end]))
     next = stop.end
   }
 

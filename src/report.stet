@@ -1,10 +1,11 @@
 // Puts a plan into words and tables.
 import printf
 import unicode
-import ./geometry { Metres, Point }
+import ./geometry { Metres, Point, metres_text }
 import ./job { Job }
 import ./obstacles
 import ./planner { Stop }
+import ./site_map
 
 pub fn describe_plan(job: Job, stops: [Stop]) -> Text {
   positions = stops.size.with_noun("crane position", "crane positions")
@@ -19,6 +20,15 @@ pub fn describe_plan(job: Job, stops: [Stop]) -> Text {
   }
 
   text
+}
+
+pub fn describe_maps(job: Job, stops: [Stop]) -> Text {
+  var text = ""
+  for index, stop in stops {
+    text.add("\nWorkable places for position {index + 1}\n\n{site_map.draw(job, stop)}")
+  }
+
+  "{text}\n{site_map.key()}"
 }
 
 pub fn title(job: Job, stop: Stop, number: Int) -> Text {
@@ -88,8 +98,4 @@ fn reach_text(squared: Int) -> Text {
   Metres.units(if root * root == squared { root } else { root + 1 }).text()
 }
 
-fn coordinates(point: Point) -> Text { "({metres(point.x)}, {metres(point.y)})" }
-
-pub fn metres(millimetres: Int) -> Text {
-  Metres.units(millimetres).text().without_trailing_zeros()
-}
+fn coordinates(point: Point) -> Text { "({metres_text(point.x)}, {metres_text(point.y)})" }

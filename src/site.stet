@@ -45,6 +45,30 @@ pub fn Site.square(self, cell: Cell) -> Rect {
   Rect { centre: @centre(cell), width: @cell_size, depth: @cell_size }
 }
 
+// A point on a grid line belongs to the cell that's east or south of it.
+pub fn Site.cell_at(self, point: Point) -> Cell? {
+  if not (0 <= point.x < @width() and 0 <= point.y < @depth()) { return none }
+  Cell { column: point.x / @cell_size, row: point.y / @cell_size }
+}
+
+// Returns the cells that the rectangle overlaps, leaving out any part that's off the plan.
+pub fn Site.cells_under(self, rect: Rect) -> List<Cell> {
+  (west, east) = @lines_around(rect.centre.x, rect.width, @columns)
+  (north, south) = @lines_around(rect.centre.y, rect.depth, @rows.size)
+  var cells = List<Cell>()
+  for row in north..south {
+    for column in west..east { cells.push(Cell { column, row }) }
+  }
+
+  cells
+}
+
+fn Site.lines_around(self, middle: Coordinate, extent: Length, last_line: Int) -> (Int, Int) {
+  before = (2 * middle - extent).floor_div(2 * @cell_size)
+  after = (2 * middle + extent).ceil_div(2 * @cell_size)
+  (max(before, 0), min(after, last_line))
+}
+
 // Returns how far the crane has to stay from this ground, or none if it may stand on it.
 fn Site.clearance(self, ground: Ground) -> Length? {
   match ground {
