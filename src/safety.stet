@@ -1,0 +1,119 @@
+// What must never happen on site. These are stated point by point, and apart from the rules that
+// the planner applies, so that a slip in one of those rules can't hide here too.
+import ./chart
+import ./geometry { Length, Point, Rect }
+import ./job { Job, Place }
+import ./site { Cell, Ground, Site }
+
+spec fn is_inside(point: Point, centre: Point, width: Int, depth: Int) -> Bool {
+  -width < 2 * (point.x - centre.x) < width and -depth < 2 * (point.y - centre.y) < depth
+}
+
+spec fn is_under_crane(job: Job, place: Place, point: Point) -> Bool {
+  job.site.has(place.cell) and match place.heading {
+    :east_west => is_inside(point, job.site.centre(place.cell), job.crane.length, job.crane.width)
+    :north_south => is_inside(point, job.site.centre(place.cell), job.crane.width, job.crane.length)
+  }
+}
+
+spec fn lies_on(site: Site, point: Point, ground: Ground) -> Bool {
+  site.cell_at(point) is some(cell) and site.rows[cell.row][cell.column] == ground
+}
+
+spec fn distance_squared(a: Point, b: Point) -> Int {
+  (a.x - b.x) * (a.x - b.x) + (a.y - b.y) * (a.y - b.y)
+}
+
+pub proof fn only_firm_ground_is_under_the_crane(job: Job, place: Place, lift: Size, point: Point) {
+  require job.can_lift(place, lift) and is_under_crane(job, place, point)
+
+  claim lies_on(job.site, point, :firm)
+}
+
+pub proof fn no_trench_is_near_the_crane(
+  job: Job,
+  place: Place,
+  lift: Size,
+  point: Point,
+  dug: Point,
+) {
+  require job.can_lift(place, lift) and is_under_crane(job, place, point)
+  require lies_on(job.site, dug, :trench)
+
+  claim distance_squared(point, dug) >= job.site.trench_clearance * job.site.trench_clearance
+
+  if job.site.cell_at(dug) is some(cell) {
+    prove job.footprint(place).keeps_clear_of(job.site.square(cell), job.site.trench_clearance)
+    clear_at_every_point(
+      job.footprint(place),
+      job.site.square(cell),
+      job.site.trench_clearance,
+      point,
+      dug,
+    )
+  }
+}
+
+spec fn is_in_or_on(point: Point, rect: Rect) -> Bool {
+  is_inside(point, rect.centre, rect.width + 1, rect.depth + 1)
+}
+
+proof fn clear_at_every_point(a: Rect, b: Rect, clearance: Length, in_a: Point, in_b: Point) {
+  require a.keeps_clear_of(b, clearance) and is_in_or_on(in_a, a) and is_in_or_on(in_b, b)
+
+  claim distance_squared(in_a, in_b) >= clearance * clearance
+
+  square_grows(max(2 * (a.centre.x - b.centre.x).abs() - a.width - b.width, 0), in_a.x - in_b.x)
+  square_grows(max(2 * (a.centre.y - b.centre.y).abs() - a.depth - b.depth, 0), in_a.y - in_b.y)
+}
+
+proof fn square_grows(double_gap: Int, offset: Int) {
+  require 0 <= double_gap <= 2 * offset or 0 <= double_gap <= -2 * offset
+
+  claim double_gap * double_gap <= 4 * offset * offset
+}
+
+pub proof fn no_panel_is_under_the_crane(job: Job, place: Place, lift: Size, point: Point) {
+  require job.can_lift(place, lift) and is_under_crane(job, place, point)
+
+  claim point != job.panels[lift].delivery
+  claim every panel in job.panels[..lift + 1] {
+    not is_inside(point, panel.placed.centre, panel.placed.width, panel.placed.depth)
+  }
+}
+
+// `hook` is the squared reach at either end of the lift, or anywhere between them.
+pub proof fn the_crane_is_never_overloaded(job: Job, place: Place, lift: Size, hook: Int) {
+  require job.can_lift(place, lift)
+  require is_between(
+    hook,
+    distance_squared(job.site.centre(place.cell), job.panels[lift].delivery),
+    distance_squared(job.site.centre(place.cell), job.panels[lift].placed.centre),
+  )
+
+  claim table_allows(job.crane.chart.rows, hook, job.panels[lift].weight + job.crane.rigging)
+
+  chart.never_overloaded(
+    job.crane.chart,
+    job.panels[lift].span_from(job.site.centre(place.cell)),
+    hook,
+  )
+}
+
+spec fn is_between(value: Int, a: Int, b: Int) -> Bool { a <= value <= b or b <= value <= a }
+
+// The reach is within the table, and a row at it, or else the rows on both sides, allow the load.
+spec fn table_allows(rows: [chart.Row], hook: Int, load: Int) -> Bool {
+  rows.size > 0
+    and rows[0].reach * rows[0].reach
+      <= hook
+      <= rows[rows.size - 1].reach * rows[rows.size - 1].reach
+    and (every row in rows {
+      if row.reach * row.reach == hook { load <= row.capacity }
+    })
+    and every i in 1..rows.size {
+      if rows[i - 1].reach * rows[i - 1].reach < hook < rows[i].reach * rows[i].reach {
+        load <= rows[i - 1].capacity and load <= rows[i].capacity
+      }
+    }
+}
