@@ -48,3 +48,27 @@ test "a reader that goes away ends the tool with 141" with scenarios {
     expect process.wait_for_exit(1m) == 141
   })
 }
+
+test "the largest numbers don't overflow" with scenarios {
+  with_tool(() => {
+    write_file(
+      "job.json",
+      """
+        \{
+          "site": \{"cell_size": 50000, "trench_clearance": 25000, "plan": ["..", ".T"]},
+          "crane": \{
+            "length": 0.001, "width": 0.001, "rigging": 1,
+            "loads": [\{"reach": 0, "capacity": 1000000000}, \{"reach": 100000, "capacity": 1000000000}]
+          },
+          "panels": [\{
+            "name": "Far", "weight": 999999999,
+            "delivery": [-75000, 25000], "position": [25000, -75000], "size": [100000, 100000]
+          }]
+        }
+        """,
+    )
+    result = run_command("job.json")
+    expect result.exit_code == 0
+    expect result.stdout.contains("100000.000  100000.000  1,000,000,000  1,000,000,000  100%")
+  })
+}

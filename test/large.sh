@@ -1,0 +1,42 @@
+#!/bin/sh
+# Plans a job far larger than a house: 100 m square in 10 cm cells, with 400 panels. They're in four
+# groups, one in each corner, and no place reaches two groups.
+set -eu
+
+# The argument is the weight of the last panel.
+write_job() {
+  awk -v last_weight="$1" 'BEGIN {
+    printf "{\"site\": {\"cell_size\": 0.1, \"trench_clearance\": 2, \"plan\": [\n"
+    for (y = 0; y < 1000; y++) {
+      row = ""
+      for (x = 0; x < 1000; x++) row = row (x >= 495 && x < 505 ? "T" : x < 10 || y < 10 ? "#" : ".")
+      printf "%s\"%s\"\n", y ? "," : "", row
+    }
+    printf "]}, \"crane\": {\"length\": 8, \"width\": 6, \"rigging\": 150, \"loads\": [\n"
+    for (reach = 3; reach <= 30; reach++) {
+      printf "%s{\"reach\": %d, \"capacity\": %d}\n", (reach > 3 ? "," : ""), reach, 60000 / reach
+    }
+    printf "]}, \"panels\": [\n"
+    for (i = 0; i < 400; i++) {
+      x = int(i / 100) % 2 * 70 + 10
+      y = int(i / 200) * 70 + 10
+      printf "%s{\"name\": \"P%d\", \"weight\": %d, ", i ? "," : "", i, i == 399 ? last_weight : 1500
+      printf "\"delivery\": [%d, %d], \"position\": [%d, %d], \"size\": [1, 0.2]}\n", \
+        x - 3, y, x + i % 10, y + int(i / 10) % 10
+    }
+    print "]}"
+  }' > job.json
+}
+
+write_job 1500
+"$PROGRAM" job.json > out
+[ "$(head -n 1 out)" = "400 lifts from 4 crane positions." ]
+[ "$(grep '^Position' out | cut -d , -f 1 | tr '\n' ';')" = \
+  "Position 1: lifts 1 to 100;Position 2: lifts 101 to 200;Position 3: lifts 201 to 300;Position 4: lifts 301 to 400;" ]
+
+write_job 50000
+code=0
+"$PROGRAM" job.json > out || code=$?
+[ "$code" = 1 ]
+grep -q '^No place suits lift 400 (P399): the load is 50,150 kg' out
+[ "$(wc -l < out)" -eq 2 ]
