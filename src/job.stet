@@ -107,10 +107,6 @@ pub fn Job.stands(self) -> List<Stand> {
   survey = Survey.new(@site)
   var stands = List<Stand>()
   for row in 0..@site.rows.size {
-    invariant every place: Place {
-      if place.cell.row < row { @is_listed(place, stands) }
-    }
-
     for column in 0..@site.columns {
       invariant every place: Place {
         if place.cell.row < row or (place.cell.row == row and place.cell.column < column) {

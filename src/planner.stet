@@ -59,7 +59,6 @@ pub fn plan(job: Job) -> List<Stop> {
   var stops = List<Stop>(), first: Size = 0
   while first < job.panels.size {
     invariant first <= job.panels.size and do_lifts(job, stops, first)
-    invariant every stop in stops { maps_exactly(job, stop) and is_longest(job, stop) }
 
     stop = longest_stop(job, stands, first) else fail NoPlace { lift: first }
     first = stop.end
@@ -86,6 +85,8 @@ proof fn stays_ahead(job: Job, stops: [Stop], rival: [Stop], i: Int) {
   claim rival[i].end <= stops[i].end
 
   if i > 0 { stays_ahead(job, stops, rival, i - 1) }
+
+  // The rival's stop starts no later than ours, so if it ended later, ours wouldn't be the longest.
   prove not can_do(job, rival[i].place, stops[i].first, stops[i].end + 1)
 }
 

@@ -43,7 +43,6 @@ pub proof fn no_trench_is_near_the_crane(
   claim distance_squared(point, dug) >= job.site.trench_clearance * job.site.trench_clearance
 
   if job.site.cell_at(dug) is some(cell) {
-    prove job.footprint(place).keeps_clear_of(job.site.square(cell), job.site.trench_clearance)
     clear_at_every_point(
       job.footprint(place),
       job.site.square(cell),
@@ -63,7 +62,10 @@ proof fn clear_at_every_point(a: Rect, b: Rect, clearance: Length, in_a: Point, 
 
   claim distance_squared(in_a, in_b) >= clearance * clearance
 
+  // Along each axis, the points are at least as far apart as the rectangles are.
   square_grows(max(2 * (a.centre.x - b.centre.x).abs() - a.width - b.width, 0), in_a.x - in_b.x)
+
+  // The same goes for north and south.
   square_grows(max(2 * (a.centre.y - b.centre.y).abs() - a.depth - b.depth, 0), in_a.y - in_b.y)
 }
 

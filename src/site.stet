@@ -139,7 +139,6 @@ fn Nearest.in_row(row: [Ground], ground: Ground) -> Nearest {
   latest = none
   for column, here in reverse row {
     invariant east.size == row.size and is_nearest_east(row, ground, column, latest)
-    invariant every done in column..row.size { is_nearest_east(row, ground, done, east[done]) }
 
     if here == ground { latest = column }
     east[column] = latest
@@ -223,10 +222,7 @@ proof fn distant_row_allows(site: Site, middle: Cell, footprint: Rect, cell: Cel
   }
 
   if (cell.row - middle.row).abs() > site.rows_in_range(footprint) {
-    prove (cell.row - middle.row).abs() * site.cell_size
-      >= (site.rows_in_range(footprint) + 1) * site.cell_size
     geometry.clear_if_far_north_or_south(footprint, site.square(cell), site.trench_clearance)
-    geometry.clear_if_far_north_or_south(footprint, site.square(cell), 0)
   }
 }
 
