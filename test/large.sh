@@ -1,15 +1,19 @@
 #!/bin/sh
-# Plans a job far larger than a house: 100 m square in 10 cm cells, with 400 panels. They're in four
-# groups, one in each corner, and no place reaches two groups.
+# Plans a job far larger than a house: 100 m square, with 400 panels. They're in four groups, one
+# in each corner, and no place reaches two groups.
 set -eu
+
+cells_per_metre=${1:-4}
 
 # The argument is the weight of the last panel.
 write_job() {
-  awk -v last_weight="$1" 'BEGIN {
-    printf "{\"site\": {\"cell_size\": 0.1, \"trench_clearance\": 2, \"plan\": [\n"
-    for (y = 0; y < 1000; y++) {
+  awk -v last_weight="$1" -v scale="$cells_per_metre" 'BEGIN {
+    printf "{\"site\": {\"cell_size\": %s, \"trench_clearance\": 2, \"plan\": [\n", 1 / scale
+    for (y = 0; y < 100 * scale; y++) {
       row = ""
-      for (x = 0; x < 1000; x++) row = row (x >= 495 && x < 505 ? "T" : x < 10 || y < 10 ? "#" : ".")
+      for (x = 0; x < 100 * scale; x++) {
+        row = row (int(x / scale) == 50 ? "T" : x < scale || y < scale ? "#" : ".")
+      }
       printf "%s\"%s\"\n", y ? "," : "", row
     }
     printf "]}, \"crane\": {\"length\": 8, \"width\": 6, \"rigging\": 150, \"loads\": [\n"
