@@ -21,3 +21,18 @@
 5. Every panel is lifted once, in the order that I gave.
 6. I never pay for more crane positions than I need, and I'm only told "no plan" if there is none.
 7. The map shows every place that works, and no other.
+
+## Other rules that a user would notice
+- A footprint may touch a boundary, a panel or the edge of the plan, and be exactly at a trench's
+  clearance. A reach may be exactly at a limit, and a load exactly at capacity.
+- The crane may stand where a later panel goes. The report then names the lift that it must leave by.
+- Each position does as many lifts as it can before the crane moves.
+- Of the workable places, the chosen one is off the ground of later panels if it can be. Then it has
+  the lowest "Used" in its hardest lift, then the shortest longest reach, and then comes first in
+  reading order, with east-west before north-south.
+- Printed reaches are rounded up to the millimetre, and "Used" up to a whole percent.
+- A panel is a rectangle that's square to the grid. Give a slanted one the rectangle around it.
+- A cell's size is an even number of millimetres, so that its middle is exact.
+- Lengths go up to 100 km and weights to a million tonnes, which keeps the arithmetic exact.
+- A job with no panels, an unknown field or a load table that's out of order is refused.
+- The reasons for having no plan go to standard output, like a plan.
