@@ -72,3 +72,143 @@ test "the largest numbers don't overflow" with scenarios {
     expect result.stdout.contains("100000.000  100000.000  1,000,000,000  1,000,000,000  100%")
   })
 }
+
+// The example with its slab drawn as firm ground, and another weight for "Roof, west".
+fn bungalow_on_firm_slab(roof_weight: Int) -> Text {
+  bungalow
+    .replace(".############.", "..............")
+    .replace(`"Roof, west", "weight": 1100`, "\"Roof, west\", \"weight\": {roof_weight}")
+}
+
+// One row of 1 m cells, and a crane that fills a cell. It lifts 4,000 kg at 0 m, 1,000 kg less for
+// each metre out to 3 m, and 500 kg at 4 m. A panel is its name, its weight, the column that it's
+// delivered to and the column that it fills.
+fn strip_job(row: Str, panels: [(Str, Int, Int, Int)]) -> Text {
+  entries = panels.map(((name, weight, from, to)) => {
+    """
+      \{
+        "name": "{name}", "weight": {weight},
+        "delivery": [{from}.5, 0.5], "position": [{to}.5, 0.5], "size": [1, 1]
+      }
+      """
+  })
+
+  """
+    \{
+      "site": \{"cell_size": 1, "trench_clearance": 0, "plan": ["{row}"]},
+      "crane": \{
+        "length": 1, "width": 1, "rigging": 100,
+        "loads": [
+          \{"reach": 0, "capacity": 4000}, \{"reach": 1, "capacity": 3000},
+          \{"reach": 2, "capacity": 2000}, \{"reach": 3, "capacity": 1000},
+          \{"reach": 4, "capacity": 500}
+        ]
+      },
+      "panels": [{entries.join(", ")}]
+    }
+    """
+}
+
+fn run_job(job: Str) -> CommandResult {
+  write_file("job.json", job)
+  run_command("job.json")
+}
+
+fn refused(reasons: [Str]) -> CommandResult {
+  CommandResult { exit_code: 1, stdout: "There's no plan.\n{reasons.join("\n")}\n" }
+}
+
+test "the best place for a roof isn't inside the house" with scenarios {
+  with_tool(() => {
+    expect run_job(bungalow_on_firm_slab(3000)) == refused([
+      "No place suits lift 8 (Roof, west): the load is 3,150 kg, and the best place can carry 2,200 kg.",
+    ])
+    expect run_job(bungalow_on_firm_slab(2051)) == refused([
+      "No place suits lift 8 (Roof, west): the load is 2,201 kg, and the best place can carry 2,200 kg.",
+    ])
+    expect run_job(bungalow_on_firm_slab(2050)).exit_code == 0
+  })
+}
+
+test "the best place isn't on the panel's delivery point or position" with scenarios {
+  with_tool(() => {
+    expect run_job(strip_job("...#", [("Wall", 5000, 2, 3), ("Gable", 5000, 3, 2)])) == refused([
+      "No place suits lift 1 (Wall): the load is 5,100 kg, and the best place can carry 2,000 kg.",
+      "No place suits lift 2 (Gable): the load is 5,100 kg, and the best place can carry 2,000 kg.",
+    ])
+  })
+}
+
+test "the best place isn't on an earlier panel, even one that can't be lifted" with scenarios {
+  with_tool(() => {
+    expect run_job(strip_job("...##", [("Wall", 5000, 4, 2), ("Gable", 5000, 4, 3)])) == refused([
+      "No place suits lift 1 (Wall): the load is 5,100 kg, and the best place can carry 1,000 kg.",
+      "No place suits lift 2 (Gable): the load is 5,100 kg, and the best place can carry 1,000 kg.",
+    ])
+  })
+}
+
+test "the best place may be where a later panel goes, and carries just that load" with scenarios {
+  with_tool(() => {
+    expect run_job(strip_job("....", [("Wall", 1901, 0, 1), ("Gable", 400, 3, 2)])) == refused([
+      "No place suits lift 1 (Wall): the load is 2,001 kg, and the best place can carry 2,000 kg.",
+    ])
+    expect run_job(strip_job("....", [("Wall", 1900, 0, 1), ("Gable", 400, 3, 2)]))
+      == CommandResult {
+        stdout: """
+          2 lifts from 2 crane positions.
+
+          Position 1: lift 1, from (2.5, 0.5), lying east-west
+
+          Lift  Panel  Pick-up m  Set-down m  Load kg  Capacity kg  Used
+             1  Wall       2.000       1.000    2,000        2,000  100%
+
+          The crane has to leave this place before lift 2 (Gable), which lands on it.
+
+          Position 2: lift 2, from (0.5, 0.5), lying east-west
+
+          Lift  Panel  Pick-up m  Set-down m  Load kg  Capacity kg  Used
+             2  Gable      3.000       2.000      500        1,000   50%
+
+          Workable places for position 1
+
+            0
+          0 D P @ .
+
+          Workable places for position 2
+
+            0
+          0 @ P P D
+
+          Key to the maps. A place is where the middle of the crane stands.
+            @  the chosen place
+            +  workable either way
+            |  workable, lying north-south
+            -  workable, lying east-west
+            D  delivery point
+            P  panel in place by the last lift
+            #  out of bounds
+            T  trench
+            .  firm ground
+
+          """,
+      }
+  })
+}
+
+test "a lift with no free place in reach is told so, whatever it weighs" with scenarios {
+  with_tool(() => {
+    job = strip_job("#.#", [
+      ("Wall", 400, 0, 1),
+      ("Gable", 400, 0, 2),
+      ("Roof", 5000, 0, 2),
+      ("Porch", 400, 0, 9),
+    ])
+    expect run_job(job) == refused([
+      "No place suits lift 1 (Wall): every place that has both ends within reach is on a placed panel, or on its own delivery point or position.",
+      "No place suits lift 2 (Gable): every place that has both ends within reach is on a placed panel, or on its own delivery point or position.",
+      "No place suits lift 3 (Roof): every place that has both ends within reach is on a placed panel, or on its own delivery point or position.",
+      "No place suits lift 4 (Porch): the crane can't stand anywhere that has both ends within its reach.",
+    ])
+  })
+}
