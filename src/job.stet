@@ -58,13 +58,17 @@ pub spec fn Job.can_stand(self, place: Place) -> Bool {
   @site.has(place.cell) and @site.bears(@footprint(place))
 }
 
-// The whole rule for one lift. The panel that's being set down counts as placed.
-pub spec fn Job.can_lift(self, place: Place, lift: Int) -> Bool {
+// The crane may stand here during this lift. The panel that's being set down counts as placed.
+pub spec fn Job.is_free(self, place: Place, lift: Int) -> Bool {
   0 <= lift < @panels.size
     and @can_stand(place)
-    and @crane.can_carry(@panels[lift], @footprint(place).centre)
     and not @footprint(place).covers(@panels[lift].delivery)
     and every placed in 0..lift + 1 { not @footprint(place).overlaps(@panels[placed].placed) }
+}
+
+// The whole rule for one lift.
+pub spec fn Job.can_lift(self, place: Place, lift: Int) -> Bool {
+  @is_free(place, lift) and @crane.can_carry(@panels[lift], @footprint(place).centre)
 }
 
 // A place whose ground bears the crane. `first_clash` is the first lift whose panel lands on the
