@@ -1,6 +1,7 @@
 // Compares the planner with a slow model that's written from the spec's words. The model calls none
 // of the program's rules, and tries every way to divide the lifts.
 import random
+import ./report
 import ./site_map
 import ./chart { Chart, Row }
 import ./geometry { Point, Rect }
@@ -38,20 +39,27 @@ fn ground_is_good(site: Site, crane: Sides) -> Bool {
   true
 }
 
-fn holds_at(rows: [Row], squared: Int, load: Int) -> Bool {
-  inner = rows.last_where(row => row.reach * row.reach <= squared) else return false
-  outer = rows.first_where(row => row.reach * row.reach >= squared) else return false
-  load <= inner.capacity and load <= outer.capacity
+fn capacity_at(rows: [Row], squared: Int) -> Int? {
+  inner = try rows.last_where(row => row.reach * row.reach <= squared)
+  outer = try rows.first_where(row => row.reach * row.reach >= squared)
+  min(inner.capacity, outer.capacity)
 }
 
-fn is_safe(job: Job, place: Place, lift: Int) -> Bool {
-  x = place.cell.column * job.site.cell_size + job.site.cell_size / 2
-  y = place.cell.row * job.site.cell_size + job.site.cell_size / 2
-  crane = match place.heading {
+fn middle(job: Job, place: Place) -> (Int, Int) {
+  size = job.site.cell_size
+  (place.cell.column * size + size / 2, place.cell.row * size + size / 2)
+}
+
+fn crane_sides(job: Job, place: Place) -> Sides {
+  (x, y) = middle(job, place)
+  match place.heading {
     :east_west => sides(x, y, job.crane.length, job.crane.width)
     :north_south => sides(x, y, job.crane.width, job.crane.length)
   }
+}
 
+fn is_off_panels(job: Job, place: Place, lift: Int) -> Bool {
+  crane = crane_sides(job, place)
   panel = job.panels[lift]
   if crane.meets(sides(panel.delivery.x, panel.delivery.y, 0, 0)) { return false }
   for earlier in job.panels[..lift + 1] {
@@ -59,15 +67,44 @@ fn is_safe(job: Job, place: Place, lift: Int) -> Bool {
     if crane.meets(sides(centre.x, centre.y, width, depth)) { return false }
   }
 
+  true
+}
+
+// Returns the least capacity at any reach in the lift, or none if an end is out of reach.
+fn capacity_for(job: Job, place: Place, lift: Int) -> Int? {
+  (x, y) = middle(job, place)
+  panel = job.panels[lift]
   from = (panel.delivery.x - x).pow(2) + (panel.delivery.y - y).pow(2)
   to = (panel.placed.centre.x - x).pow(2) + (panel.placed.centre.y - y).pow(2)
+  var least = Int.max_value()
   for squared in min(from, to)..=max(from, to) {
-    if not holds_at(job.crane.chart.rows, squared, panel.weight + job.crane.rigging) {
-      return false
-    }
+    least = min(least, try capacity_at(job.crane.chart.rows, squared))
   }
 
-  ground_is_good(job.site, crane)
+  least
+}
+
+fn is_safe(job: Job, place: Place, lift: Int) -> Bool {
+  is_off_panels(job, place, lift)
+    and capacity_for(job, place, lift) is some(capacity)
+    and job.panels[lift].weight + job.crane.rigging <= capacity
+    and ground_is_good(job.site, crane_sides(job, place))
+}
+
+// Returns none if the lift is possible. `allowed` has the places that the ground allows.
+fn reason_for(job: Job, allowed: [Place], lift: Int) -> Text? {
+  in_reach = allowed.filter(place => capacity_for(job, place, lift) is not none)
+  if in_reach.is_empty() {
+    return "the crane can't stand anywhere that has both ends within its reach"
+  }
+
+  free = in_reach.filter(place => is_off_panels(job, place, lift))
+  best = free.filter_map(place => capacity_for(job, place, lift)).max()
+    else return "every place that has both ends within reach is on a placed panel, or on its own delivery point or position"
+
+  load = job.panels[lift].weight + job.crane.rigging
+  if load <= best { return none }
+  "the load is {load} kg, and the best place can carry {best} kg"
 }
 
 // Returns the fewest groups that the lifts from `first` on can be divided into.
@@ -90,6 +127,15 @@ fn shared_places(safe_places: [List<Place>]) -> List<Place> {
 
 const grid_columns = 12
 const grid_rows = 5
+
+fn every_place() -> List<Place> {
+  List.filled_by(2 * grid_columns * grid_rows, i => {
+    Place {
+      cell: Cell { column: i / 2 % grid_columns, row: i / 2 / grid_columns },
+      heading: Heading.all[i % 2],
+    }
+  })
+}
 
 // Its cells are 2 mm wide, so that reaches often fall exactly on a row and edges often touch.
 fn random_job(seed: u32) -> Job {
@@ -145,13 +191,7 @@ fn expect_map_shows(job: Job, stop: Stop, workable: [Place]) {
 
 // Returns the number of stops, or none if there's no plan.
 fn compare_with_model(job: Job) -> Int? {
-  places = List.filled_by(2 * grid_columns * grid_rows, i => {
-    Place {
-      cell: Cell { column: i / 2 % grid_columns, row: i / 2 / grid_columns },
-      heading: Heading.all[i % 2],
-    }
-  })
-
+  places = every_place()
   safe_places =
     List.filled_by(job.panels.size, lift => places.filter(place => is_safe(job, place, lift)))
   if safe_places.find_where(found => found.is_empty()) is some(lift) {
@@ -179,4 +219,49 @@ test "the planner agrees with the model" (seed: u32) { _ = compare_with_model(ra
 test "the random jobs include impossible ones, and plans of one, two and three stops" {
   outcomes = List.filled_by(200, seed => compare_with_model(random_job(u32(seed))))
   for expected in [none, 1, 2, 3] { expect outcomes.count(outcome => outcome == expected) >= 10 }
+}
+
+// Its panels are up to three times as heavy, and more of its ground is forbidden.
+fn hard_job(seed: u32) -> Job {
+  var job = random_job(seed), rng = random.new(seed)
+  for edit panel in job.panels { panel.weight *= 1 + rng.below(3) }
+  for _ in 0..rng.below(40) {
+    job.site.rows[rng.below(grid_rows)][rng.below(grid_columns)] = :out_of_bounds
+  }
+
+  job
+}
+
+// Returns what the builder is told, which is nothing if there's a plan.
+fn compare_reasons_with_model(job: Job) -> Text {
+  allowed = every_place().filter(place => ground_is_good(job.site, crane_sides(job, place)))
+  var reasons = ""
+  for lift in 0..job.panels.size {
+    reason = reason_for(job, allowed, lift) else continue
+    reasons.add("No place suits lift {lift + 1} (P): {reason}.\n")
+  }
+
+  if reasons.is_empty() {
+    expect planner.plan(job) succeeds
+    return reasons
+  }
+
+  if allowed.is_empty() {
+    reasons = "The crane's footprint fits nowhere on the firm ground.\n"
+  }
+
+  expect planner.plan(job) fails NoPlace(_)
+  expect report.describe_no_plan(job) == "There's no plan.\n{reasons}"
+  reasons
+}
+
+test "the reasons for having no plan agree with the model" (seed: u32) {
+  _ = compare_reasons_with_model(hard_job(seed))
+}
+
+test "the hard jobs include every reason" {
+  told = List.filled_by(200, seed => compare_reasons_with_model(hard_job(u32(seed))))
+  for words in ["fits nowhere", "can't stand anywhere", "on a placed panel", "can carry"] {
+    expect told.count(reasons => reasons.contains(words)) >= 10
+  }
 }
