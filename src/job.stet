@@ -83,15 +83,20 @@ pub spec fn Stand.is_on(self, job: Job) -> Bool {
     and every lift in 0..@first_clash { not @footprint.overlaps(job.panels[lift].placed) }
 }
 
+pub fn Stand.is_free(self, job: Job, lift: Size) -> Bool {
+  require lift < job.panels.size
+
+  claim if @is_on(job) { result == job.is_free(@place, lift) }
+
+  lift < @first_clash and not @footprint.covers(job.panels[lift].delivery)
+}
+
 pub fn Stand.can_lift(self, job: Job, lift: Size) -> Bool {
   require lift < job.panels.size
 
   claim if @is_on(job) { result == job.can_lift(@place, lift) }
 
-  panel = job.panels[lift]
-  lift < @first_clash
-    and job.crane.can_carry(panel, @footprint.centre)
-    and not @footprint.covers(panel.delivery)
+  @is_free(job, lift) and job.crane.can_carry(job.panels[lift], @footprint.centre)
 }
 
 spec fn Job.is_listed(self, place: Place, stands: [Stand]) -> Bool {

@@ -3,10 +3,10 @@ import ./geometry { Point }
 import ./job { Job, Panel, Place, Stand }
 
 pub type Obstacle =
-  | no_ground  // The footprint fits nowhere.
-  | out_of_reach  // No stand has both ends between the near and far limits.
-  | too_heavy(best_capacity: Int)  // This is the most that any stand in reach can carry.
-  | panels_in_the_way  // Each stand that could carry it is on a panel or the delivery point.
+  | no_ground                      // The footprint fits nowhere.
+  | out_of_reach                   // No stand has both ends between the near and far limits.
+  | panels_in_the_way              // Each stand in reach is on a panel or the delivery point.
+  | too_heavy(best_capacity: Int)  // This is the most that any free stand can carry.
 
 spec fn reaches(job: Job, place: Place, end: Point) -> Bool {
   rows = job.crane.chart.rows
@@ -59,10 +59,18 @@ pub fn find(job: Job, stands: [Stand], lift: Size) -> Obstacle? {
   if stands.is_empty() { return :no_ground }
 
   panel = job.panels[lift]
-  capacities =
-    stands.filter_map(stand => job.crane.chart.capacity(panel.span_from(stand.footprint.centre)))
-  best = capacities.max() else return :out_of_reach
-  if best < job.crane.load(panel) { :too_heavy(best) } else { :panels_in_the_way }
+  chart = job.crane.chart
+  if not stands.any(stand => chart.reaches(panel.span_from(stand.footprint.centre))) {
+    return :out_of_reach
+  }
+
+  capacities = stands.filter_map(stand => {
+    if not stand.is_free(job, lift) { return none }
+    chart.capacity(panel.span_from(stand.footprint.centre))
+  })
+
+  best = capacities.max() else return :panels_in_the_way
+  :too_heavy(best)
 }
 
 // A builder redesigns a panel on the figure that's given. The lift then becomes possible if its

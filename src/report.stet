@@ -78,8 +78,8 @@ pub fn describe_no_plan(job: Job) -> Text {
     reason: Text = match obstacle {
       :no_ground => return text + "The crane's footprint fits nowhere on the firm ground.\n"
       :out_of_reach => "the crane can't stand anywhere that has both ends within its reach"
+      :panels_in_the_way => "every place that has both ends within reach is on a placed panel, or on its own delivery point or position"
       :too_heavy(best_capacity) => "the load is {job.crane.load(panel).with_commas()} kg, and the best place can carry {best_capacity.with_commas()} kg"
-      :panels_in_the_way => "every place that could carry it is on a placed panel, or on its own delivery point or position"
     }
 
     text.add("No place suits {lift_name(job, lift)}: {reason}.\n")
