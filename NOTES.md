@@ -1,17 +1,7 @@
 # Notes
 
 ## Open questions about the spec
-- **Can the crane drive to each position, and away again?** The spec only asks where it can stand,
-  so no route is checked. A plan may use an island of firm ground, or a yard that the walls close in.
-- **Do panels wait on the ground before their lift?** We assume that each arrives when it's needed.
-  The crane keeps off a delivery point only while it does that lift. A stack or a parked trailer has
-  to be drawn as forbidden ground.
-- **What if the load table dips between a lift's two ends?** The spec only names the ends, but the
-  hook passes through every reach between them. We take the safer reading: all of those have to
-  carry the load. It makes no difference for a table that only falls, or rises and then falls.
-- **Which places count?** The crane turns about the middle of its footprint. That point is tried at
-  the middle of each grid cell, with the crane lying east-west and north-south. "As few positions as
-  possible" is among those places, so a finer grid may find a better plan.
+None.
 
 ## Rules that must always hold
 1. Both ends of every lift are within the crane's reach, to the millimetre.
@@ -21,8 +11,18 @@
 5. Every panel is lifted once, in the order that I gave.
 6. I never pay for more crane positions than I need, and I'm only told "no plan" if there is none.
 7. The map shows every place that works, and no other.
+8. If I'm told that the best place can carry C kg, some place can do that lift with a load of C kg,
+   and none can with more.
+9. Every reason that I'm given for an impossible lift is true.
 
 ## Other rules that a user would notice
+- No driving route is checked. A plan may use an island of firm ground, or a yard that the walls
+  close in.
+- Each panel arrives when it's needed, so the crane keeps off a delivery point only while it does
+  that lift. A stack or a parked trailer has to be drawn as forbidden ground.
+- Every reach between a lift's two ends has to carry the load, even where the load table dips.
+- A place is the middle of a grid cell, with the crane lying east-west or north-south. "As few
+  positions as possible" and "the best place" are among those, so a finer grid may do better.
 - A footprint may touch a boundary, a panel or the edge of the plan, and be exactly at a trench's
   clearance. A reach may be exactly at a limit, and a load exactly at capacity.
 - The crane may stand where a later panel goes. The report then names the lift that it must leave by.
@@ -35,4 +35,6 @@
 - A cell's size is an even number of millimetres, so that its middle is exact.
 - Lengths go up to 100 km and weights to a million tonnes, which keeps the arithmetic exact.
 - A job with no panels, an unknown field or a load table that's out of order is refused.
+- If the ground allows no place at all, "the crane's footprint fits nowhere on the firm ground" is
+  said once, in place of each lift's reason. That includes firm ground that's too near a trench.
 - The reasons for having no plan go to standard output, like a plan.

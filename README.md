@@ -23,6 +23,20 @@ That prints [examples/bungalow.txt](examples/bungalow.txt), which begins:
 
 It exits with 0 for a plan, 1 if there's none, 2 for bad input and 3 if output was lost.
 
+## When there's no plan
+
+A place is *free* for a lift if the ground allows it, and its footprint is off every earlier panel
+(even one whose lift is impossible), this panel's position and this panel's delivery point. Touching
+is allowed, and later panels don't count. Each impossible lift gets the first reason that applies:
+
+1. No place that the ground allows has both ends within reach.
+2. None of those places is free.
+3. The load is more than the best of the free ones can carry:
+
+       No place suits lift 8 (Roof, west): the load is 3,150 kg, and the best place can carry 2,200 kg.
+
+   Both figures include the rigging, so take that off to get the most that the panel may weigh.
+
 ## The job file
 
 ```json
@@ -75,10 +89,16 @@ For every job that has been read, the plan that the planner returns has these pr
   positions. The planner only gives up if some lift is impossible from all of those places.
 - Each position's list of workable places has just the places that can do all of its lifts.
 
+The reason that's found for an impossible lift has these:
+- It's true, and it's the first that applies.
+- If the best place can carry C kg, some place can do that lift with a load of C kg, and none can
+  with more. So with another weight for the panel, the lift is possible just if its load is within C.
+
 ## What's only tested
 
-- Reading the job file, and printing the tables, the maps and the reasons for having no plan.
+- Reading the job file, and printing the tables, the maps and the words and figures of each reason.
 - Which of the workable places is chosen.
 - That the rules aren't stricter than they need to be, as where a footprint just touches a boundary.
-  Random jobs are compared with a slow model that shares none of the program's rules.
+  Plans and reasons for random jobs are compared with a slow model that shares none of the
+  program's rules.
 - That the program finishes without a panic. Its indexes and arithmetic are checked as it runs.
