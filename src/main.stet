@@ -24,6 +24,19 @@ const lost_output = 3
 
 // Returns the exit code.
 fn run(options: Options) -> u8 {
+  // What's printed is the whole report on the planner's answer, for the job that was read.
+  claim if succeeds {
+    any job_file.read(_) returned job {
+      match result {
+        0 => planner.plan(job) returns stops
+          and io.printed()
+            == report.describe_plan(job, stops).bytes + report.describe_maps(job, stops).bytes
+        1 => planner.plan(job) failed NoPlace and io.printed() == report.describe_no_plan(job).bytes
+        else => false
+      }
+    }
+  }
+
   text = io.read_text(options.job.path()) catch e {
     fail Failure { exit_code: bad_input, message: "{e}" }
   }
@@ -49,6 +62,9 @@ fn print(text: Str) {
 }
 
 fn main() -> u8 {
+  // Lost output never passes for an answer.
+  claim if io.with_stdout failed _ { result == 3 }
+
   options = cli.read<Options>("crane") catch e { return cli.report(e) }
   run(options) catch failure {
     io.report(failure.exit_code, "crane: {system.unquoted_line(failure.message)}")

@@ -1,4 +1,5 @@
 // These tests run the real main on a simulated machine.
+import system { FakeDisk, FakeEnv, FakeLog, FakeStdout }
 import server/scenarios { CommandResult, run_command, start_command, write_file }
 
 const bungalow: Str = embed "../examples/bungalow.json"
@@ -47,6 +48,28 @@ test "a reader that goes away ends the tool with 141" with scenarios {
     process.close_output()
     expect process.wait_for_exit(1m) == 141
   })
+}
+
+// A scenario's standard output can't fill up, so this calls main with fakes. The first
+// `good_prints` prints get through, and the next one is lost.
+fn expect_lost_output(job: Str, good_prints: Int) {
+  var disk = FakeDisk.new()
+  disk.files["job.json"] = copy job.bytes
+  with Fs, Disk, FileInfo, FileControl = take disk,
+      Env = FakeEnv { arguments: ["job.json"] },
+      Stdout, Console = FakeStdout.new(),
+      Log = FakeLog.new() {
+    for _ in 0..good_prints { Stdout.flush.answer_next(:done) }
+    Stdout.flush.answer_next(:failed(:full))
+    expect main() == 3
+    expect Log.lines == [`crane: the output is incomplete: "standard output": the disk is full`]
+  }
+}
+
+test "losing the tables or the maps exits with 3" { expect_lost_output(bungalow, each(0, 1)) }
+
+test "losing the reasons for having no plan exits with 3" {
+  expect_lost_output(bungalow.replace(`"weight": 600`, `"weight": 60000`), 0)
 }
 
 test "the largest numbers don't overflow" with scenarios {

@@ -23,6 +23,17 @@ examples=$(dirname "$0")/../examples
 expect_exit 0 "$PROGRAM" "$examples/bungalow.json"
 diff "$examples/bungalow.txt" out
 
+sed 's/"weight": 600/"weight": 60000/' "$examples/bungalow.json" > heavy.json
+expect_exit 1 "$PROGRAM" heavy.json
+expect_text out "There's no plan."
+
+# Output that's lost exits with 3, whether it was a plan or the reasons for having none.
+with_output_closed() { "$@" >&-; }
+for job in "$examples/bungalow.json" heavy.json; do
+  expect_exit 3 with_output_closed "$PROGRAM" "$job"
+  expect_text err 'the output is incomplete'
+done
+
 expect_exit 2 "$PROGRAM" missing
 expect_text err 'no such file or folder'
 
