@@ -1,12 +1,12 @@
 // Compares the planner with a slow model that's written from the spec's words. The model calls none
 // of the program's rules, and tries every way to divide the lifts.
-import random
 import ./report
 import ./site_map
 import ./chart { Chart, Row }
 import ./geometry { Point, Rect }
 import ./job { Crane, Heading, Job, Panel, Place }
 import ./planner { NoPlace, Stop }
+import ./random_jobs { Kind, hard_job, random_job }
 import ./site { Cell, Ground, Site }
 
 // A rectangle by its sides, in half millimetres.
@@ -76,9 +76,15 @@ fn capacity_for(job: Job, place: Place, lift: Int) -> Int? {
   panel = job.panels[lift]
   from = (panel.delivery.x - x).pow(2) + (panel.delivery.y - y).pow(2)
   to = (panel.placed.centre.x - x).pow(2) + (panel.placed.centre.y - y).pow(2)
-  var least = Int.max_value()
-  for squared in min(from, to)..=max(from, to) {
-    least = min(least, try capacity_at(job.crane.chart.rows, squared))
+  (near, far) = (min(from, to), max(from, to))
+
+  // The capacity only changes at a row, so this tries the two ends, and on and beside each row.
+  rows = job.crane.chart.rows
+  var least = min(try capacity_at(rows, near), try capacity_at(rows, far))
+  for row in rows {
+    for squared in max(row.reach.pow(2) - 1, near)..=min(row.reach.pow(2) + 1, far) {
+      least = min(least, try capacity_at(rows, squared))
+    }
   }
 
   least
@@ -104,7 +110,7 @@ fn reason_for(job: Job, allowed: [Place], lift: Int) -> Text? {
 
   load = job.panels[lift].weight + job.crane.rigging
   if load <= best { return none }
-  "the load is {load} kg, and the best place can carry {best} kg"
+  "the load is {load.with_commas()} kg, and the best place can carry {best.with_commas()} kg"
 }
 
 // Returns the fewest groups that the lifts from `first` on can be divided into.
@@ -125,53 +131,14 @@ fn shared_places(safe_places: [List<Place>]) -> List<Place> {
   safe_places[0].filter(place => safe_places.all(places => places.has(place)))
 }
 
-const grid_columns = 12
-const grid_rows = 5
-
-fn every_place() -> List<Place> {
-  List.filled_by(2 * grid_columns * grid_rows, i => {
+// They're in reading order, with east-west before north-south.
+fn every_place(site: Site) -> List<Place> {
+  List.filled_by(2 * site.columns * site.rows.size, i => {
     Place {
-      cell: Cell { column: i / 2 % grid_columns, row: i / 2 / grid_columns },
-      heading: Heading.all[i % 2],
+      cell: Cell { column: i / 2 % site.columns, row: i / 2 / site.columns },
+      heading: if i % 2 == 0 { :east_west } else { :north_south },
     }
   })
-}
-
-// Its cells are 2 mm wide, so that reaches often fall exactly on a row and edges often touch.
-fn random_job(seed: u32) -> Job {
-  var rng = random.new(seed)
-  var grid = List.filled(grid_rows, List.filled(grid_columns, Ground.firm))
-  for _ in 0..rng.below(7) {
-    grid[rng.below(grid_rows)][rng.below(grid_columns)] = Ground.all[rng.below(3)]
-  }
-
-  var chart_rows = List<Row>(), reach = rng.below(3)
-  for _ in 0..3 + rng.below(3) {
-    chart_rows.push(Row { reach, capacity: 3 + rng.below(9) })
-    reach += 1 + rng.below(5)
-  }
-
-  var panels = List<Panel>()
-  for _ in 0..rng.below(10) {
-    centre = Point { x: 2 + rng.below(2 * grid_columns - 4), y: rng.below(2 * grid_rows) }
-    panels.push(Panel {
-      name: "P",
-      weight: 1 + rng.below(4),
-      delivery: Point { x: centre.x - 4 + rng.below(9), y: rng.below(2 * grid_rows + 4) - 2 },
-      placed: Rect { centre, width: 1 + rng.below(5), depth: 1 + rng.below(3) },
-    })
-  }
-
-  Job {
-    site: Site { cell_size: 2, columns: grid_columns, rows: grid, trench_clearance: rng.below(4) },
-    crane: Crane {
-      length: 1 + rng.below(6),
-      width: 1 + rng.below(3),
-      rigging: rng.below(2),
-      chart: Chart { rows: chart_rows },
-    },
-    panels,
-  }
 }
 
 fn expect_map_shows(job: Job, stop: Stop, workable: [Place]) {
@@ -191,7 +158,7 @@ fn expect_map_shows(job: Job, stop: Stop, workable: [Place]) {
 
 // Returns the number of stops, or none if there's no plan.
 fn compare_with_model(job: Job) -> Int? {
-  places = every_place()
+  places = every_place(job.site)
   safe_places =
     List.filled_by(job.panels.size, lift => places.filter(place => is_safe(job, place, lift)))
   if safe_places.find_where(found => found.is_empty()) is some(lift) {
@@ -214,31 +181,23 @@ fn compare_with_model(job: Job) -> Int? {
   stops.size
 }
 
-test "the planner agrees with the model" (seed: u32) { _ = compare_with_model(random_job(seed)) }
-
-test "the random jobs include impossible ones, and plans of one, two and three stops" {
-  outcomes = List.filled_by(200, seed => compare_with_model(random_job(u32(seed))))
-  for expected in [none, 1, 2, 3] { expect outcomes.count(outcome => outcome == expected) >= 10 }
+test "the planner agrees with the model" (seed: u32) {
+  for kind in Kind.all { _ = compare_with_model(random_job(seed, kind)) }
 }
 
-// Its panels are up to three times as heavy, and more of its ground is forbidden.
-fn hard_job(seed: u32) -> Job {
-  var job = random_job(seed), rng = random.new(seed)
-  for edit panel in job.panels { panel.weight *= 1 + rng.below(3) }
-  for _ in 0..rng.below(40) {
-    job.site.rows[rng.below(grid_rows)][rng.below(grid_columns)] = :out_of_bounds
-  }
-
-  job
+test "the random jobs include impossible ones, and plans of one, two and three stops" {
+  kind = each(Kind.all)
+  outcomes = List.filled_by(200, seed => compare_with_model(random_job(u32(seed), kind)))
+  for expected in [none, 1, 2, 3] { expect outcomes.count(outcome => outcome == expected) >= 10 }
 }
 
 // Returns what the builder is told, which is nothing if there's a plan.
 fn compare_reasons_with_model(job: Job) -> Text {
-  allowed = every_place().filter(place => ground_is_good(job.site, crane_sides(job, place)))
+  allowed = every_place(job.site).filter(place => ground_is_good(job.site, crane_sides(job, place)))
   var reasons = ""
   for lift in 0..job.panels.size {
     reason = reason_for(job, allowed, lift) else continue
-    reasons.add("No place suits lift {lift + 1} (P): {reason}.\n")
+    reasons.add("No place suits lift {lift + 1} ({job.panels[lift].name}): {reason}.\n")
   }
 
   if reasons.is_empty() {
@@ -256,11 +215,12 @@ fn compare_reasons_with_model(job: Job) -> Text {
 }
 
 test "the reasons for having no plan agree with the model" (seed: u32) {
-  _ = compare_reasons_with_model(hard_job(seed))
+  for kind in Kind.all { _ = compare_reasons_with_model(hard_job(seed, kind)) }
 }
 
 test "the hard jobs include every reason" {
-  told = List.filled_by(200, seed => compare_reasons_with_model(hard_job(u32(seed))))
+  kind = each(Kind.all)
+  told = List.filled_by(200, seed => compare_reasons_with_model(hard_job(u32(seed), kind)))
   for words in ["fits nowhere", "can't stand anywhere", "on a placed panel", "can carry"] {
     expect told.count(reasons => reasons.contains(words)) >= 10
   }
