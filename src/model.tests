@@ -3,7 +3,6 @@
 import ./report
 import ./site_map
 import ./chart { Chart, Row }
-import ./geometry { Point, Rect }
 import ./job { Crane, Heading, Job, Panel, Place }
 import ./planner { NoPlace, Stop }
 import ./random_jobs { Kind, hard_job, random_job }
@@ -58,24 +57,29 @@ fn crane_sides(job: Job, place: Place) -> Sides {
   }
 }
 
+fn panel_sides(panel: Panel) -> Sides {
+  sides(panel.placed.centre.x, panel.placed.centre.y, panel.placed.width, panel.placed.depth)
+}
+
 fn is_off_panels(job: Job, place: Place, lift: Int) -> Bool {
   crane = crane_sides(job, place)
   panel = job.panels[lift]
   if crane.meets(sides(panel.delivery.x, panel.delivery.y, 0, 0)) { return false }
-  for earlier in job.panels[..lift + 1] {
-    Rect { centre, width, depth } = earlier.placed
-    if crane.meets(sides(centre.x, centre.y, width, depth)) { return false }
-  }
-
-  true
+  not job.panels[..lift + 1].any(earlier => crane.meets(panel_sides(earlier)))
 }
 
-// Returns the least capacity at any reach in the lift, or none if an end is out of reach.
-fn capacity_for(job: Job, place: Place, lift: Int) -> Int? {
+// Returns the squared reaches to the lift's pick-up and set-down.
+fn reaches(job: Job, place: Place, lift: Int) -> (Int, Int) {
   (x, y) = middle(job, place)
   panel = job.panels[lift]
   from = (panel.delivery.x - x).pow(2) + (panel.delivery.y - y).pow(2)
   to = (panel.placed.centre.x - x).pow(2) + (panel.placed.centre.y - y).pow(2)
+  (from, to)
+}
+
+// Returns the least capacity at any reach in the lift, or none if an end is out of reach.
+fn capacity_for(job: Job, place: Place, lift: Int) -> Int? {
+  (from, to) = reaches(job, place, lift)
   (near, far) = (min(from, to), max(from, to))
 
   // The capacity only changes at a row, so this tries the two ends, and on and beside each row.
@@ -141,6 +145,59 @@ fn every_place(site: Site) -> List<Place> {
   })
 }
 
+// Returns the first lift whose panel lands where the crane stands.
+fn first_landing_on(job: Job, place: Place) -> Int? {
+  job.panels.find_where(panel => crane_sides(job, place).meets(panel_sides(panel)))
+}
+
+// Returns the least whole percentage of the capacity that's enough for the load.
+fn percent_used(job: Job, place: Place, lift: Int) -> Int {
+  capacity = capacity_for(job, place, lift) else panic("the lift is within reach")
+  var percent = 0
+  while percent * capacity < 100 * (job.panels[lift].weight + job.crane.rigging) { percent += 1 }
+  percent
+}
+
+fn keep_least(edit places: List<Place>, score: fn(Place) -> Int) {
+  least = places.map(score).min()
+  places.retain(place => least == score(place))
+}
+
+// Narrows the workable places by one preference after another.
+fn choose(job: Job, workable: [Place], first: Int, end: Int) -> Place {
+  lifts = List.filled_by(end - first, i => first + i)
+  var left = workable.filter(place => first_landing_on(job, place) is none)
+  if left.is_empty() { left = copy workable }
+  keep_least(edit left, place => largest(lifts.map(lift => percent_used(job, place, lift))))
+  keep_least(edit left, place => {
+    largest(lifts.map(lift => max(reaches(job, place, lift).0, reaches(job, place, lift).1)))
+  })
+
+  left[0]
+}
+
+fn largest(numbers: [Int]) -> Int { numbers.max() else panic("a stop has a lift") }
+
+// Returns the places that can do each lift.
+fn safe_places_for(job: Job) -> List<List<Place>> {
+  places = every_place(job.site)
+  List.filled_by(job.panels.size, lift => places.filter(place => is_safe(job, place, lift)))
+}
+
+// Each stop does as many lifts as it can. Every lift has to have a safe place.
+fn stops_for(job: Job, safe_places: [List<Place>]) -> List<Stop> {
+  var stops = List<Stop>(), first = 0
+  while first < job.panels.size {
+    var end = job.panels.size
+    while shared_places(safe_places[first..end]).is_empty() { end -= 1 }
+    workable = shared_places(safe_places[first..end])
+    stops.push(Stop { first, end, place: choose(job, workable, first, end), workable })
+    first = end
+  }
+
+  stops
+}
+
 fn expect_map_shows(job: Job, stop: Stop, workable: [Place]) {
   for row, line in site_map.draw(job, stop).lines()[1..] {
     for column, symbol in line.words().list()[1..] {
@@ -158,9 +215,7 @@ fn expect_map_shows(job: Job, stop: Stop, workable: [Place]) {
 
 // Returns the number of stops, or none if there's no plan.
 fn compare_with_model(job: Job) -> Int? {
-  places = every_place(job.site)
-  safe_places =
-    List.filled_by(job.panels.size, lift => places.filter(place => is_safe(job, place, lift)))
+  safe_places = safe_places_for(job)
   if safe_places.find_where(found => found.is_empty()) is some(lift) {
     expect planner.plan(job) fails NoPlace { lift }
     return none
@@ -168,16 +223,8 @@ fn compare_with_model(job: Job) -> Int? {
 
   stops = planner.plan(job)
   expect stops.size == fewest(safe_places, 0)
-  var next = 0
-  for stop in stops {
-    expect stop.first == next
-    expect stop.workable == shared_places(safe_places[stop.first..stop.end])
-    expect stop.workable.has(stop.place)
-    expect_map_shows(job, stop, shared_places(safe_places[stop.first..stop.end]))
-    next = stop.end
-  }
-
-  expect next == job.panels.size
+  expect stops == stops_for(job, safe_places)
+  for stop in stops { expect_map_shows(job, stop, stop.workable) }
   stops.size
 }
 
