@@ -1,7 +1,6 @@
 // Compares the planner with a slow model that's written from the spec's words. The model calls none
 // of the program's rules, and tries every way to divide the lifts.
 import ./report
-import ./site_map
 import ./chart { Chart, Row }
 import ./job { Crane, Heading, Job, Panel, Place }
 import ./planner { NoPlace, Stop }
@@ -9,13 +8,13 @@ import ./random_jobs { Kind, hard_job, random_job }
 import ./site { Cell, Ground, Site }
 
 // A rectangle by its sides, in half millimetres.
-type Sides { west: Int, east: Int, north: Int, south: Int }
+pub type Sides { west: Int, east: Int, north: Int, south: Int }
 
-fn sides(x: Int, y: Int, width: Int, depth: Int) -> Sides {
+pub fn sides(x: Int, y: Int, width: Int, depth: Int) -> Sides {
   Sides { west: 2 * x - width, east: 2 * x + width, north: 2 * y - depth, south: 2 * y + depth }
 }
 
-fn Sides.meets(self, other: Sides) -> Bool {
+pub fn Sides.meets(self, other: Sides) -> Bool {
   @west < other.east and other.west < @east and @north < other.south and other.north < @south
 }
 
@@ -44,7 +43,7 @@ fn capacity_at(rows: [Row], squared: Int) -> Int? {
   min(inner.capacity, outer.capacity)
 }
 
-fn middle(job: Job, place: Place) -> (Int, Int) {
+pub fn middle(job: Job, place: Place) -> (Int, Int) {
   size = job.site.cell_size
   (place.cell.column * size + size / 2, place.cell.row * size + size / 2)
 }
@@ -57,7 +56,7 @@ fn crane_sides(job: Job, place: Place) -> Sides {
   }
 }
 
-fn panel_sides(panel: Panel) -> Sides {
+pub fn panel_sides(panel: Panel) -> Sides {
   sides(panel.placed.centre.x, panel.placed.centre.y, panel.placed.width, panel.placed.depth)
 }
 
@@ -69,7 +68,7 @@ fn is_off_panels(job: Job, place: Place, lift: Int) -> Bool {
 }
 
 // Returns the squared reaches to the lift's pick-up and set-down.
-fn reaches(job: Job, place: Place, lift: Int) -> (Int, Int) {
+pub fn reaches(job: Job, place: Place, lift: Int) -> (Int, Int) {
   (x, y) = middle(job, place)
   panel = job.panels[lift]
   from = (panel.delivery.x - x).pow(2) + (panel.delivery.y - y).pow(2)
@@ -78,7 +77,7 @@ fn reaches(job: Job, place: Place, lift: Int) -> (Int, Int) {
 }
 
 // Returns the least capacity at any reach in the lift, or none if an end is out of reach.
-fn capacity_for(job: Job, place: Place, lift: Int) -> Int? {
+pub fn capacity_for(job: Job, place: Place, lift: Int) -> Int? {
   (from, to) = reaches(job, place, lift)
   (near, far) = (min(from, to), max(from, to))
 
@@ -146,12 +145,12 @@ fn every_place(site: Site) -> List<Place> {
 }
 
 // Returns the first lift whose panel lands where the crane stands.
-fn first_landing_on(job: Job, place: Place) -> Int? {
+pub fn first_landing_on(job: Job, place: Place) -> Int? {
   job.panels.find_where(panel => crane_sides(job, place).meets(panel_sides(panel)))
 }
 
 // Returns the least whole percentage of the capacity that's enough for the load.
-fn percent_used(job: Job, place: Place, lift: Int) -> Int {
+pub fn percent_used(job: Job, place: Place, lift: Int) -> Int {
   capacity = capacity_for(job, place, lift) else panic("the lift is within reach")
   var percent = 0
   while percent * capacity < 100 * (job.panels[lift].weight + job.crane.rigging) { percent += 1 }
@@ -176,16 +175,16 @@ fn choose(job: Job, workable: [Place], first: Int, end: Int) -> Place {
   left[0]
 }
 
-fn largest(numbers: [Int]) -> Int { numbers.max() else panic("a stop has a lift") }
+pub fn largest(numbers: [Int]) -> Int { numbers.max() else panic("a stop has a lift") }
 
 // Returns the places that can do each lift.
-fn safe_places_for(job: Job) -> List<List<Place>> {
+pub fn safe_places_for(job: Job) -> List<List<Place>> {
   places = every_place(job.site)
   List.filled_by(job.panels.size, lift => places.filter(place => is_safe(job, place, lift)))
 }
 
 // Each stop does as many lifts as it can. Every lift has to have a safe place.
-fn stops_for(job: Job, safe_places: [List<Place>]) -> List<Stop> {
+pub fn stops_for(job: Job, safe_places: [List<Place>]) -> List<Stop> {
   var stops = List<Stop>(), first = 0
   while first < job.panels.size {
     var end = job.panels.size
@@ -196,21 +195,6 @@ fn stops_for(job: Job, safe_places: [List<Place>]) -> List<Stop> {
   }
 
   stops
-}
-
-fn expect_map_shows(job: Job, stop: Stop, workable: [Place]) {
-  for row, line in site_map.draw(job, stop).lines()[1..] {
-    for column, symbol in line.words().list()[1..] {
-      cell = Cell { column, row }
-      east_west = workable.has(Place { cell, heading: :east_west })
-      north_south = workable.has(Place { cell, heading: :north_south })
-      expect (symbol == "@") == (cell == stop.place.cell)
-      if symbol == "@" { continue }
-
-      expect (symbol == "-" or symbol == "+") == east_west
-      expect (symbol == "|" or symbol == "+") == north_south
-    }
-  }
 }
 
 // Returns the number of stops, or none if there's no plan.
@@ -224,7 +208,6 @@ fn compare_with_model(job: Job) -> Int? {
   stops = planner.plan(job)
   expect stops.size == fewest(safe_places, 0)
   expect stops == stops_for(job, safe_places)
-  for stop in stops { expect_map_shows(job, stop, stop.workable) }
   stops.size
 }
 

@@ -1,0 +1,181 @@
+// Writes out the model's plan, and compares it with the program's report, character by character.
+// Like the model, this calls none of the program's rules or formatting.
+import ./model
+import ./report
+import ./job { Job, Place }
+import ./planner { Stop }
+import ./random_jobs { Kind, random_job }
+import ./site { Cell }
+
+fn three_decimals(millimetres: Int) -> Text {
+  sign = if millimetres < 0 { "-" } else { "" }
+  "{sign}{millimetres.abs() / 1000}.{(millimetres.abs() % 1000).zero_pad(3)}"
+}
+
+pub fn metres(millimetres: Int) -> Text {
+  var text = three_decimals(millimetres)
+  while text.ends_with("0") { _ = text.pop() }
+  text.trim_suffix(".")
+}
+
+// Returns the shortest whole reach that isn't short of the exact one.
+fn rounded_up(squared: Int) -> Int {
+  var too_short = -1, enough = 1_000_000_000
+  while enough - too_short > 1 {
+    between = (too_short + enough) / 2
+    if between * between >= squared { enough = between } else { too_short = between }
+  }
+
+  enough
+}
+
+fn counted(count: Int, noun: Str) -> Text {
+  if count == 1 { "1 {noun}" } else { "{count} {noun}s" }
+}
+
+fn title(job: Job, stop: Stop, number: Int) -> Text {
+  (first, last) = (stop.first + 1, stop.end)
+  lifts = if first == last { "lift {first}" } else { "lifts {first} to {last}" }
+  (x, y) = model.middle(job, stop.place)
+  heading = if stop.place.heading == :east_west { "east-west" } else { "north-south" }
+  "Position {number}: {lifts}, from ({metres(x)}, {metres(y)}), lying {heading}"
+}
+
+fn lift_row(job: Job, place: Place, lift: Int) -> List<Text> {
+  (pick_up, set_down) = model.reaches(job, place, lift)
+  capacity = model.capacity_for(job, place, lift) else panic("the lift is within reach")
+  [
+    "{lift + 1}",
+    job.panels[lift].name,
+    three_decimals(rounded_up(pick_up)),
+    three_decimals(rounded_up(set_down)),
+    (job.panels[lift].weight + job.crane.rigging).with_commas(),
+    capacity.with_commas(),
+    "{model.percent_used(job, place, lift)}%",
+  ]
+}
+
+// The names are aligned left, and the figures right.
+fn lift_table(job: Job, stop: Stop) -> Text {
+  var rows: List<List<Text>> = [
+    ["Lift", "Panel", "Pick-up m", "Set-down m", "Load kg", "Capacity kg", "Used"],
+  ]
+  for lift in stop.first..stop.end { rows.push(lift_row(job, stop.place, lift)) }
+  var text = ""
+  for row in rows {
+    cells = List.filled_by(row.size, column => {
+      width = model.largest(rows.map(other => other[column].size))
+      if column == 1 { row[column].pad_end(width) } else { row[column].pad_start(width) }
+    })
+
+    text.add("{cells.join("  ")}\n")
+  }
+
+  text
+}
+
+fn tables(job: Job, stops: [Stop]) -> Text {
+  var text = "{counted(job.panels.size, "lift")} from {counted(stops.size, "crane position")}.\n"
+  for index, stop in stops {
+    text.add("\n{title(job, stop, index + 1)}\n\n{lift_table(job, stop)}")
+    lift = model.first_landing_on(job, stop.place) else continue
+    text.add("\nThe crane has to leave this place before lift {lift + 1} ")
+    text.add("({job.panels[lift].name}), which lands on it.\n")
+  }
+
+  text
+}
+
+// The first mark in the key that applies is shown.
+fn symbol(job: Job, stop: Stop, cell: Cell) -> Char {
+  if cell == stop.place.cell { return '@' }
+
+  east_west = stop.workable.has(Place { cell, heading: :east_west })
+  north_south = stop.workable.has(Place { cell, heading: :north_south })
+  if east_west and north_south { return '+' }
+  if north_south { return '|' }
+  if east_west { return '-' }
+
+  size = job.site.cell_size
+  (west, north) = (cell.column * size, cell.row * size)
+  is_delivery = job.panels[stop.first..stop.end].any(panel => {
+    west <= panel.delivery.x < west + size and north <= panel.delivery.y < north + size
+  })
+
+  if is_delivery { return 'D' }
+
+  square = model.sides(west + size / 2, north + size / 2, size, size)
+  if job.panels[..stop.end].any(panel => model.panel_sides(panel).meets(square)) { return 'P' }
+
+  match job.site.rows[cell.row][cell.column] {
+    :out_of_bounds => '#'
+    :trench => 'T'
+    :firm => '.'
+  }
+}
+
+fn map(job: Job, stop: Stop) -> Text {
+  size = job.site.cell_size
+  margin = model.largest(List.filled_by(job.site.rows.size, row => metres(row * size).size))
+  var ruler = " ".repeat(margin + 1)
+  for column in 0..job.site.columns by 5 { ruler.add(metres(column * size).pad_end(10)) }
+  var text = "{ruler.trim_end()}\n"
+  for row in 0..job.site.rows.size {
+    text.add(metres(row * size).pad_start(margin))
+    for column in 0..job.site.columns { text.add(" {symbol(job, stop, Cell { column, row })}") }
+    text.add("\n")
+  }
+
+  text
+}
+
+const key = """
+  Key to the maps. A place is where the middle of the crane stands.
+    @  the chosen place
+    +  workable either way
+    |  workable, lying north-south
+    -  workable, lying east-west
+    D  delivery point
+    P  panel in place by the last lift
+    #  out of bounds
+    T  trench
+    .  firm ground
+
+  """
+
+// Returns all that's printed for a plan, or none if there's no plan.
+pub fn report_for(job: Job) -> Text? {
+  safe_places = model.safe_places_for(job)
+  if safe_places.any(places => places.is_empty()) { return none }
+
+  stops = model.stops_for(job, safe_places)
+  var text = tables(job, stops)
+  for index, stop in stops {
+    text.add("\nWorkable places for position {index + 1}\n\n{map(job, stop)}")
+  }
+
+  "{text}\n{key}"
+}
+
+// Returns the report, which is empty if there's no plan.
+fn compare_report_with_model(job: Job) -> Text {
+  expected = report_for(job) else return ""
+  stops = planner.plan(job)
+  expect report.describe_plan(job, stops) + report.describe_maps(job, stops) == expected
+  expected
+}
+
+test "the tables and maps agree with the model" (seed: u32) {
+  for kind in Kind.all { _ = compare_report_with_model(random_job(seed, kind)) }
+}
+
+test "the reports include every mark, and a place that the crane has to leave" {
+  kind = each(Kind.all)
+  bodies = List.filled_by(200, seed => {
+    compare_report_with_model(random_job(u32(seed), kind)).replace(key, "")
+  })
+
+  for words in [" @", " +", " |", " -", " D", " P ", " #", " T ", "100%", "has to leave"] {
+    expect bodies.count(body => body.contains(words)) >= 5
+  }
+}
