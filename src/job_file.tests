@@ -1,3 +1,6 @@
+import ./job_writer
+import ./random_jobs { Kind, random_job }
+
 const sample = """
   \{
     "site": \{"cell_size": 0.5, "trench_clearance": 1.25, "plan": [".T#", "..."]},
@@ -32,7 +35,26 @@ test "every number is read exactly, in millimetres and kilograms" {
   }
 }
 
+test "a job reads back as it was written" (seed: u32, kind: Kind) {
+  job = random_job(seed, kind)
+  if job.panels.is_empty() {
+    expect read(job_writer.write(job)) fails InvalidJob(_)
+  } else {
+    expect read(job_writer.write(job)) == job
+  }
+}
+
+test "a plan may be 100 km each way, and no more" {
+  wide = sample.replace(`".T#", "..."`, each(`".."`, `".", "."`))
+  site = read(wide.replace(": 0.5", ": 50000")).site
+  expect max(site.width(), site.depth()) == 100_000_000
+  expect read(wide.replace(": 0.5", ": 50000.002")) fails InvalidJob {
+    message: `"site.plan": must be at most 100 km across`,
+  }
+}
+
 test "a mistake in the plan is refused" {
+  expect complaint(`"..."`, `"...."`) == `"site.plan[1]": is 4 cells long, but the first row is 3`
   expect complaint(`"..."`, `".."`) == `"site.plan[1]": is 2 cells long, but the first row is 3`
   expect complaint(".T#", ".t#") == `"site.plan[0]": has 't', but a cell is '.', 'T' or '#'`
   expect complaint(`".T#", "..."`, each("", `""`)) == `"site.plan": needs at least one cell`
@@ -63,6 +85,41 @@ test "a bad number or name is refused with its path" {
   expect complaint(`"rigging": 150,`, "") == `"crane.rigging": is needed`
   expect complaint("rigging", "riging")
     == `"crane": line 4: riging isn't allowed here. Did you mean rigging?`
+}
+
+test "a figure that would make a lift look safer than it is gets refused" {
+  expect complaint("150", "-1") == `"crane.rigging": must be 0 to 1000000000`
+  expect complaint("1.25", "-0.001") == `"site.trench_clearance": must be from 0 to 100 km`
+  expect complaint(`"reach": 3`, `"reach": -3`)
+    == `"crane.loads[0].reach": must be from 0 to 100 km`
+  expect complaint("7.2", "0") == `"crane.length": must be above 0, and at most 100 km`
+  expect complaint(`"width": 5`, `"width": 0`)
+    == `"crane.width": must be above 0, and at most 100 km`
+  expect complaint("1200", "1200.5") == `"panels[0].weight": must be a whole number`
+  expect complaint("1200", `1200, "weight": 1`) == `"panels[0].weight": appears twice`
+}
+
+test "no field has a default" {
+  field = each(
+    "site",
+    "cell_size",
+    "trench_clearance",
+    "plan",
+    "crane",
+    "length",
+    "width",
+    "rigging",
+    "loads",
+    "reach",
+    "capacity",
+    "panels",
+    "name",
+    "weight",
+    "delivery",
+    "position",
+    "size",
+  )
+  expect json.decode<JobEntry>(sample.replace("\"{field}\"", `"ignored"`)) fails _
 }
 
 test "a damaged file is read or refused, and never panics" (position: u16, new_byte: u8?) {

@@ -1,6 +1,11 @@
 // These tests run the real main on a simulated machine.
 import system { FakeDisk, FakeEnv, FakeLog, FakeStdout }
 import server/scenarios { CommandResult, run_command, start_command, write_file }
+import ./job { Job }
+import ./job_writer
+import ./model
+import ./model_report
+import ./random_jobs { hard_job, random_job }
 
 const bungalow: Str = embed "../examples/bungalow.json"
 const bungalow_report: Str = embed "../examples/bungalow.txt"
@@ -139,6 +144,24 @@ fn run_job(job: Str) -> CommandResult {
 
 fn refused(reasons: [Str]) -> CommandResult {
   CommandResult { exit_code: 1, stdout: "There's no plan.\n{reasons.join("\n")}\n" }
+}
+
+fn result_by_model(job: Job) -> CommandResult {
+  if job.panels.is_empty() {
+    return CommandResult { exit_code: 2, stderr: "crane: \"panels\": needs at least one panel\n" }
+  }
+
+  if model.refusal_for(job) is some(stdout) { return CommandResult { exit_code: 1, stdout } }
+  CommandResult { stdout: model_report.report_for(job) else panic("every lift is possible") }
+}
+
+test "the command agrees with the model, from the job file to the exit code" (seed: u32)
+    with scenarios {
+  with_tool(() => {
+    for job in [random_job(seed, :varied), hard_job(seed, :varied)] {
+      expect run_job(job_writer.write(job)) == result_by_model(job)
+    }
+  })
 }
 
 test "the best place for a roof isn't inside the house" with scenarios {

@@ -221,8 +221,8 @@ test "the random jobs include impossible ones, and plans of one, two and three s
   for expected in [none, 1, 2, 3] { expect outcomes.count(outcome => outcome == expected) >= 10 }
 }
 
-// Returns what the builder is told, which is nothing if there's a plan.
-fn compare_reasons_with_model(job: Job) -> Text {
+// Returns what the builder is told, or none if there's a plan.
+pub fn refusal_for(job: Job) -> Text? {
   allowed = every_place(job.site).filter(place => ground_is_good(job.site, crane_sides(job, place)))
   var reasons = ""
   for lift in 0..job.panels.size {
@@ -230,18 +230,24 @@ fn compare_reasons_with_model(job: Job) -> Text {
     reasons.add("No place suits lift {lift + 1} ({job.panels[lift].name}): {reason}.\n")
   }
 
-  if reasons.is_empty() {
-    expect planner.plan(job) succeeds
-    return reasons
-  }
-
+  if reasons.is_empty() { return none }
   if allowed.is_empty() {
     reasons = "The crane's footprint fits nowhere on the firm ground.\n"
   }
 
+  "There's no plan.\n{reasons}"
+}
+
+// Returns the refusal, which is empty if there's a plan.
+fn compare_reasons_with_model(job: Job) -> Text {
+  refusal = refusal_for(job) else {
+    expect planner.plan(job) succeeds
+    return ""
+  }
+
   expect planner.plan(job) fails NoPlace(_)
-  expect report.describe_no_plan(job) == "There's no plan.\n{reasons}"
-  reasons
+  expect report.describe_no_plan(job) == refusal
+  refusal
 }
 
 test "the reasons for having no plan agree with the model" (seed: u32) {
