@@ -6,10 +6,12 @@ import ./site { Cell, Site, Survey }
 // The length and width are those of the footprint, with the outriggers out. `rigging` is the weight
 // of the hook block and slings, which counts toward every load.
 pub data Crane { length: Length, width: Length, rigging: Kilograms, chart: Chart }
+  where length > 0 and width > 0
 
 // `placed` is the ground that the panel covers once it's set down. The hook is then over its
 // centre.
-pub data Panel { name: Text, weight: Kilograms, delivery: Point, placed: Rect } where weight > 0
+pub data Panel { name: Text, weight: Kilograms, delivery: Point, placed: Rect }
+  where weight > 0 and placed.width > 0 and placed.depth > 0
 
 // The panels are in lifting order, and a lift is known by its panel's index.
 pub data Job { site: Site, crane: Crane, panels: List<Panel> }

@@ -84,7 +84,7 @@ fn Site.contains(self, footprint: Rect) -> Bool {
 }
 
 // Returns true if this one cell is no objection to the footprint.
-fn Site.cell_allows(self, cell: Cell, footprint: Rect) -> Bool {
+pub fn Site.cell_allows(self, cell: Cell, footprint: Rect) -> Bool {
   require @has(cell)
 
   clearance = @clearance(@rows[cell.row][cell.column]) else return true

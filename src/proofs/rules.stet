@@ -1,0 +1,130 @@
+// Proves that the program's own tests allow just what the rules do: no more, and no less.
+part of rules
+
+import ../geometry { Length, Point, Rect }
+import ../site { Cell }
+
+spec fn spot_at(point: Point) -> Spot { Spot { x: 4 * point.x, y: 4 * point.y } }
+
+spec fn area_of(rect: Rect) -> Area { area_around(spot_at(rect.centre), rect.width, rect.depth) }
+
+proof fn overlaps_is_exact(a: Rect, b: Rect) {
+  require a.width > 0 and a.depth > 0 and b.width > 0 and b.depth > 0
+
+  claim a.overlaps(b) == share_ground(area_of(a), area_of(b))
+
+  // If they overlap, they share the spot that's just inside the overlap's north-west corner.
+  spot = Spot {
+    x: max(area_of(a).west, area_of(b).west) + 1,
+    y: max(area_of(a).north, area_of(b).north) + 1,
+  }
+
+  prove if a.overlaps(b) { area_of(a).has_inside(spot) and area_of(b).has_inside(spot) }
+}
+
+spec fn gap_x(a: Area, b: Area) -> Int { max(max(a.west - b.east, b.west - a.east), 0) }
+spec fn gap_y(a: Area, b: Area) -> Int { max(max(a.north - b.south, b.north - a.south), 0) }
+
+// The spot in `a` that's nearest to `b`.
+spec fn nearest_spot(a: Area, b: Area) -> Spot {
+  Spot { x: min(max(a.west, b.west), a.east), y: min(max(a.north, b.north), a.south) }
+}
+
+proof fn square_grows(gap: Int, offset: Int) {
+  require 0 <= gap <= offset or 0 <= gap <= -offset
+
+  claim gap * gap <= offset * offset
+}
+
+proof fn gaps_decide(a: Area, b: Area, clearance: Int) {
+  require a.west <= a.east and a.north <= a.south and b.west <= b.east and b.north <= b.south
+
+  claim are_apart_by(a, b, clearance)
+    == (gap_x(a, b) * gap_x(a, b) + gap_y(a, b) * gap_y(a, b) >= 16 * clearance * clearance)
+
+  shortest = gap_x(a, b) * gap_x(a, b) + gap_y(a, b) * gap_y(a, b)
+  prove a.has(nearest_spot(a, b)) and b.has(nearest_spot(b, a))
+  prove (nearest_spot(a, b).x - nearest_spot(b, a).x).abs() == gap_x(a, b)
+  prove (nearest_spot(a, b).y - nearest_spot(b, a).y).abs() == gap_y(a, b)
+  prove squared_distance(nearest_spot(a, b), nearest_spot(b, a)) == shortest
+  prove every in_a: Spot {
+    every in_b: Spot {
+      if a.has(in_a) and b.has(in_b) { squared_distance(in_a, in_b) >= shortest }
+    }
+  } by {
+    if a.has(in_a) and b.has(in_b) {
+      square_grows(gap_x(a, b), in_a.x - in_b.x)
+      square_grows(gap_y(a, b), in_a.y - in_b.y)
+    }
+  }
+}
+
+proof fn keeps_clear_is_exact(a: Rect, b: Rect, clearance: Length) {
+  require a.width > 0 and a.depth > 0 and b.width > 0 and b.depth > 0
+
+  claim a.keeps_clear_of(b, clearance)
+    == (not share_ground(area_of(a), area_of(b))
+      and are_apart_by(area_of(a), area_of(b), clearance))
+
+  overlaps_is_exact(a, b)
+  gaps_decide(area_of(a), area_of(b), clearance)
+  prove gap_x(area_of(a), area_of(b))
+    == 2 * max(2 * (a.centre.x - b.centre.x).abs() - a.width - b.width, 0)
+  prove gap_y(area_of(a), area_of(b))
+    == 2 * max(2 * (a.centre.y - b.centre.y).abs() - a.depth - b.depth, 0)
+}
+
+proof fn corners_decide(inner: Area, outer: Area) {
+  require inner.west <= inner.east and inner.north <= inner.south
+
+  claim lies_within(inner, outer)
+    == (outer.west <= inner.west
+      and inner.east <= outer.east
+      and outer.north <= inner.north
+      and inner.south <= outer.south)
+
+  prove inner.has(Spot { x: inner.west, y: inner.north })
+  prove inner.has(Spot { x: inner.east, y: inner.south })
+}
+
+proof fn centre_is_exact(site: Site, cell: Cell) {
+  require site.has(cell)
+
+  claim spot_at(site.centre(cell)) == middle_of(site, cell.column, cell.row)
+}
+
+proof fn footprint_is_exact(job: Job, place: Place) {
+  require job.site.has(place.cell)
+
+  claim area_of(job.footprint(place)) == crane_area(job, place)
+
+  centre_is_exact(job.site, place.cell)
+}
+
+proof fn cell_allows_is_exact(site: Site, cell: Cell, footprint: Rect) {
+  require site.has(cell) and footprint.width > 0 and footprint.depth > 0
+
+  claim site.cell_allows(cell, footprint)
+    == cell_permits(site, cell.column, cell.row, area_of(footprint))
+
+  centre_is_exact(site, cell)
+  overlaps_is_exact(footprint, site.square(cell))
+  keeps_clear_is_exact(footprint, site.square(cell), site.trench_clearance)
+}
+
+pub proof fn can_stand_is_exact(job: Job, place: Place) {
+  claim can_stand(job, place) == job.can_stand(place)
+
+  corners_decide(crane_area(job, place), plan_area(job.site))
+  if job.site.has(place.cell) {
+    footprint_is_exact(job, place)
+    prove every row in 0..job.site.rows.size {
+      every column in 0..job.site.columns {
+        job.site.cell_allows(Cell { column, row }, job.footprint(place))
+          == cell_permits(job.site, column, row, crane_area(job, place))
+      }
+    } by {
+      cell_allows_is_exact(job.site, Cell { column, row }, job.footprint(place))
+    }
+  }
+}

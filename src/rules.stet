@@ -1,0 +1,93 @@
+// The rules for a lift, spot by spot, as a builder would check them on the ground. They only read
+// the job's fields. They must never call the program's functions, or a slip in one of those would
+// change the rule that it's judged by.
+part proofs/rules
+
+import ./job { Job, Place }
+import ./site { Site }
+
+// In quarter millimetres. Every edge is on a half millimetre, so any overlap has a spot inside it.
+spec data Spot { x: Int, y: Int }
+spec data Area { west: Int, east: Int, north: Int, south: Int }
+
+spec fn Area.has_inside(self, spot: Spot) -> Bool {
+  @west < spot.x < @east and @north < spot.y < @south
+}
+
+// Its edges count too.
+spec fn Area.has(self, spot: Spot) -> Bool {
+  @west <= spot.x <= @east and @north <= spot.y <= @south
+}
+
+spec fn area_around(middle: Spot, width: Int, depth: Int) -> Area {
+  Area {
+    west: middle.x - 2 * width,
+    east: middle.x + 2 * width,
+    north: middle.y - 2 * depth,
+    south: middle.y + 2 * depth,
+  }
+}
+
+spec fn plan_area(site: Site) -> Area {
+  side = 4 * site.cell_size
+  Area { west: 0, east: site.columns * side, north: 0, south: site.rows.size * side }
+}
+
+spec fn middle_of(site: Site, column: Int, row: Int) -> Spot {
+  Spot { x: (4 * column + 2) * site.cell_size, y: (4 * row + 2) * site.cell_size }
+}
+
+spec fn cell_area(site: Site, column: Int, row: Int) -> Area {
+  area_around(middle_of(site, column, row), site.cell_size, site.cell_size)
+}
+
+spec fn crane_area(job: Job, place: Place) -> Area {
+  middle = middle_of(job.site, place.cell.column, place.cell.row)
+  match place.heading {
+    :east_west => area_around(middle, job.crane.length, job.crane.width)
+    :north_south => area_around(middle, job.crane.width, job.crane.length)
+  }
+}
+
+spec fn squared_distance(a: Spot, b: Spot) -> Int {
+  (a.x - b.x) * (a.x - b.x) + (a.y - b.y) * (a.y - b.y)
+}
+
+spec fn lies_within(inner: Area, outer: Area) -> Bool {
+  every spot: Spot {
+    if inner.has(spot) { outer.has(spot) }
+  }
+}
+
+spec fn share_ground(a: Area, b: Area) -> Bool {
+  any spot: Spot { a.has_inside(spot) and b.has_inside(spot) }
+}
+
+spec fn are_apart_by(a: Area, b: Area, millimetres: Int) -> Bool {
+  every in_a: Spot {
+    every in_b: Spot {
+      if a.has(in_a) and b.has(in_b) {
+        squared_distance(in_a, in_b) >= 16 * millimetres * millimetres
+      }
+    }
+  }
+}
+
+spec fn cell_permits(site: Site, column: Int, row: Int, crane: Area) -> Bool {
+  cell = cell_area(site, column, row)
+  0 <= row < site.rows.size and 0 <= column < site.columns and match site.rows[row][column] {
+    :firm => true
+    :out_of_bounds => not share_ground(crane, cell)
+    :trench => not share_ground(crane, cell) and are_apart_by(crane, cell, site.trench_clearance)
+  }
+}
+
+// The crane is wholly on the plan, only firm ground is under it, and no trench is too near.
+pub spec fn can_stand(job: Job, place: Place) -> Bool {
+  opaque
+  lies_within(crane_area(job, place), plan_area(job.site)) and every row in 0..job.site.rows.size {
+    every column in 0..job.site.columns {
+      cell_permits(job.site, column, row, crane_area(job, place))
+    }
+  }
+}
