@@ -3,6 +3,8 @@
 // change the rule that it's judged by.
 part proofs/rules
 
+import ./chart { Row }
+import ./geometry { Point, Rect }
 import ./job { Job, Place }
 import ./site { Site }
 
@@ -27,6 +29,10 @@ spec fn area_around(middle: Spot, width: Int, depth: Int) -> Area {
     south: middle.y + 2 * depth,
   }
 }
+
+spec fn spot_at(point: Point) -> Spot { Spot { x: 4 * point.x, y: 4 * point.y } }
+
+spec fn area_of(rect: Rect) -> Area { area_around(spot_at(rect.centre), rect.width, rect.depth) }
 
 spec fn plan_area(site: Site) -> Area {
   side = 4 * site.cell_size
@@ -90,4 +96,77 @@ pub spec fn can_stand(job: Job, place: Place) -> Bool {
       cell_permits(job.site, column, row, crane_area(job, place))
     }
   }
+}
+
+// It can stand here, off this lift's delivery point, and off this panel and every earlier one.
+pub spec fn is_free(job: Job, place: Place, lift: Int) -> Bool {
+  opaque
+  0 <= lift < job.panels.size
+    and can_stand(job, place)
+    and not crane_area(job, place).has_inside(spot_at(job.panels[lift].delivery))
+    and every placed in 0..lift + 1 {
+      not share_ground(crane_area(job, place), area_of(job.panels[placed].placed))
+    }
+}
+
+// In square millimetres. The division is exact, since a cell's middle is a whole millimetre.
+spec fn squared_reach(job: Job, place: Place, end: Point) -> Int {
+  squared_distance(middle_of(job.site, place.cell.column, place.cell.row), spot_at(end)) / 16
+}
+
+spec fn is_within_limits(rows: [Row], hook: Int) -> Bool {
+  rows.size > 0
+    and rows[0].reach * rows[0].reach
+      <= hook
+      <= rows[rows.size - 1].reach * rows[rows.size - 1].reach
+}
+
+// `hook` is a squared reach. It's within the table, and a row at it, or else the rows on both
+// sides, allow the load.
+pub spec fn table_allows(rows: [Row], hook: Int, load: Int) -> Bool {
+  is_within_limits(rows, hook)
+    and (every row in rows {
+      if row.reach * row.reach == hook { load <= row.capacity }
+    })
+    and every i in 1..rows.size {
+      if rows[i - 1].reach * rows[i - 1].reach < hook < rows[i].reach * rows[i].reach {
+        load <= rows[i - 1].capacity and load <= rows[i].capacity
+      }
+    }
+}
+
+spec fn table_allows_between(rows: [Row], from: Int, to: Int, load: Int) -> Bool {
+  every hook in min(from, to)..max(from, to) + 1 { table_allows(rows, hook, load) }
+}
+
+// It can stand here, and both ends of the lift are between the near and far limits.
+pub spec fn is_in_reach(job: Job, place: Place, lift: Int) -> Bool {
+  opaque
+  0 <= lift < job.panels.size
+    and can_stand(job, place)
+    and is_within_limits(job.crane.chart.rows, squared_reach(job, place, job.panels[lift].delivery))
+    and is_within_limits(
+      job.crane.chart.rows,
+      squared_reach(job, place, job.panels[lift].placed.centre),
+    )
+}
+
+// This place could do the lift if its load, with the rigging, were `load`.
+pub spec fn could_lift(job: Job, place: Place, lift: Int, load: Int) -> Bool {
+  opaque
+  0 <= lift < job.panels.size
+    and is_free(job, place, lift)
+    and table_allows_between(
+      job.crane.chart.rows,
+      squared_reach(job, place, job.panels[lift].delivery),
+      squared_reach(job, place, job.panels[lift].placed.centre),
+      load,
+    )
+}
+
+// The whole rule for one lift.
+pub spec fn can_lift(job: Job, place: Place, lift: Int) -> Bool {
+  opaque
+  0 <= lift < job.panels.size
+    and could_lift(job, place, lift, job.panels[lift].weight + job.crane.rigging)
 }

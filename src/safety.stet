@@ -1,6 +1,7 @@
 // What must never happen on site. These are stated point by point, and apart from the rules that
 // the planner applies, so that a slip in one of those rules can't hide here too.
 import ./chart
+import ./rules
 import ./geometry { Length, Point, Rect }
 import ./job { Job, Place }
 import ./site { Cell, Ground, Site }
@@ -93,7 +94,7 @@ pub proof fn the_crane_is_never_overloaded(job: Job, place: Place, lift: Size, h
     distance_squared(job.site.centre(place.cell), job.panels[lift].placed.centre),
   )
 
-  claim table_allows(job.crane.chart.rows, hook, job.panels[lift].weight + job.crane.rigging)
+  claim rules.table_allows(job.crane.chart.rows, hook, job.panels[lift].weight + job.crane.rigging)
 
   chart.never_overloaded(
     job.crane.chart,
@@ -103,19 +104,3 @@ pub proof fn the_crane_is_never_overloaded(job: Job, place: Place, lift: Size, h
 }
 
 spec fn is_between(value: Int, a: Int, b: Int) -> Bool { a <= value <= b or b <= value <= a }
-
-// The reach is within the table, and a row at it, or else the rows on both sides, allow the load.
-spec fn table_allows(rows: [chart.Row], hook: Int, load: Int) -> Bool {
-  rows.size > 0
-    and rows[0].reach * rows[0].reach
-      <= hook
-      <= rows[rows.size - 1].reach * rows[rows.size - 1].reach
-    and (every row in rows {
-      if row.reach * row.reach == hook { load <= row.capacity }
-    })
-    and every i in 1..rows.size {
-      if rows[i - 1].reach * rows[i - 1].reach < hook < rows[i].reach * rows[i].reach {
-        load <= rows[i - 1].capacity and load <= rows[i].capacity
-      }
-    }
-}

@@ -1,12 +1,9 @@
 // Proves that the program's own tests allow just what the rules do: no more, and no less.
 part of rules
 
-import ../geometry { Length, Point, Rect }
+import ../chart { Chart, Span }
+import ../geometry { Length }
 import ../site { Cell }
-
-spec fn spot_at(point: Point) -> Spot { Spot { x: 4 * point.x, y: 4 * point.y } }
-
-spec fn area_of(rect: Rect) -> Area { area_around(spot_at(rect.centre), rect.width, rect.depth) }
 
 proof fn overlaps_is_exact(a: Rect, b: Rect) {
   require a.width > 0 and a.depth > 0 and b.width > 0 and b.depth > 0
@@ -126,5 +123,102 @@ pub proof fn can_stand_is_exact(job: Job, place: Place) {
     } by {
       cell_allows_is_exact(job.site, Cell { column, row }, job.footprint(place))
     }
+  }
+}
+
+pub proof fn is_free_is_exact(job: Job, place: Place, lift: Int) {
+  claim is_free(job, place, lift) == job.is_free(place, lift)
+
+  can_stand_is_exact(job, place)
+  if job.site.has(place.cell) {
+    footprint_is_exact(job, place)
+    prove every panel in job.panels {
+      job.footprint(place).overlaps(panel.placed)
+        == share_ground(crane_area(job, place), area_of(panel.placed))
+    } by {
+      overlaps_is_exact(job.footprint(place), panel.placed)
+    }
+  }
+}
+
+proof fn squared_distance_is_exact(job: Job, place: Place, end: Point) {
+  require job.site.has(place.cell)
+
+  claim job.site.centre(place.cell).squared_distance(end) == squared_reach(job, place, end)
+
+  centre_is_exact(job.site, place.cell)
+}
+
+// A row that limits the lift does so where the hook comes nearest to that row's reach.
+proof fn limiting_row_is_met(load_table: Chart, span: Span, i: Int, load: Int) {
+  require load_table.reaches(span) and load_table.row_limits(i, span)
+  require table_allows_between(load_table.rows, span.near_squared, span.far_squared, load)
+
+  claim load <= load_table.rows[i].capacity
+
+  hook = min(max(load_table.rows[i].reach_squared(), span.near_squared), span.far_squared)
+  prove table_allows(load_table.rows, hook, load)
+}
+
+proof fn capacity_is_exact(load_table: Chart, span: Span, load: Int) {
+  claim (load_table.capacity(span) is some(capacity) and load <= capacity)
+    == table_allows_between(load_table.rows, span.near_squared, span.far_squared, load)
+
+  if table_allows_between(load_table.rows, span.near_squared, span.far_squared, load) {
+    prove table_allows(load_table.rows, span.near_squared, load)
+    prove table_allows(load_table.rows, span.far_squared, load)
+    prove every i in 0..load_table.rows.size {
+      if load_table.row_limits(i, span) { load <= load_table.rows[i].capacity }
+    } by {
+      limiting_row_is_met(load_table, span, i, load)
+    }
+  }
+
+  if load_table.capacity(span) is some(capacity) and load <= capacity {
+    prove every hook in span.near_squared..span.far_squared + 1 {
+      table_allows(load_table.rows, hook, load)
+    } by {
+      chart.never_overloaded(load_table, span, hook)
+    }
+  }
+}
+
+pub proof fn is_in_reach_is_exact(job: Job, place: Place, lift: Int) {
+  claim is_in_reach(job, place, lift)
+    == (0 <= lift < job.panels.size
+      and job.can_stand(place)
+      and job.crane.chart.reaches(job.panels[lift].span_from(job.footprint(place).centre)))
+
+  can_stand_is_exact(job, place)
+  if 0 <= lift < job.panels.size and job.site.has(place.cell) {
+    squared_distance_is_exact(job, place, job.panels[lift].delivery)
+    squared_distance_is_exact(job, place, job.panels[lift].placed.centre)
+  }
+}
+
+pub proof fn could_lift_is_exact(job: Job, place: Place, lift: Int, load: Int) {
+  claim could_lift(job, place, lift, load)
+    == (job.is_free(place, lift)
+      and job.crane.chart.capacity(job.panels[lift].span_from(job.footprint(place).centre))
+        is some(capacity)
+      and load <= capacity)
+
+  is_free_is_exact(job, place, lift)
+  if job.is_free(place, lift) {
+    squared_distance_is_exact(job, place, job.panels[lift].delivery)
+    squared_distance_is_exact(job, place, job.panels[lift].placed.centre)
+    capacity_is_exact(
+      job.crane.chart,
+      job.panels[lift].span_from(job.footprint(place).centre),
+      load,
+    )
+  }
+}
+
+pub proof fn can_lift_is_exact(job: Job, place: Place, lift: Int) {
+  claim can_lift(job, place, lift) == job.can_lift(place, lift)
+
+  if 0 <= lift < job.panels.size {
+    could_lift_is_exact(job, place, lift, job.panels[lift].weight + job.crane.rigging)
   }
 }
