@@ -1,6 +1,6 @@
 // Works out why a lift is impossible, so that the builder knows what to change.
-import ./geometry { Point }
-import ./job { Job, Panel, Place, Stand }
+import ./rules
+import ./job { Job, Place, Stand }
 
 pub type Obstacle =
   | no_ground                      // The footprint fits nowhere.
@@ -8,42 +8,19 @@ pub type Obstacle =
   | panels_in_the_way              // Each stand in reach is on a panel or the delivery point.
   | too_heavy(best_capacity: Int)  // This is the most that any free stand can carry.
 
-spec fn reaches(job: Job, place: Place, end: Point) -> Bool {
-  rows = job.crane.chart.rows
-  job.site.has(place.cell)
-    and rows[0].reach_squared()
-      <= job.site.centre(place.cell).squared_distance(end)
-      <= rows[rows.size - 1].reach_squared()
-}
-
-// The ground allows this place, and both ends of the lift are within reach of it.
-spec fn is_in_reach(job: Job, place: Place, panel: Panel) -> Bool {
-  job.can_stand(place)
-    and reaches(job, place, panel.delivery)
-    and reaches(job, place, panel.placed.centre)
-}
-
-// This place could do the lift if its load, with the rigging, were `load`.
-spec fn could_lift(job: Job, place: Place, lift: Int, load: Int) -> Bool {
-  job.is_free(place, lift)
-    and job.crane.chart.capacity(job.panels[lift].span_from(job.site.centre(place.cell)))
-      is some(capacity)
-    and load <= capacity
-}
-
 // Each reason is true, and no earlier one applies.
 spec fn explains(job: Job, lift: Size, obstacle: Obstacle) -> Bool {
   lift < job.panels.size and match obstacle {
-    :no_ground => every place: Place { not job.can_stand(place) }
-    :out_of_reach => (any place: Place { job.can_stand(place) })
-      and every place: Place { not is_in_reach(job, place, job.panels[lift]) }
-    :panels_in_the_way => (any place: Place { is_in_reach(job, place, job.panels[lift]) })
+    :no_ground => every place: Place { not rules.can_stand(job, place) }
+    :out_of_reach => (any place: Place { rules.can_stand(job, place) })
+      and every place: Place { not rules.is_in_reach(job, place, lift) }
+    :panels_in_the_way => (any place: Place { rules.is_in_reach(job, place, lift) })
       and every place: Place {
-        if is_in_reach(job, place, job.panels[lift]) { not job.is_free(place, lift) }
+        if rules.is_in_reach(job, place, lift) { not rules.is_free(job, place, lift) }
       }
-    :too_heavy(best) => best < job.crane.load(job.panels[lift])
-      and (any place: Place { could_lift(job, place, lift, best) })
-      and every place: Place { not could_lift(job, place, lift, best + 1) }
+    :too_heavy(best) => best < job.panels[lift].weight + job.crane.rigging
+      and (any place: Place { rules.could_lift(job, place, lift, best) })
+      and every place: Place { not rules.could_lift(job, place, lift, best + 1) }
   }
 }
 
@@ -52,7 +29,7 @@ pub fn find(job: Job, stands: [Stand], lift: Size) -> Obstacle? {
   require lift < job.panels.size
   proved require job.lists_every_stand(stands)
 
-  claim (result is none) == stands.any(stand => stand.can_lift(job, lift))
+  claim (result is none) == any place: Place { rules.can_lift(job, place, lift) }
   claim if result is some(obstacle) { explains(job, lift, obstacle) }
 
   if stands.any(stand => stand.can_lift(job, lift)) { return none }
@@ -70,6 +47,7 @@ pub fn find(job: Job, stands: [Stand], lift: Size) -> Obstacle? {
   })
 
   best = capacities.max() else return :panels_in_the_way
+  prove any stand in stands { rules.could_lift(job, stand.place, lift, best) }
   :too_heavy(best)
 }
 
@@ -85,8 +63,27 @@ pub proof fn the_best_capacity_can_be_relied_on(
   require differs_only_in_weights(job, redesigned)
 
   claim if find(job, stands, lift) is some(:too_heavy(best)) {
-    (any place: Place { redesigned.can_lift(place, lift) })
+    (any place: Place { rules.can_lift(redesigned, place, lift) })
       == (redesigned.panels[lift].weight + job.crane.rigging <= best)
+  }
+
+  load = redesigned.panels[lift].weight + job.crane.rigging
+  prove every place: Place {
+    rules.can_lift(redesigned, place, lift) == rules.could_lift(job, place, lift, load)
+  }
+
+  if find(job, stands, lift) is some(:too_heavy(best)) {
+    prove every place: Place {
+      if load <= best and rules.could_lift(job, place, lift, best) {
+        rules.can_lift(redesigned, place, lift)
+      }
+    }
+
+    prove every place: Place {
+      if load > best and rules.can_lift(redesigned, place, lift) {
+        rules.could_lift(job, place, lift, best + 1)
+      }
+    }
   }
 }
 

@@ -2,6 +2,7 @@
 //
 // Whether a place suits a lift doesn't depend on where the crane stood before. So it never pays to
 // move early, and each stop simply goes on until no place can do one more lift.
+import ./rules
 import ./job { Job, Place, Stand }
 
 // One crane position, for the lifts in first..end. `workable` has every place that can do them all.
@@ -11,7 +12,7 @@ pub data Stop { first: Size, end: Size, place: Place, workable: List<Place> }
 pub data NoPlace { lift: Size }
 
 pub spec fn can_do(job: Job, place: Place, first: Int, end: Int) -> Bool {
-  every lift in first..end { job.can_lift(place, lift) }
+  every lift in first..end { rules.can_lift(job, place, lift) }
 }
 
 // The stops follow on from each other, and safely do the lifts in 0..end.
@@ -40,7 +41,7 @@ spec fn is_longest(job: Job, stop: Stop) -> Bool {
 pub fn plan(job: Job) -> List<Stop> {
   claim if succeeds { do_lifts(job, result, job.panels.size) }
   claim if succeeds {
-    every stop in result { maps_exactly(job, stop) }
+    every stop in result { maps_exactly(job, stop) and is_longest(job, stop) }
   }
 
   // No safe plan has fewer stops.
@@ -52,7 +53,7 @@ pub fn plan(job: Job) -> List<Stop> {
 
   // It only gives up on a lift that's impossible from everywhere.
   claim if fails NoPlace { lift } {
-    lift < job.panels.size and every place: Place { not job.can_lift(place, lift) }
+    lift < job.panels.size and every place: Place { not rules.can_lift(job, place, lift) }
   }
 
   stands = job.stands()
@@ -68,12 +69,23 @@ pub fn plan(job: Job) -> List<Stop> {
   prove every rival: List<Stop> {
     if do_lifts(job, rival, job.panels.size) { stops.size <= rival.size }
   } by {
-    if do_lifts(job, rival, job.panels.size) and 0 < rival.size < stops.size {
-      stays_ahead(job, stops, rival, rival.size - 1)
-    }
+    no_rival_is_shorter(job, stops, rival)
   }
 
   stops
+}
+
+proof fn no_rival_is_shorter(job: Job, stops: [Stop], rival: [Stop]) {
+  require do_lifts(job, stops, job.panels.size) and every stop in stops { is_longest(job, stop) }
+  require do_lifts(job, rival, job.panels.size)
+
+  claim stops.size <= rival.size
+
+  if rival.size < stops.size {
+    // One of our stops is still to come when the rival has finished, and it does a real lift.
+    if rival.size > 0 { stays_ahead(job, stops, rival, rival.size - 1) }
+    prove rules.can_lift(job, stops[rival.size].place, stops[rival.size].first)
+  }
 }
 
 // After the same number of stops, no rival plan has done more lifts than we have.
@@ -94,7 +106,7 @@ fn longest_stop(job: Job, stands: [Stand], first: Size) -> Stop? {
   proved require first < job.panels.size and job.lists_every_stand(stands)
 
   claim if result is none {
-    every place: Place { not job.can_lift(place, first) }
+    every place: Place { not rules.can_lift(job, place, first) }
   }
 
   claim if result is some(stop) {

@@ -26,7 +26,7 @@ spec fn distance_squared(a: Point, b: Point) -> Int {
 }
 
 pub proof fn only_firm_ground_is_under_the_crane(job: Job, place: Place, lift: Size, point: Point) {
-  require job.can_lift(place, lift) and is_under_crane(job, place, point)
+  require rules.can_lift(job, place, lift) and is_under_crane(job, place, point)
 
   claim lies_on(job.site, point, :firm)
 }
@@ -38,7 +38,7 @@ pub proof fn no_trench_is_near_the_crane(
   point: Point,
   dug: Point,
 ) {
-  require job.can_lift(place, lift) and is_under_crane(job, place, point)
+  require rules.can_lift(job, place, lift) and is_under_crane(job, place, point)
   require lies_on(job.site, dug, :trench)
 
   claim distance_squared(point, dug) >= job.site.trench_clearance * job.site.trench_clearance
@@ -77,7 +77,7 @@ proof fn square_grows(double_gap: Int, offset: Int) {
 }
 
 pub proof fn no_panel_is_under_the_crane(job: Job, place: Place, lift: Size, point: Point) {
-  require job.can_lift(place, lift) and is_under_crane(job, place, point)
+  require rules.can_lift(job, place, lift) and is_under_crane(job, place, point)
 
   claim point != job.panels[lift].delivery
   claim every panel in job.panels[..lift + 1] {
@@ -87,7 +87,7 @@ pub proof fn no_panel_is_under_the_crane(job: Job, place: Place, lift: Size, poi
 
 // `hook` is the squared reach at either end of the lift, or anywhere between them.
 pub proof fn the_crane_is_never_overloaded(job: Job, place: Place, lift: Size, hook: Int) {
-  require job.can_lift(place, lift)
+  require rules.can_lift(job, place, lift)
   require is_between(
     hook,
     distance_squared(job.site.centre(place.cell), job.panels[lift].delivery),

@@ -110,6 +110,7 @@ proof fn cell_allows_is_exact(site: Site, cell: Cell, footprint: Rect) {
 }
 
 pub proof fn can_stand_is_exact(job: Job, place: Place) {
+  about can_stand
   claim can_stand(job, place) == job.can_stand(place)
 
   corners_decide(crane_area(job, place), plan_area(job.site))
@@ -127,6 +128,7 @@ pub proof fn can_stand_is_exact(job: Job, place: Place) {
 }
 
 pub proof fn is_free_is_exact(job: Job, place: Place, lift: Int) {
+  about is_free
   claim is_free(job, place, lift) == job.is_free(place, lift)
 
   can_stand_is_exact(job, place)
@@ -184,6 +186,7 @@ proof fn capacity_is_exact(load_table: Chart, span: Span, load: Int) {
 }
 
 pub proof fn is_in_reach_is_exact(job: Job, place: Place, lift: Int) {
+  about is_in_reach
   claim is_in_reach(job, place, lift)
     == (0 <= lift < job.panels.size
       and job.can_stand(place)
@@ -197,6 +200,7 @@ pub proof fn is_in_reach_is_exact(job: Job, place: Place, lift: Int) {
 }
 
 pub proof fn could_lift_is_exact(job: Job, place: Place, lift: Int, load: Int) {
+  about could_lift
   claim could_lift(job, place, lift, load)
     == (job.is_free(place, lift)
       and job.crane.chart.capacity(job.panels[lift].span_from(job.footprint(place).centre))
@@ -216,6 +220,7 @@ pub proof fn could_lift_is_exact(job: Job, place: Place, lift: Int, load: Int) {
 }
 
 pub proof fn can_lift_is_exact(job: Job, place: Place, lift: Int) {
+  about can_lift
   claim can_lift(job, place, lift) == job.can_lift(place, lift)
 
   if 0 <= lift < job.panels.size {
