@@ -1,8 +1,8 @@
 // Maps the workable places for one stop, with a symbol for each cell.
 import ./geometry
-import ./job { Heading, Job }
+import ./job { Heading, Job, Place }
 import ./planner { Stop }
-import ./site { Ground, Site }
+import ./site { Cell, Ground, Site }
 
 // Where two marks fall on one cell, the one that's lower in this table is shown.
 pub table Mark  | symbol: Char | meaning: Str {
@@ -17,8 +17,67 @@ pub table Mark  | symbol: Char | meaning: Str {
   chosen        | '@'          | "the chosen place"
 }
 
+spec fn has_a_mark_for_each_cell(site: Site, grid: [List<Mark>]) -> Bool {
+  grid.size == site.rows.size and every line in grid { line.size == site.columns }
+}
+
+// By the key, this mark says that the crane can work here, lying this way.
+spec fn offers(mark: Mark, heading: Heading) -> Bool {
+  mark == :either_way or match heading {
+    :east_west => mark == :east_west
+    :north_south => mark == :north_south
+  }
+}
+
+spec fn mark_at(grid: [List<Mark>], cell: Cell) -> Mark? {
+  if cell.row < grid.size and cell.column < grid[cell.row].size {
+    grid[cell.row][cell.column]
+  } else {
+    none
+  }
+}
+
 // Returns a mark for each cell, by row and then by column.
 pub fn marks(job: Job, stop: Stop) -> List<List<Mark>> {
+  claim has_a_mark_for_each_cell(job.site, result)
+  claim every cell: Cell {
+    (mark_at(result, cell) == :chosen) == (cell == stop.place.cell)
+  }
+
+  // Every other cell offers just the places that are workable.
+  claim every place: Place {
+    if place.cell != stop.place.cell {
+      (mark_at(result, place.cell) is some(mark) and offers(mark, place.heading))
+        == stop.workable.has(place)
+    }
+  }
+
+  var grid = background(job, stop)
+  for done, place in stop.workable {
+    invariant has_a_mark_for_each_cell(job.site, grid)
+    invariant every cell: Cell { mark_at(grid, cell) != :chosen }
+    invariant every other: Place {
+      (mark_at(grid, other.cell) is some(mark) and offers(mark, other.heading))
+        == stop.workable[..done].has(other)
+    }
+
+    edit mark = grid[place.cell.row][place.cell.column]
+    mark = with_heading(mark, place.heading)
+  }
+
+  grid[stop.place.cell.row][stop.place.cell.column] = :chosen
+  grid
+}
+
+// Marks the ground, the panels and the delivery points.
+fn background(job: Job, stop: Stop) -> List<List<Mark>> {
+  claim has_a_mark_for_each_cell(job.site, result)
+  claim every line in result {
+    every mark in line {
+      mark is :firm | :trench | :out_of_bounds | :panel | :delivery
+    }
+  }
+
   var grid = job.site.rows.map(row => row.map(ground_mark))
   for panel in job.panels[..stop.end] {
     for cell in job.site.cells_under(panel.placed) { grid[cell.row][cell.column] = :panel }
@@ -28,12 +87,6 @@ pub fn marks(job: Job, stop: Stop) -> List<List<Mark>> {
     if job.site.cell_at(panel.delivery) is some(cell) { grid[cell.row][cell.column] = :delivery }
   }
 
-  for place in stop.workable {
-    edit mark = grid[place.cell.row][place.cell.column]
-    mark = with_heading(mark, place.heading)
-  }
-
-  grid[stop.place.cell.row][stop.place.cell.column] = :chosen
   grid
 }
 
@@ -44,6 +97,7 @@ table ground_mark(ground: Ground) -> Mark {
 }
 
 table with_heading(mark: Mark, heading: Heading) -> Mark {
+  :either_way  | _            => :either_way
   :north_south | :east_west   => :either_way
   :east_west   | :north_south => :either_way
   _            | :east_west   => :east_west

@@ -55,3 +55,10 @@ test "the longest labels stay over their own columns" {
 
     """
 }
+
+test "a cell that works either way shows that, however its places are listed" {
+  job = job_of(["..."], [panel((2, 0), (2, 0))])
+  var stop = copy planner.plan(job)[0]
+  stop.workable = stop.workable.reversed() + [stop.workable[0]]
+  expect marks(job, stop) == [[:either_way, :chosen, :delivery]]
+}
