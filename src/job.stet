@@ -49,8 +49,9 @@ pub fn Crane.can_carry(self, panel: Panel, centre: Point) -> Bool {
 // How hard one lift works the crane. `percent` is the load's share of the capacity, rounded up.
 pub data Effort { span: Span, capacity: Kilograms, percent: Int }
 
-// Only for a lift that the crane can carry.
 pub fn Crane.effort(self, panel: Panel, centre: Point) -> Effort {
+  proved require @can_carry(panel, centre)
+
   span = panel.span_from(centre)
   capacity = @chart.capacity(span) else panic("the lift is within reach")
   Effort { span, capacity, percent: (100 * @load(panel)).ceil_div(capacity) }

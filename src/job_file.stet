@@ -27,6 +27,8 @@ data PanelEntry is Json {
 pub data InvalidJob { message: Text }
 
 pub fn read(text: Str) -> Job {
+  claim terminates
+
   entry = json.decode_strict<JobEntry>(text) catch e { fail InvalidJob { message: "{e}" } }
   if entry.panels.is_empty() { fail invalid("panels", "needs at least one panel") }
   Job {

@@ -62,6 +62,8 @@ fn print(text: Str) {
 }
 
 fn main() -> u8 {
+  claim never panics
+
   // Lost output never passes for an answer.
   claim if io.with_stdout failed _ { result == 3 }
 

@@ -15,6 +15,10 @@ pub spec fn can_do(job: Job, place: Place, first: Int, end: Int) -> Bool {
   every lift in first..end { rules.can_lift(job, place, lift) }
 }
 
+pub spec fn Stop.is_safe(self, job: Job) -> Bool {
+  @first < @end and can_do(job, @place, @first, @end)
+}
+
 // The stops follow on from each other, and safely do the lifts in 0..end.
 pub spec fn do_lifts(job: Job, stops: [Stop], end: Int) -> Bool {
   (if stops.size == 0 {
@@ -23,9 +27,23 @@ pub spec fn do_lifts(job: Job, stops: [Stop], end: Int) -> Bool {
     stops[0].first == 0 and stops[stops.size - 1].end == end
   })
     and (every i in 1..stops.size { stops[i].first == stops[i - 1].end })
-    and every stop in stops {
-      stop.first < stop.end and can_do(job, stop.place, stop.first, stop.end)
-    }
+    and every stop in stops { stop.is_safe(job) }
+}
+
+// All that the stop names is in the job.
+pub spec fn Stop.is_within(self, job: Job) -> Bool {
+  @first <= @end <= job.panels.size
+    and job.site.has(@place.cell)
+    and every place in @workable { job.site.has(place.cell) }
+}
+
+pub proof fn a_mapped_stop_is_within_its_job(job: Job, stop: Stop) {
+  require stop.is_safe(job) and maps_exactly(job, stop)
+
+  claim stop.is_within(job)
+
+  prove rules.can_lift(job, stop.place, stop.end - 1)
+  prove every place in stop.workable { rules.can_lift(job, place, stop.first) }
 }
 
 pub spec fn maps_exactly(job: Job, stop: Stop) -> Bool {
@@ -39,6 +57,9 @@ spec fn is_longest(job: Job, stop: Stop) -> Bool {
 }
 
 pub fn plan(job: Job) -> List<Stop> {
+  claim never panics
+  claim terminates
+
   claim if succeeds { do_lifts(job, result, job.panels.size) }
   claim if succeeds {
     every stop in result { maps_exactly(job, stop) and is_longest(job, stop) }
@@ -131,6 +152,14 @@ fn longest_stop(job: Job, stands: [Stand], first: Size) -> Stop? {
     end += 1
   }
 
+  // No place at all can do the next lift too.
+  prove every place: Place {
+    if can_do(job, place, first, end) { not rules.can_lift(job, place, end) }
+  } by {
+    prove rules.can_lift(job, place, first)
+    prove any stand in stands { stand.place == place }
+  }
+
   best =
     workable.find_min_by(stand => drawbacks(job, stand, first, end)) else panic("a stand is left")
   Stop { first, end, place: workable[best].place, workable: workable.map(stand => stand.place) }
@@ -139,9 +168,12 @@ fn longest_stop(job: Job, stands: [Stand], first: Size) -> Stop? {
 // Ranks the workable places. The best is off the ground where later panels go, then has the most
 // capacity to spare in its hardest lift, and then has the shortest longest reach.
 fn drawbacks(job: Job, stand: Stand, first: Size, end: Size) -> (Bool, Int, Int) {
+  proved require stand.is_on(job) and can_do(job, stand.place, first, end)
+
   var peak_percent = 0, longest_squared = 0
-  for panel in job.panels[first..end] {
-    effort = job.crane.effort(panel, stand.footprint.centre)
+  for lift in first..end {
+    prove rules.can_lift(job, stand.place, lift)
+    effort = job.crane.effort(job.panels[lift], stand.footprint.centre)
     peak_percent = max(peak_percent, effort.percent)
     longest_squared = max(longest_squared, effort.span.far_squared)
   }

@@ -5,9 +5,14 @@ import ./geometry { Metres, Point, metres_text }
 import ./job { Job }
 import ./obstacles
 import ./planner { Stop }
+import ./rules
 import ./site_map
 
 pub fn describe_plan(job: Job, stops: [Stop]) -> Text {
+  proved require planner.do_lifts(job, stops, job.panels.size)
+
+  claim terminates
+
   positions = stops.size.with_noun("crane position", "crane positions")
   var text = "{job.panels.size.with_noun("lift", "lifts")} from {positions}.\n"
   for index, stop in stops {
@@ -23,8 +28,13 @@ pub fn describe_plan(job: Job, stops: [Stop]) -> Text {
 }
 
 pub fn describe_maps(job: Job, stops: [Stop]) -> Text {
+  proved require every stop in stops { stop.is_safe(job) and planner.maps_exactly(job, stop) }
+
+  claim terminates
+
   var text = ""
   for index, stop in stops {
+    proof planner.a_mapped_stop_is_within_its_job(job, stop)
     text.add("\nWorkable places for position {index + 1}\n\n{site_map.draw(job, stop)}")
   }
 
@@ -43,11 +53,14 @@ pub fn title(job: Job, stop: Stop, number: Int) -> Text {
 }
 
 fn lift_table(job: Job, stop: Stop) -> Text {
+  proved require stop.is_safe(job)
+
   centre = job.site.centre(stop.place.cell)
   var rows: List<List<Text>> = [
     ["Lift", "Panel", "Pick-up m", "Set-down m", "Load kg", "Capacity kg", "Used"],
   ]
   for lift in stop.first..stop.end {
+    prove rules.can_lift(job, stop.place, lift)
     panel = job.panels[lift]
     effort = job.crane.effort(panel, centre)
     rows.push([
@@ -71,6 +84,8 @@ fn first_in_the_way(job: Job, stop: Stop) -> Int? {
 
 // Gives the reason for every impossible lift, and not only the first.
 pub fn describe_no_plan(job: Job) -> Text {
+  claim terminates
+
   stands = job.stands()
   var text = "There's no plan.\n"
   for lift, panel in job.panels {

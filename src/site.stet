@@ -53,6 +53,8 @@ pub fn Site.cell_at(self, point: Point) -> Cell? {
 
 // Returns the cells that the rectangle overlaps, leaving out any part that's off the plan.
 pub fn Site.cells_under(self, rect: Rect) -> List<Cell> {
+  claim every cell in result { @has(cell) }
+
   (west, east) = @lines_around(rect.centre.x, rect.width, @columns)
   (north, south) = @lines_around(rect.centre.y, rect.depth, @rows.size)
   var cells = List<Cell>()

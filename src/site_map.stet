@@ -39,6 +39,8 @@ spec fn mark_at(grid: [List<Mark>], cell: Cell) -> Mark? {
 
 // Returns a mark for each cell, by row and then by column.
 pub fn marks(job: Job, stop: Stop) -> List<List<Mark>> {
+  proved require stop.is_within(job)
+
   claim has_a_mark_for_each_cell(job.site, result)
   claim every cell: Cell {
     (mark_at(result, cell) == :chosen) == (cell == stop.place.cell)
@@ -71,6 +73,8 @@ pub fn marks(job: Job, stop: Stop) -> List<List<Mark>> {
 
 // Marks the ground, the panels and the delivery points.
 fn background(job: Job, stop: Stop) -> List<List<Mark>> {
+  proved require stop.is_within(job)
+
   claim has_a_mark_for_each_cell(job.site, result)
   claim every line in result {
     every mark in line {
@@ -107,6 +111,8 @@ table with_heading(mark: Mark, heading: Heading) -> Mark {
 // Each cell takes two characters, so that it looks square. The labels are in metres, and give a
 // row's north edge or a column's west edge.
 pub fn draw(job: Job, stop: Stop) -> Text {
+  proved require stop.is_within(job)
+
   grid = marks(job, stop)
   labels = List.filled_by(grid.size, row => geometry.metres_text(row * job.site.cell_size))
   margin = labels.map(label => label.size).max() else panic("a stop's site has a row")
