@@ -71,20 +71,6 @@ pub proof fn the_best_capacity_can_be_relied_on(
   prove every place: Place {
     rules.can_lift(redesigned, place, lift) == rules.could_lift(job, place, lift, load)
   }
-
-  if find(job, stands, lift) is some(:too_heavy(best)) {
-    prove every place: Place {
-      if load <= best and rules.could_lift(job, place, lift, best) {
-        rules.can_lift(redesigned, place, lift)
-      }
-    }
-
-    prove every place: Place {
-      if load > best and rules.can_lift(redesigned, place, lift) {
-        rules.could_lift(job, place, lift, best + 1)
-      }
-    }
-  }
 }
 
 spec fn differs_only_in_weights(a: Job, b: Job) -> Bool {

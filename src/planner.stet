@@ -37,15 +37,6 @@ pub spec fn Stop.is_within(self, job: Job) -> Bool {
     and every place in @workable { job.site.has(place.cell) }
 }
 
-pub proof fn a_mapped_stop_is_within_its_job(job: Job, stop: Stop) {
-  require stop.is_safe(job) and maps_exactly(job, stop)
-
-  claim stop.is_within(job)
-
-  prove rules.can_lift(job, stop.place, stop.end - 1)
-  prove every place in stop.workable { rules.can_lift(job, place, stop.first) }
-}
-
 pub spec fn maps_exactly(job: Job, stop: Stop) -> Bool {
   every place: Place {
     stop.workable.has(place) == can_do(job, place, stop.first, stop.end)
@@ -80,6 +71,7 @@ pub fn plan(job: Job) -> List<Stop> {
   stands = job.stands()
   var stops = List<Stop>(), first: Size = 0
   while first < job.panels.size {
+    // The stops so far do every lift before `first`.
     invariant first <= job.panels.size and do_lifts(job, stops, first)
 
     stop = longest_stop(job, stands, first) else fail NoPlace { lift: first }
@@ -172,7 +164,6 @@ fn drawbacks(job: Job, stand: Stand, first: Size, end: Size) -> (Bool, Int, Int)
 
   var peak_percent = 0, longest_squared = 0
   for lift in first..end {
-    prove rules.can_lift(job, stand.place, lift)
     effort = job.crane.effort(job.panels[lift], stand.footprint.centre)
     peak_percent = max(peak_percent, effort.percent)
     longest_squared = max(longest_squared, effort.span.far_squared)

@@ -34,7 +34,6 @@ pub fn describe_maps(job: Job, stops: [Stop]) -> Text {
 
   var text = ""
   for index, stop in stops {
-    proof planner.a_mapped_stop_is_within_its_job(job, stop)
     text.add("\nWorkable places for position {index + 1}\n\n{site_map.draw(job, stop)}")
   }
 

@@ -56,7 +56,6 @@ pub fn marks(job: Job, stop: Stop) -> List<List<Mark>> {
 
   var grid = background(job, stop)
   for done, place in stop.workable {
-    invariant has_a_mark_for_each_cell(job.site, grid)
     invariant every cell: Cell { mark_at(grid, cell) != :chosen }
     invariant every other: Place {
       (mark_at(grid, other.cell) is some(mark) and offers(mark, other.heading))

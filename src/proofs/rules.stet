@@ -40,10 +40,13 @@ proof fn gaps_decide(a: Area, b: Area, clearance: Int) {
     == (gap_x(a, b) * gap_x(a, b) + gap_y(a, b) * gap_y(a, b) >= 16 * clearance * clearance)
 
   shortest = gap_x(a, b) * gap_x(a, b) + gap_y(a, b) * gap_y(a, b)
-  prove a.has(nearest_spot(a, b)) and b.has(nearest_spot(b, a))
+
+  // One pair of spots is just that far apart.
   prove (nearest_spot(a, b).x - nearest_spot(b, a).x).abs() == gap_x(a, b)
   prove (nearest_spot(a, b).y - nearest_spot(b, a).y).abs() == gap_y(a, b)
-  prove squared_distance(nearest_spot(a, b), nearest_spot(b, a)) == shortest
+  prove squared_distance(nearest_spot(a, b), nearest_spot(b, a)) == shortest  // By Pythagoras.
+
+  // No pair is nearer.
   prove every in_a: Spot {
     every in_b: Spot {
       if a.has(in_a) and b.has(in_b) { squared_distance(in_a, in_b) >= shortest }
@@ -65,10 +68,6 @@ proof fn keeps_clear_is_exact(a: Rect, b: Rect, clearance: Length) {
 
   overlaps_is_exact(a, b)
   gaps_decide(area_of(a), area_of(b), clearance)
-  prove gap_x(area_of(a), area_of(b))
-    == 2 * max(2 * (a.centre.x - b.centre.x).abs() - a.width - b.width, 0)
-  prove gap_y(area_of(a), area_of(b))
-    == 2 * max(2 * (a.centre.y - b.centre.y).abs() - a.depth - b.depth, 0)
 }
 
 proof fn corners_decide(inner: Area, outer: Area) {
@@ -84,27 +83,12 @@ proof fn corners_decide(inner: Area, outer: Area) {
   prove inner.has(Spot { x: inner.east, y: inner.south })
 }
 
-proof fn centre_is_exact(site: Site, cell: Cell) {
-  require site.has(cell)
-
-  claim spot_at(site.centre(cell)) == middle_of(site, cell.column, cell.row)
-}
-
-proof fn footprint_is_exact(job: Job, place: Place) {
-  require job.site.has(place.cell)
-
-  claim area_of(job.footprint(place)) == crane_area(job, place)
-
-  centre_is_exact(job.site, place.cell)
-}
-
 proof fn cell_allows_is_exact(site: Site, cell: Cell, footprint: Rect) {
   require site.has(cell) and footprint.width > 0 and footprint.depth > 0
 
   claim site.cell_allows(cell, footprint)
     == cell_permits(site, cell.column, cell.row, area_of(footprint))
 
-  centre_is_exact(site, cell)
   overlaps_is_exact(footprint, site.square(cell))
   keeps_clear_is_exact(footprint, site.square(cell), site.trench_clearance)
 }
@@ -115,7 +99,6 @@ pub proof fn can_stand_is_exact(job: Job, place: Place) {
 
   corners_decide(crane_area(job, place), plan_area(job.site))
   if job.site.has(place.cell) {
-    footprint_is_exact(job, place)
     prove every row in 0..job.site.rows.size {
       every column in 0..job.site.columns {
         job.site.cell_allows(Cell { column, row }, job.footprint(place))
@@ -131,9 +114,7 @@ pub proof fn is_free_is_exact(job: Job, place: Place, lift: Int) {
   about is_free
   claim is_free(job, place, lift) == job.is_free(place, lift)
 
-  can_stand_is_exact(job, place)
   if job.site.has(place.cell) {
-    footprint_is_exact(job, place)
     prove every panel in job.panels {
       job.footprint(place).overlaps(panel.placed)
         == share_ground(crane_area(job, place), area_of(panel.placed))
@@ -147,8 +128,6 @@ proof fn squared_distance_is_exact(job: Job, place: Place, end: Point) {
   require job.site.has(place.cell)
 
   claim job.site.centre(place.cell).squared_distance(end) == squared_reach(job, place, end)
-
-  centre_is_exact(job.site, place.cell)
 }
 
 // A row that limits the lift does so where the hook comes nearest to that row's reach.
@@ -167,8 +146,6 @@ proof fn capacity_is_exact(load_table: Chart, span: Span, load: Int) {
     == table_allows_between(load_table.rows, span.near_squared, span.far_squared, load)
 
   if table_allows_between(load_table.rows, span.near_squared, span.far_squared, load) {
-    prove table_allows(load_table.rows, span.near_squared, load)
-    prove table_allows(load_table.rows, span.far_squared, load)
     prove every i in 0..load_table.rows.size {
       if load_table.row_limits(i, span) { load <= load_table.rows[i].capacity }
     } by {
@@ -192,9 +169,10 @@ pub proof fn is_in_reach_is_exact(job: Job, place: Place, lift: Int) {
       and job.can_stand(place)
       and job.crane.chart.reaches(job.panels[lift].span_from(job.footprint(place).centre)))
 
-  can_stand_is_exact(job, place)
   if 0 <= lift < job.panels.size and job.site.has(place.cell) {
     squared_distance_is_exact(job, place, job.panels[lift].delivery)
+
+    // The same goes for the other end.
     squared_distance_is_exact(job, place, job.panels[lift].placed.centre)
   }
 }
@@ -207,9 +185,10 @@ pub proof fn could_lift_is_exact(job: Job, place: Place, lift: Int, load: Int) {
         is some(capacity)
       and load <= capacity)
 
-  is_free_is_exact(job, place, lift)
   if job.is_free(place, lift) {
     squared_distance_is_exact(job, place, job.panels[lift].delivery)
+
+    // The same goes for the other end.
     squared_distance_is_exact(job, place, job.panels[lift].placed.centre)
     capacity_is_exact(
       job.crane.chart,
@@ -222,8 +201,4 @@ pub proof fn could_lift_is_exact(job: Job, place: Place, lift: Int, load: Int) {
 pub proof fn can_lift_is_exact(job: Job, place: Place, lift: Int) {
   about can_lift
   claim can_lift(job, place, lift) == job.can_lift(place, lift)
-
-  if 0 <= lift < job.panels.size {
-    could_lift_is_exact(job, place, lift, job.panels[lift].weight + job.crane.rigging)
-  }
 }
