@@ -37,6 +37,8 @@ fn run(options: Options) -> u8 {
     }
   }
 
+  claim if fails Failure { exit_code, .. } { exit_code == 2 or exit_code == 3 }
+
   text = io.read_text(options.job.path()) catch e {
     fail Failure { exit_code: bad_input, message: "{e}" }
   }
@@ -63,6 +65,10 @@ fn print(text: Str) {
 
 fn main() -> u8 {
   claim never panics
+
+  // Once the arguments are read, the exit code is the one that `run` chose.
+  claim every run(_) returned exit_code { result == exit_code }
+  claim if run failed _ { result == 2 or result == 3 }
 
   // Lost output never passes for an answer.
   claim if io.with_stdout failed _ { result == 3 }
