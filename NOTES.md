@@ -31,10 +31,12 @@ None.
   the lowest "Used" in its hardest lift, then the shortest longest reach, and then comes first in
   reading order, with east-west before north-south.
 - Printed reaches are rounded up to the millimetre, and "Used" up to a whole percent.
+- A map's labels are in metres, and give a row's north edge or a column's west edge. Where two marks
+  fall on one cell, the one that's higher in the key is shown.
 - A panel is a rectangle that's square to the grid. Give a slanted one the rectangle around it.
 - A cell's size is an even number of millimetres, so that its middle is exact.
 - Lengths go up to 100 km and weights to a million tonnes, which keeps the arithmetic exact.
-- A job with no panels, an unknown field or a load table that's out of order is refused.
+- A job with no panels, an unknown or repeated field, or a load table that's out of order is refused.
 - If the ground allows no place at all, "the crane's footprint fits nowhere on the firm ground" is
   said once, in place of each lift's reason. That includes firm ground that's too near a trench.
 - The reasons for having no plan go to standard output, like a plan.

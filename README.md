@@ -21,7 +21,8 @@ That prints [examples/bungalow.txt](examples/bungalow.txt), which begins:
     Lift  Panel             Pick-up m  Set-down m  Load kg  Capacity kg  Used
        1  West gable            8.515       5.223    2,550        3,900   66%
 
-It exits with 0 for a plan, 1 if there's none, 2 for bad input and 3 if output was lost.
+It exits with 0 for a plan, 1 if there's none, 2 for bad input and 3 if output was lost. If
+its reader goes away, as with `| head`, it ends quietly with 141.
 
 ## When there's no plan
 
@@ -77,28 +78,51 @@ The example takes a moment. A million cells and 400 panels take about 7 seconds 
 
 ## What's proved
 
+The claims are about the rules in [src/rules.stet](src/rules.stet), which go over the ground spot by
+spot and share no code with the planner. The planner is proved to allow just what they allow, so it
+can be neither too loose nor too strict. That file is the one to check against your own rules.
+
 For every job that has been read, the plan that the planner returns has these properties:
 - Every panel is lifted once, in the given order.
 - Both ends of every lift are between the near and far limits, by exact squared distances.
 - At both ends and every reach between, the load is within the table's row for that reach, or else
   within the rows on both sides.
-- Only firm ground is under the crane, and no trench is nearer than the clearance.
+- The crane is wholly on the plan, only firm ground is under it, and no trench is nearer than the
+  clearance.
 - The crane isn't on a panel that's already placed, on the one that it's setting down, or on that
   panel's delivery point.
 - No plan that keeps these rules, from the middles of cells and those two headings, has fewer
-  positions. The planner only gives up if some lift is impossible from all of those places.
+  positions. The planner only gives up if some lift is impossible from all of those places. Touching,
+  and being exactly at a limit, count as keeping the rules.
+- Each position does as many lifts as it can.
 - Each position's list of workable places has just the places that can do all of its lifts.
 
-The reason that's found for an impossible lift has these:
+The marks that are worked out for a position's map have `@` on the chosen cell alone. On every other
+cell, `-`, `|` and `+` offer just the places in that list.
+
+A reason is found for a lift just if it's impossible, and then:
 - It's true, and it's the first that applies.
 - If the best place can carry C kg, some place can do that lift with a load of C kg, and none can
   with more. So with another weight for the panel, the lift is possible just if its load is within C.
 
+Of the command as a whole:
+- Given a job file, it exits with 0 only after printing the whole report on the planner's plan, and
+  with 1 only after the planner gave up and the reasons were printed.
+- If printing fails, it exits with 3, unless the runtime has already ended it with 141.
+- No input makes it panic, and reading the job, planning and writing the report all come to an end.
+  That says nothing of how long they take, and a large enough job can still run out of memory.
+
 ## What's only tested
 
-- Reading the job file, and printing the tables, the maps and the words and figures of each reason.
+The proofs begin at the job as it was read, and stop before anything is put into words.
+- That the job file is read correctly, and that a bad one is refused with exit code 2.
+- The text of the report: each position's coordinates, the tables of lifts, the warning to leave a
+  place, and the words and figures of each reason, with a line for every impossible lift.
+- Drawing the marks as a map, its labels and its key, and the marks for ground, panels and delivery
+  points.
 - Which of the workable places is chosen.
-- That the rules aren't stricter than they need to be, as where a footprint just touches a boundary.
-  Plans and reasons for random jobs are compared with a slow model that shares none of the
-  program's rules.
-- That the program finishes without a panic. Its indexes and arithmetic are checked as it runs.
+
+For these, the whole output and the exit code are compared with those of a slow model that shares
+none of the program's rules. Its random jobs have up to 9 panels, on sites of up to 14 by 7 cells
+either way round, with cells of 2 mm to 6 km. Bad files, larger jobs and control characters in
+names have only fixed examples.
