@@ -27,10 +27,10 @@ sed 's/"weight": 600/"weight": 60000/' "$examples/bungalow.json" > heavy.json
 expect_exit 1 "$PROGRAM" heavy.json
 expect_text out "There's no plan."
 
-# Output that's lost exits with 3, whether it was a plan or the reasons for having none.
+# Output that's lost exits with 3, whether it was a plan, the reasons for having none or the help.
 with_output_closed() { "$@" >&-; }
-for job in "$examples/bungalow.json" heavy.json; do
-  expect_exit 3 with_output_closed "$PROGRAM" "$job"
+for argument in "$examples/bungalow.json" heavy.json --help -h; do
+  expect_exit 3 with_output_closed "$PROGRAM" "$argument"
   expect_text err 'the output is incomplete'
 done
 
