@@ -70,7 +70,9 @@ fn main() -> u8 {
   claim every run(_) returned exit_code { result == exit_code }
   claim if run failed _ { result == 2 or result == 3 }
 
-  // Lost output never passes for an answer.
+  // All output goes through one call that notices a loss, and a loss never passes for an answer.
+  claim never uses Stdout except [io.with_stdout, cli.read]
+  claim before cli.read(prints_help: prints_by_itself) { not prints_by_itself }
   claim if io.with_stdout failed _ { result == 3 }
 
   options = cli.read<Options>("crane") catch e { return cli.report(e) }
