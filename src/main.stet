@@ -18,6 +18,10 @@ Options is cli.Cli { job as "JOB" }
 
 type Failure { exit_code: u8, message: Text }
 
+fn Failure.report(self) -> u8 {
+  io.report(@exit_code, "crane: {system.unquoted_line(@message)}")
+}
+
 const no_plan = 1
 const bad_input = 2
 const lost_output = 3
@@ -75,8 +79,11 @@ fn main() -> u8 {
   claim before cli.read(prints_help: prints_by_itself) { not prints_by_itself }
   claim if io.with_stdout failed _ { result == 3 }
 
-  options = cli.read<Options>("crane") catch e { return cli.report(e) }
-  run(options) catch failure {
-    io.report(failure.exit_code, "crane: {system.unquoted_line(failure.message)}")
+  options = cli.read<Options>("crane", prints_help: false) catch e {
+    if e.reason is not :help { return io.report(bad_input, "crane: {e} (see --help)") }
+    print(e.help.map(line => "{line}\n").join("")) catch failure { return failure.report() }
+    return 0
   }
+
+  run(options) catch failure { failure.report() }
 }

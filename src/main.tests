@@ -42,8 +42,25 @@ test "bad input exits with 2" with scenarios {
     write_file("empty.json", `{}`)
     expect run_command("empty.json")
       == CommandResult { exit_code: 2, stderr: "crane: \"site\": is needed\n" }
-    expect run_command("").exit_code == 2
-    expect run_command("--help").stdout.contains("usage")
+    expect run_command("") == CommandResult {
+      exit_code: 2,
+      stderr: "crane: too few arguments for JOB: expected 1 (see --help)\n",
+    }
+  })
+}
+
+test "the help gives the usage and the exit codes" with scenarios {
+  with_tool(() => {
+    expect run_command("--help") == CommandResult {
+      stdout: """
+        usage: crane JOB
+        Finds where a mobile crane can stand to lift every panel of a house, in as few positions as
+        possible. Exits with 0 for a plan, 1 if there's none, 2 for bad input and 3 for lost output.
+          JOB  the site plan, the crane and the panels, as JSON
+          -h, --help
+
+        """,
+    }
   })
 }
 
