@@ -1,0 +1,25 @@
+#!/bin/sh
+# Plans tiny jobs that are stretched a long way in one direction. Each takes a second or two if the
+# work grows in step with the job, and minutes if it grows with its square.
+set -eu
+
+ulimit -t 30  # Seconds of processor time, for each program that this runs.
+
+# The argument is the number of columns.
+expect_plan() {
+  awk -v columns="$1" 'BEGIN {
+    printf "{\"site\": {\"cell_size\": 0.01, \"trench_clearance\": 0, \"plan\": [\"."
+    for (x = 1; x < columns; x++) printf "#"
+    printf "\"]}, \"crane\": {\"length\": 0.01, \"width\": 0.01, \"rigging\": 0, \"loads\": [\n"
+    printf "{\"reach\": 0, \"capacity\": 500}, {\"reach\": 5, \"capacity\": 500}"
+    printf "]}, \"panels\": [\n"
+    printf "{\"name\": \"P\", \"weight\": 500, "
+    printf "\"delivery\": [-1, 0], \"position\": [-2, 0], \"size\": [1, 1]}\n"
+    print "]}"
+  }' > job.json
+
+  "$PROGRAM" job.json > out || { echo "no plan in time for the size $*"; exit 1; }
+  grep -q '^Position 1: lift.*, from (0.005, 0.005), lying east-west$' out
+}
+
+expect_plan 2000000
