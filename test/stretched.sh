@@ -5,16 +5,23 @@ set -eu
 
 ulimit -t 30  # Seconds of processor time, for each program that this runs.
 
-# The argument is the number of columns.
+# The arguments are the numbers of columns, rows and panels. The load table isn't stretched: the
+# quick build of `stet test --scripts` compares every pair of its rows, though a real build doesn't.
 expect_plan() {
-  awk -v columns="$1" 'BEGIN {
-    printf "{\"site\": {\"cell_size\": 0.01, \"trench_clearance\": 0, \"plan\": [\"."
-    for (x = 1; x < columns; x++) printf "#"
-    printf "\"]}, \"crane\": {\"length\": 0.01, \"width\": 0.01, \"rigging\": 0, \"loads\": [\n"
+  awk -v columns="$1" -v rows="$2" -v panels="$3" 'BEGIN {
+    printf "{\"site\": {\"cell_size\": 0.01, \"trench_clearance\": 0, \"plan\": [\n"
+    for (y = 0; y < rows; y++) {
+      printf "%s\"", y ? "," : ""
+      for (x = 0; x < columns; x++) printf "%s", x || y ? "#" : "."
+      printf "\"\n"
+    }
+    printf "]}, \"crane\": {\"length\": 0.01, \"width\": 0.01, \"rigging\": 0, \"loads\": [\n"
     printf "{\"reach\": 0, \"capacity\": 500}, {\"reach\": 5, \"capacity\": 500}"
     printf "]}, \"panels\": [\n"
-    printf "{\"name\": \"P\", \"weight\": 500, "
-    printf "\"delivery\": [-1, 0], \"position\": [-2, 0], \"size\": [1, 1]}\n"
+    for (i = 0; i < panels; i++) {
+      printf "%s{\"name\": \"P\", \"weight\": 500, ", i ? "," : ""
+      printf "\"delivery\": [-1, 0], \"position\": [-2, 0], \"size\": [1, 1]}\n"
+    }
     print "]}"
   }' > job.json
 
@@ -22,4 +29,6 @@ expect_plan() {
   grep -q '^Position 1: lift.*, from (0.005, 0.005), lying east-west$' out
 }
 
-expect_plan 2000000
+expect_plan 1 500000 1
+expect_plan 1 1 200000
+expect_plan 2000000 1 1
