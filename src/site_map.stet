@@ -129,10 +129,10 @@ pub fn draw(job: Job, stop: Stop) -> Text {
 fn ruler(site: Site) -> Text {
   var text = ""
   for column in 0..site.columns by 5 {
-    text = text.pad_end(2 * column) + geometry.metres_text(column * site.cell_size)
+    text.add(geometry.metres_text(column * site.cell_size).pad_end(10))
   }
 
-  text
+  text.trim_end()
 }
 
 pub fn key() -> Text {
