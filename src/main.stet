@@ -41,7 +41,17 @@ fn run(options: Options) -> u8 {
     }
   }
 
-  claim if fails Failure { exit_code, .. } { exit_code == 2 or exit_code == 3 }
+  // That job is read from the text of the file that was named, just as it is.
+  claim before io.read_text(path) { path == options.job.path() }
+  claim before job_file.read(source) {
+    any io.read_text(_) returned text { source == text }
+  }
+
+  // A job that was read gets its answer, unless that can't be printed.
+  claim if fails Failure { exit_code, .. } {
+    exit_code == (if job_file.read returned _ { 3 } else { 2 })
+      and (exit_code == 3) == (io.with_stdout failed _)
+  }
 
   text = io.read_text(options.job.path()) catch e {
     fail Failure { exit_code: bad_input, message: "{e}" }
@@ -70,7 +80,13 @@ fn print(text: Str) {
 fn main() -> u8 {
   claim never panics
 
-  // Once the arguments are read, the exit code is the one that `run` chose.
+  // Unless help was asked for, 0 and 1 only come from `run`.
+  claim if result <= 1 {
+    run returned _ or cli.read failed cli.Error { reason: :help, .. }
+  }
+
+  // Once the arguments are read, the job is run, and the exit code is the one that `run` chose.
+  claim not cli.read returned _ or run called
   claim every run(_) returned exit_code { result == exit_code }
   claim if run failed _ { result == 2 or result == 3 }
 
