@@ -32,6 +32,19 @@ test "a panel's name can't control the terminal" {
   expect not describe_plan(job, planner.plan(job)).has(0x1b)
 }
 
+test "no name adds a line or a control character to a plan or a refusal" (name: Text) {
+  var job = job_of(["###..###"], [panel((0, 0), (2, 0)), panel((5, 0), (3, 0))])
+  job.panels[1].name = name
+  expect unsafe_characters(describe_plan(job, planner.plan(job))) == List.filled(13, '\n')
+
+  job.panels[1].weight = 5000
+  expect unsafe_characters(describe_no_plan(job)) == List.filled(2, '\n')
+}
+
+fn unsafe_characters(text: Str) -> List<Char> {
+  text.char_list().filter(character => character.is_unsafe_to_print())
+}
+
 test "each impossible lift is given its reason" {
   job = job_of(
     ["###.####"],
