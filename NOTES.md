@@ -1,7 +1,21 @@
 # Notes
 
 ## Open questions about the spec
-None.
+- **Should spare capacity come before keeping off the ground of later panels?** Today it comes
+  second, so a place where a lift uses 100% is chosen over one where it uses 25%, if a later panel
+  goes on that one. The crane moves before that panel either way. Swapping the two gives more
+  margin, but parks the crane inside the future house more often.
+- **Should "the crane's footprint fits nowhere on the firm ground" mention trenches?** With a
+  clearance of 15 m, the example gets that message, though the footprint fits easily and only the
+  clearance rules it out. That strains rule 9, and may send a builder for a smaller crane. You asked
+  to keep these words, so they stay. Adding "and clear of the trenches" would make them always true.
+- **Should the report say if the chosen cell works either way round?** Its `@` hides the `+`, so
+  that's the one workable place that rule 7's map leaves out. The position's title could say it.
+- **Should a panel that's placed off the plan be refused?** Today it's planned for, so a mistyped
+  position passes if it's within reach. Refusing it would make you draw the whole house on the plan.
+- **How large a job has to be quick?** The spec gives no size, and none is refused for its cost. A
+  house's site takes minutes in cells of 1 cm, and 400 positions on a million cells take 3 GB. Both
+  could be cut, by reworking the proved test for ground and printing one map at a time.
 
 ## Rules that must always hold
 1. Both ends of every lift are within the crane's reach, to the millimetre.
@@ -34,9 +48,8 @@ None.
 - A map's labels are in metres, and give a row's north edge or a column's west edge. Where two marks
   fall on one cell, the one that's higher in the key is shown.
 - A panel is a rectangle that's square to the grid. Give a slanted one the rectangle around it.
+- A panel's position isn't checked. It may be off the plan, on forbidden ground or on another panel.
 - A cell's size is an even number of millimetres, so that its middle is exact.
 - Lengths go up to 100 km and weights to a million tonnes, which keeps the arithmetic exact.
 - A job with no panels, an unknown or repeated field, or a load table that's out of order is refused.
-- If the ground allows no place at all, "the crane's footprint fits nowhere on the firm ground" is
-  said once, in place of each lift's reason. That includes firm ground that's too near a trench.
 - The reasons for having no plan go to standard output, like a plan.

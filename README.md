@@ -22,7 +22,7 @@ That prints [examples/bungalow.txt](examples/bungalow.txt), which begins:
        1  West gable            8.515       5.223    2,550        3,900   66%
 
 It exits with 0 for a plan, 1 if there's none, 2 for bad input and 3 if output was lost. If
-its reader goes away, as with `| head`, it ends quietly with 141.
+its reader goes away, as with `| head`, it ends quietly with 141. 102 means that memory ran out.
 
 ## When there's no plan
 
@@ -37,6 +37,9 @@ is allowed, and later panels don't count. Each impossible lift gets the first re
        No place suits lift 8 (Roof, west): the load is 3,150 kg, and the best place can carry 2,200 kg.
 
    Both figures include the rigging, so take that off to get the most that the panel may weigh.
+
+If the ground allows no place at all, one line stands in for those: "The crane's footprint fits
+nowhere on the firm ground." Check the trench clearance too, since it may be the only cause.
 
 ## The job file
 
@@ -74,7 +77,14 @@ kilograms. A point is `[x, y]`, measured east and south from the plan's top left
 | `loads` | Capacity against reach, in rising order of reach. The first and last rows are the near and far limits. Between two rows, the smaller capacity counts. |
 | `panels` | In lifting order. `delivery` is where the hook picks the panel up, and may be off the plan. `position` is the middle of the panel once it's placed, and `size` is the ground that it then covers, east-west and north-south. |
 
-The example takes a moment. A million cells and 400 panels take about 7 seconds and 160 MB.
+## Time and memory
+
+The example takes a moment. A million cells of 10 cm and 400 panels take about 7 seconds and 160 MB,
+for a plan of a few positions. These take more:
+- Finer cells. Halving their size takes about eight times as long, and a site of 34 by 24 m takes
+  about 20 seconds in cells of 2 cm. A trench clearance of many cells is slow too.
+- Many positions. Each has a map of the whole site, and with a million cells takes about 7 MB.
+- Many impossible lifts. Explaining 400 of them on a million cells takes about 25 seconds.
 
 ## What's proved
 
@@ -108,7 +118,8 @@ A reason is found for a lift just if it's impossible, and then:
 Of the command as a whole:
 - Given a job file, it exits with 0 only after printing the whole report on the planner's plan, and
   with 1 only after the planner gave up and the reasons were printed.
-- If printing fails, it exits with 3, unless the runtime has already ended it with 141.
+- The job is read from the file's text, unchanged. Once it's accepted, it's planned and answered.
+- If printing fails, even for the help, it exits with 3, unless a closed pipe has ended it with 141.
 - No input makes it panic, and reading the job, planning and writing the report all come to an end.
   That says nothing of how long they take, and a large enough job can still run out of memory.
 
@@ -124,5 +135,6 @@ The proofs begin at the job as it was read, and stop before anything is put into
 
 For these, the whole output and the exit code are compared with those of a slow model that shares
 none of the program's rules. Its random jobs have up to 9 panels, on sites of up to 14 by 7 cells
-either way round, with cells of 2 mm to 6 km. Bad files, larger jobs and control characters in
-names have only fixed examples.
+either way round, with cells of 2 mm to 6 km. Random names are checked for control
+characters that reach the output, and damaged files for panics. The messages for bad files, and
+larger jobs, have only fixed examples.
