@@ -275,3 +275,33 @@ test "a lift with no free place in reach is told so, whatever it weighs" with sc
     ])
   })
 }
+
+// One row of 1 m cells, with a wall on its south edge. The crane is `strip_job`'s.
+fn trench_job(row: Str, clearance: Str) -> Text {
+  strip_job(row, [("Wall", 900, 3, 2)])
+    .replace(`"trench_clearance": 0`, "\"trench_clearance\": {clearance}")
+    .replace(`"delivery": [3.5, 0.5]`, `"delivery": [3.5, -1]`)
+    .replace(`[2.5, 0.5], "size": [1, 1]`, `[2, 1], "size": [1, 0.2]`)
+}
+
+test "the clearance is blamed if the footprint would fit without it" with scenarios {
+  with_tool(() => {
+    expect run_job(bungalow.replace(`"trench_clearance": 2`, `"trench_clearance": 15`)) == refused([
+      "The crane's footprint fits on the firm ground, but nowhere that's 15 m clear of every trench.",
+    ])
+    expect run_job(trench_job("T...", "2.001")) == refused([
+      "The crane's footprint fits on the firm ground, but nowhere that's 2.001 m clear of every trench.",
+    ])
+    expect run_job(trench_job("T..", "1.500")) == refused([
+      "The crane's footprint fits on the firm ground, but nowhere that's 1.5 m clear of every trench.",
+    ])
+    expect run_job(trench_job("T...", "2")).exit_code == 0
+  })
+}
+
+test "the footprint is blamed if it only fits over a trench" with scenarios {
+  with_tool(() => {
+    expect run_job(trench_job(".T.", "1").replace(`"length": 1`, `"length": 2`))
+      == refused(["The crane's footprint fits nowhere on the firm ground."])
+  })
+}
