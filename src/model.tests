@@ -1,10 +1,11 @@
 // Compares the planner with a slow model that's written from the spec's words. The model calls none
 // of the program's rules, and tries every way to divide the lifts.
+import ./model_report
 import ./report
 import ./chart { Chart, Row }
 import ./job { Crane, Heading, Job, Panel, Place }
 import ./planner { NoPlace, Stop }
-import ./random_jobs { Kind, hard_job, random_job }
+import ./random_jobs { Kind, hard_job, random_job, trenched_job }
 import ./site { Cell, Ground, Site }
 
 // A rectangle by its sides, in half millimetres.
@@ -231,11 +232,19 @@ pub fn refusal_for(job: Job) -> Text? {
   }
 
   if reasons.is_empty() { return none }
-  if allowed.is_empty() {
-    reasons = "The crane's footprint fits nowhere on the firm ground.\n"
+  if allowed.is_empty() { reasons = reason_for_no_place(job) }
+  "There's no plan.\n{reasons}"
+}
+
+// The ground allows no place at all.
+fn reason_for_no_place(job: Job) -> Text {
+  relaxed = Site { ..job.site, trench_clearance: 0 }
+  if not every_place(relaxed).any(place => ground_is_good(relaxed, crane_sides(job, place))) {
+    return "The crane's footprint fits nowhere on the firm ground.\n"
   }
 
-  "There's no plan.\n{reasons}"
+  clearance = model_report.metres(job.site.trench_clearance)
+  "The crane's footprint fits on the firm ground, but nowhere that's {clearance} m clear of every trench.\n"
 }
 
 // Returns the refusal, which is empty if there's a plan.
@@ -252,6 +261,18 @@ fn compare_reasons_with_model(job: Job) -> Text {
 
 test "the reasons for having no plan agree with the model" (seed: u32) {
   for kind in Kind.all { _ = compare_reasons_with_model(hard_job(seed, kind)) }
+}
+
+test "the reasons agree with the model when the trenches need a wide berth" (seed: u32) {
+  for kind in Kind.all { _ = compare_reasons_with_model(trenched_job(seed, kind)) }
+}
+
+test "the trenched jobs include both reasons for having no place, and jobs that have one" {
+  kind = each(Kind.all)
+  told = List.filled_by(200, seed => compare_reasons_with_model(trenched_job(u32(seed), kind)))
+  for words in ["fits nowhere", "clear of every trench", "No place suits"] {
+    expect told.count(reasons => reasons.contains(words)) >= 10
+  }
 }
 
 test "the hard jobs include every reason" {

@@ -11,7 +11,9 @@ pub type Obstacle =
 // Each reason is true, and no earlier one applies.
 spec fn explains(job: Job, lift: Size, obstacle: Obstacle) -> Bool {
   lift < job.panels.size and match obstacle {
-    :no_ground => every place: Place { not rules.can_stand(job, place) }
+    :no_ground => every place: Place {
+      not rules.can_stand(job, place) and not rules.fits_on_firm_ground(job, place)
+    }
     :out_of_reach => (any place: Place { rules.can_stand(job, place) })
       and every place: Place { not rules.is_in_reach(job, place, lift) }
     :panels_in_the_way => (any place: Place { rules.is_in_reach(job, place, lift) })

@@ -116,3 +116,12 @@ pub fn hard_job(seed: u32, kind: Kind) -> Job {
 
   job
 }
+
+// A hard job with at least one trench, and a clearance of up to six cells.
+pub fn trenched_job(seed: u32, kind: Kind) -> Job {
+  var job = hard_job(seed, kind), rng = random.new(seed +% 1)
+  job.site.rows[rng.below(job.site.rows.size)][rng.below(job.site.columns)] = :trench
+  half_cells = rng.below(13)
+  job.site.trench_clearance = roughly(edit rng, half_cells, job.site.cell_size / 2)
+  job
+}

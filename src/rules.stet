@@ -88,6 +88,18 @@ spec fn cell_permits(site: Site, column: Int, row: Int, crane: Area) -> Bool {
   }
 }
 
+// The crane is wholly on the plan, and only firm ground is under it. A trench may be right beside
+// it.
+pub spec fn fits_on_firm_ground(job: Job, place: Place) -> Bool {
+  opaque
+  lies_within(crane_area(job, place), plan_area(job.site)) and every row in 0..job.site.rows.size {
+    every column in 0..job.site.columns {
+      job.site.rows[row][column] == :firm
+        or not share_ground(crane_area(job, place), cell_area(job.site, column, row))
+    }
+  }
+}
+
 // The crane is wholly on the plan, only firm ground is under it, and no trench is too near.
 pub spec fn can_stand(job: Job, place: Place) -> Bool {
   opaque
