@@ -1,9 +1,11 @@
 // Works out why a lift is impossible, so that the builder knows what to change.
 import ./rules
 import ./job { Job, Place, Stand }
+import ./site { Site }
 
 pub type Obstacle =
-  | no_ground                      // The footprint fits nowhere.
+  | no_ground                      // The footprint fits nowhere on the firm ground.
+  | too_near_trenches              // It fits, but only within a trench's clearance.
   | out_of_reach                   // No stand has both ends between the near and far limits.
   | panels_in_the_way              // Each stand in reach is on a panel or the delivery point.
   | too_heavy(best_capacity: Int)  // This is the most that any free stand can carry.
@@ -14,6 +16,8 @@ spec fn explains(job: Job, lift: Size, obstacle: Obstacle) -> Bool {
     :no_ground => every place: Place {
       not rules.can_stand(job, place) and not rules.fits_on_firm_ground(job, place)
     }
+    :too_near_trenches => (any place: Place { rules.fits_on_firm_ground(job, place) })
+      and every place: Place { not rules.can_stand(job, place) }
     :out_of_reach => (any place: Place { rules.can_stand(job, place) })
       and every place: Place { not rules.is_in_reach(job, place, lift) }
     :panels_in_the_way => (any place: Place { rules.is_in_reach(job, place, lift) })
@@ -35,7 +39,9 @@ pub fn find(job: Job, stands: [Stand], lift: Size) -> Obstacle? {
   claim if result is some(obstacle) { explains(job, lift, obstacle) }
 
   if stands.any(stand => stand.can_lift(job, lift)) { return none }
-  if stands.is_empty() { return :no_ground }
+  if stands.is_empty() {
+    return if fits_somewhere(job) { :too_near_trenches } else { :no_ground }
+  }
 
   panel = job.panels[lift]
   chart = job.crane.chart
@@ -51,6 +57,20 @@ pub fn find(job: Job, stands: [Stand], lift: Size) -> Obstacle? {
   best = capacities.max() else return :panels_in_the_way
   prove any stand in stands { rules.could_lift(job, stand.place, lift, best) }
   :too_heavy(best)
+}
+
+// Returns true if the ground would allow some place with a trench clearance of 0.
+fn fits_somewhere(job: Job) -> Bool {
+  claim result == any place: Place { rules.fits_on_firm_ground(job, place) }
+
+  relaxed = Job { site: Site { ..job.site, trench_clearance: 0 }, crane: job.crane, panels: [] }
+  prove every place: Place {
+    rules.fits_on_firm_ground(job, place) == rules.can_stand(relaxed, place)
+  } by {
+    rules.fitting_is_standing_with_no_clearance(job, relaxed, place)
+  }
+
+  not relaxed.stands().is_empty()
 }
 
 // A builder redesigns a panel on the figure that's given. The lift then becomes possible if its

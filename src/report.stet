@@ -91,6 +91,11 @@ pub fn describe_no_plan(job: Job) -> Text {
     obstacle = obstacles.find(job, stands, lift) else continue
     reason: Text = match obstacle {
       :no_ground => return text + "The crane's footprint fits nowhere on the firm ground.\n"
+      :too_near_trenches => {
+        clearance = metres_text(job.site.trench_clearance)
+        return text
+          + "The crane's footprint fits on the firm ground, but nowhere that's {clearance} m clear of every trench.\n"
+      }
       :out_of_reach => "the crane can't stand anywhere that has both ends within its reach"
       :panels_in_the_way => "every place that has both ends within reach is on a placed panel, or on its own delivery point or position"
       :too_heavy(best_capacity) => "the load is {job.crane.load(panel).with_commas()} kg, and the best place can carry {best_capacity.with_commas()} kg"

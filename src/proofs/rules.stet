@@ -110,6 +110,12 @@ pub proof fn can_stand_is_exact(job: Job, place: Place) {
   }
 }
 
+pub proof fn fitting_is_standing_with_no_clearance(job: Job, relaxed: Job, place: Place) {
+  require relaxed.crane == job.crane and relaxed.site == Site { ..job.site, trench_clearance: 0 }
+
+  claim fits_on_firm_ground(job, place) == can_stand(relaxed, place)
+}
+
 pub proof fn is_free_is_exact(job: Job, place: Place, lift: Int) {
   about is_free
   claim is_free(job, place, lift) == job.is_free(place, lift)
