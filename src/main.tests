@@ -305,3 +305,58 @@ test "the footprint is blamed if it only fits over a trench" with scenarios {
       == refused(["The crane's footprint fits nowhere on the firm ground."])
   })
 }
+
+// A crane of 3 by 1 m, on a cross of firm ground whose middle takes it either way round.
+const crossroads = """
+  \{
+    "site": \{"cell_size": 1, "trench_clearance": 0, "plan": ["#.#####", ".......", "#.#####"]},
+    "crane": \{
+      "length": 3, "width": 1, "rigging": 100,
+      "loads": [
+        \{"reach": 0, "capacity": 4000}, \{"reach": 1, "capacity": 3000},
+        \{"reach": 2, "capacity": 2000}, \{"reach": 3, "capacity": 1000},
+        \{"reach": 4, "capacity": 500}
+      ]
+    },
+    "panels": [
+      \{"name": "Wall", "weight": 1900, "delivery": [2.5, 2.5], "position": [2.5, 0.5], "size": [1, 1]},
+      \{"name": "Gable", "weight": 1900, "delivery": [4.5, 2.5], "position": [2.75, 1.5], "size": [0.5, 1]}
+    ]
+  }
+  """
+
+test "a map's title says if the chosen cell works the other way round too" with scenarios {
+  with_tool(() => {
+    expect run_job(crossroads) == CommandResult {
+      stdout: """
+        2 lifts from 2 crane positions.
+
+        Position 1: lift 1, from (1.5, 1.5), lying north-south
+
+        Lift  Panel  Pick-up m  Set-down m  Load kg  Capacity kg  Used
+           1  Wall       1.415       1.415    2,000        2,000  100%
+
+        Position 2: lift 2, from (4.5, 1.5), lying east-west
+
+        Lift  Panel  Pick-up m  Set-down m  Load kg  Capacity kg  Used
+           2  Gable      1.000       1.750    2,000        2,000  100%
+
+        Workable places for position 1 (@ works lying east-west too)
+
+          0         5
+        0 # . P # # # #
+        1 . @ - - . . .
+        2 # . D # # # #
+
+        Workable places for position 2
+
+          0         5
+        0 # . P # # # #
+        1 . . P . @ . .
+        2 # . # # D # #
+
+        {model_report.key}
+        """,
+    }
+  })
+}

@@ -129,7 +129,7 @@ fn map(job: Job, stop: Stop) -> Text {
   text
 }
 
-const key = """
+pub const key = """
   Key to the maps. A place is where the middle of the crane stands.
     @  the chosen place
     +  workable either way
