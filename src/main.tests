@@ -233,12 +233,12 @@ test "the best place may be where a later panel goes, and carries just that load
           Lift  Panel  Pick-up m  Set-down m  Load kg  Capacity kg  Used
              2  Gable      3.000       2.000      500        1,000   50%
 
-          Workable places for position 1
+          Workable places for position 1 (@ works lying north-south too)
 
             0
           0 D P @ .
 
-          Workable places for position 2
+          Workable places for position 2 (@ works lying north-south too)
 
             0
           0 @ P P D

@@ -114,6 +114,14 @@ fn symbol(job: Job, stop: Stop, cell: Cell) -> Char {
   }
 }
 
+// What a map's title adds if the chosen cell works both ways round.
+fn remark(stop: Stop) -> Text {
+  if stop.workable.count(place => place.cell == stop.place.cell) < 2 { return "" }
+
+  other = if stop.place.heading == :east_west { "north-south" } else { "east-west" }
+  " (@ works lying {other} too)"
+}
+
 fn map(job: Job, stop: Stop) -> Text {
   size = job.site.cell_size
   margin = model.largest(List.filled_by(job.site.rows.size, row => metres(row * size).size))
@@ -151,7 +159,7 @@ pub fn report_for(job: Job) -> Text? {
   stops = model.stops_for(job, safe_places)
   var text = tables(job, stops)
   for index, stop in stops {
-    text.add("\nWorkable places for position {index + 1}\n\n{map(job, stop)}")
+    text.add("\nWorkable places for position {index + 1}{remark(stop)}\n\n{map(job, stop)}")
   }
 
   "{text}\n{key}"
@@ -169,7 +177,7 @@ test "the tables and maps agree with the model" (seed: u32) {
   for kind in Kind.all { _ = compare_report_with_model(random_job(seed, kind)) }
 }
 
-test "the reports include every mark, and a place that the crane has to leave" {
+test "the reports include every mark, both kinds of title and a place that the crane has to leave" {
   kind = each(Kind.all)
   bodies = List.filled_by(200, seed => {
     compare_report_with_model(random_job(u32(seed), kind)).replace(key, "")
@@ -177,5 +185,9 @@ test "the reports include every mark, and a place that the crane has to leave" {
 
   for words in [" @", " +", " |", " -", " D", " P ", " #", " T ", "100%", "has to leave"] {
     expect bodies.count(body => body.contains(words)) >= 5
+  }
+
+  for ending in ["position 1\n", "north-south too)\n"] {
+    expect bodies.count(body => body.contains(ending)) >= 5
   }
 }

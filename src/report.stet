@@ -34,10 +34,16 @@ pub fn describe_maps(job: Job, stops: [Stop]) -> Text {
 
   var text = ""
   for index, stop in stops {
-    text.add("\nWorkable places for position {index + 1}\n\n{site_map.draw(job, stop)}")
+    text.add("\n{map_title(stop, index + 1)}\n\n{site_map.draw(job, stop)}")
   }
 
   "{text}\n{site_map.key()}"
+}
+
+fn map_title(stop: Stop, number: Int) -> Text {
+  text = "Workable places for position {number}"
+  heading = site_map.hidden_heading(stop) else return text
+  "{text} (@ works lying {heading.label} too)"
 }
 
 pub fn title(job: Job, stop: Stop, number: Int) -> Text {

@@ -70,6 +70,30 @@ pub fn marks(job: Job, stop: Stop) -> List<List<Mark>> {
   grid
 }
 
+// Returns the chosen cell's other heading, if that works too. The `@` hides it, so the map's title
+// has to name it.
+pub fn hidden_heading(stop: Stop) -> Heading? {
+  Heading.all.first_where(heading => {
+    heading != stop.place.heading and stop.workable.has(Place { ..stop.place, heading })
+  })
+}
+
+// The marks, the chosen place and the title's heading offer every place that can do the stop's
+// lifts, and no other.
+pub proof fn a_map_shows_just_the_places_that_work(job: Job, stop: Stop, place: Place) {
+  require stop.is_within(job) and stop.is_safe(job) and planner.maps_exactly(job, stop)
+
+  claim planner.can_do(job, place, stop.first, stop.end)
+    == (mark_at(marks(job, stop), place.cell) is some(mark)
+      and if mark == :chosen {
+        place.heading == stop.place.heading or hidden_heading(stop) == place.heading
+      } else {
+        offers(mark, place.heading)
+      })
+
+  claim hidden_heading(stop) != stop.place.heading
+}
+
 // Marks the ground, the panels and the delivery points.
 fn background(job: Job, stop: Stop) -> List<List<Mark>> {
   proved require stop.is_within(job)
