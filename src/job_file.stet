@@ -1,6 +1,7 @@
 // Reads a job from JSON. The file is in metres and kilograms, and nothing in it is rounded or
 // given a default.
 import json { Json }
+import ./rules
 import ./chart { Chart, Kilograms, Row, max_kilograms }
 import ./geometry { Metres, Point, Rect, max_length }
 import ./job { Crane, Job, Panel }
@@ -29,13 +30,32 @@ pub data InvalidJob { message: Text }
 pub fn read(text: Str) -> Job {
   claim terminates
 
+  claim if succeeds {
+    every lift in 0..result.panels.size { rules.lands_on_the_plan(result, lift) }
+  }
+
   entry = json.decode_strict<JobEntry>(text) catch e { fail InvalidJob { message: "{e}" } }
   if entry.panels.is_empty() { fail invalid("panels", "needs at least one panel") }
-  Job {
+  job = Job {
     site: entry.site.site(),
     crane: entry.crane.crane(),
     panels: entry.panels.map(panel => panel.panel()),
   }
+
+  if first_off_the_plan(job) is some(lift) {
+    fail invalid("panels[{lift}].position", "is off the plan")
+  }
+
+  job
+}
+
+fn first_off_the_plan(job: Job) -> Int? {
+  claim every lift in 0..(result else job.panels.size) { rules.lands_on_the_plan(job, lift) }
+  claim if result is some(lift) {
+    0 <= lift < job.panels.size and not rules.lands_on_the_plan(job, lift)
+  }
+
+  job.panels.find_where(panel => not job.site.takes_in(panel.placed.centre))
 }
 
 fn invalid(path: Str, reason: Str) -> InvalidJob { InvalidJob { message: "\"{path}\": {reason}" } }

@@ -9,7 +9,7 @@ const sample = """
       "loads": [\{"reach": 3, "capacity": 9000}, \{"reach": 10.5, "capacity": 2000}]
     },
     "panels": [
-      \{"name": "Gable", "weight": 1200, "delivery": [-2, 0.001], "position": [4, 6], "size": [3, 0.2]}
+      \{"name": "Gable", "weight": 1200, "delivery": [-2, 0.001], "position": [1.4, 0.6], "size": [3, 0.2]}
     ]
   }
   """
@@ -22,7 +22,7 @@ fn complaint(before: Str, after: Str) -> Text {
 
 test "every number is read exactly, in millimetres and kilograms" {
   rows = [Row { reach: 3000, capacity: 9000 }, Row { reach: 10_500, capacity: 2000 }]
-  placed = Rect { centre: Point { x: 4000, y: 6000 }, width: 3000, depth: 200 }
+  placed = Rect { centre: Point { x: 1400, y: 600 }, width: 3000, depth: 200 }
   expect read(sample) == Job {
     site: Site {
       cell_size: 500,
@@ -73,6 +73,12 @@ test "there has to be a panel" {
   expect complaint(sample.lines()[7], "") == `"panels": needs at least one panel`
 }
 
+test "a position may be on the plan's edge or corner, and no farther out" {
+  expect complaint("1.4, 0.6", "{each("0", "0.7", "1.5")}, {each("0", "0.6", "1")}") == "accepted"
+  expect complaint("1.4, 0.6", each("-0.001, 0.6", "1.501, 0.6", "1.4, -0.001", "1.4, 1.001"))
+    == `"panels[0].position": is off the plan`
+}
+
 test "a bad number or name is refused with its path" {
   expect complaint("1200", "0") == `"panels[0].weight": must be 1 to 1000000000`
   expect complaint("0.001", "0.0001")
@@ -80,7 +86,7 @@ test "a bad number or name is refused with its path" {
   expect complaint("-2,", "-100000.001,") == `"panels[0].delivery[0]": must be within 100 km`
   expect complaint("[3, 0.2]", "[3, 0]")
     == `"panels[0].size[1]": must be above 0, and at most 100 km`
-  expect complaint("[4, 6]", "[4, 6, 2]")
+  expect complaint("[1.4, 0.6]", "[1.4, 0.6, 2]")
     == `"panels[0].position[2]": has the wrong number of items`
   expect complaint(`"rigging": 150,`, "") == `"crane.rigging": is needed`
   expect complaint("rigging", "riging")

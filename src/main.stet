@@ -7,6 +7,7 @@ import system
 import ./job_file { InvalidJob }
 import ./planner { NoPlace }
 import ./report
+import ./rules
 
 // Finds where a mobile crane can stand to lift every panel of a house, in as few positions as
 // possible. Exits with 0 for a plan, 1 if there's none, 2 for bad input and 3 for lost output.
@@ -41,7 +42,12 @@ fn run(options: Options) -> u8 {
     }
   }
 
-  // That job is read from the text of the file that was named, just as it is.
+  // No plan sets a panel's middle down off the site plan.
+  claim before planner.plan(job) {
+    every lift in 0..job.panels.size { rules.lands_on_the_plan(job, lift) }
+  }
+
+  // The job is read from the text of the file that was named, just as it is.
   claim before io.read_text(path) { path == options.job.path() }
   claim before job_file.read(source) {
     any io.read_text(_) returned text { source == text }

@@ -5,7 +5,7 @@ import ./job { Job }
 import ./job_writer
 import ./model
 import ./model_report
-import ./random_jobs { hard_job, random_job }
+import ./random_jobs { edge_job, hard_job, random_job }
 
 const bungalow: Str = embed "../examples/bungalow.json"
 const bungalow_report: Str = embed "../examples/bungalow.txt"
@@ -100,14 +100,17 @@ test "the largest numbers don't overflow" with scenarios {
       "job.json",
       """
         \{
-          "site": \{"cell_size": 50000, "trench_clearance": 25000, "plan": ["..", ".T"]},
+          "site": \{
+            "cell_size": 20000, "trench_clearance": 25000,
+            "plan": [".....", ".....", ".....", ".....", "....T"]
+          },
           "crane": \{
             "length": 0.001, "width": 0.001, "rigging": 1,
             "loads": [\{"reach": 0, "capacity": 1000000000}, \{"reach": 100000, "capacity": 1000000000}]
           },
           "panels": [\{
             "name": "Far", "weight": 999999999,
-            "delivery": [-75000, 25000], "position": [25000, -75000], "size": [100000, 100000]
+            "delivery": [-90000, 10000], "position": [70000, 90000], "size": [100000, 100000]
           }]
         }
         """,
@@ -163,11 +166,16 @@ fn refused(reasons: [Str]) -> CommandResult {
   CommandResult { exit_code: 1, stdout: "There's no plan.\n{reasons.join("\n")}\n" }
 }
 
+fn off_the_plan(index: Int) -> CommandResult {
+  CommandResult { exit_code: 2, stderr: "crane: \"panels[{index}].position\": is off the plan\n" }
+}
+
 fn result_by_model(job: Job) -> CommandResult {
   if job.panels.is_empty() {
     return CommandResult { exit_code: 2, stderr: "crane: \"panels\": needs at least one panel\n" }
   }
 
+  if model.first_stray(job) is some(index) { return off_the_plan(index) }
   if model.refusal_for(job) is some(stdout) { return CommandResult { exit_code: 1, stdout } }
   CommandResult { stdout: model_report.report_for(job) else panic("every lift is possible") }
 }
@@ -175,7 +183,7 @@ fn result_by_model(job: Job) -> CommandResult {
 test "the command agrees with the model, from the job file to the exit code" (seed: u32)
     with scenarios {
   with_tool(() => {
-    for job in [random_job(seed, :varied), hard_job(seed, :varied)] {
+    for job in [random_job(seed, :varied), hard_job(seed, :varied), edge_job(seed, :varied)] {
       expect run_job(job_writer.write(job)) == result_by_model(job)
     }
   })
@@ -261,13 +269,9 @@ test "the best place may be where a later panel goes, and carries just that load
 
 test "a lift with no free place in reach is told so, whatever it weighs" with scenarios {
   with_tool(() => {
-    job = strip_job("#.#", [
-      ("Wall", 400, 0, 1),
-      ("Gable", 400, 0, 2),
-      ("Roof", 5000, 0, 2),
-      ("Porch", 400, 0, 9),
-    ])
-    expect run_job(job) == refused([
+    panels = [("Wall", 400, 0, 1), ("Gable", 400, 0, 2), ("Roof", 5000, 0, 2), ("Porch", 400, 0, 9)]
+    expect run_job(strip_job("#.#", panels)) == off_the_plan(3)
+    expect run_job(strip_job("#.########", panels)) == refused([
       "No place suits lift 1 (Wall): every place that has both ends within reach is on a placed panel, or on its own delivery point or position.",
       "No place suits lift 2 (Gable): every place that has both ends within reach is on a placed panel, or on its own delivery point or position.",
       "No place suits lift 3 (Roof): every place that has both ends within reach is on a placed panel, or on its own delivery point or position.",
@@ -276,12 +280,25 @@ test "a lift with no free place in reach is told so, whatever it weighs" with sc
   })
 }
 
-// One row of 1 m cells, with a wall on its south edge. The crane is `strip_job`'s.
-fn trench_job(row: Str, clearance: Str) -> Text {
-  strip_job(row, [("Wall", 900, 3, 2)])
+// A strip job with a trench clearance, whose thin panels are delivered north of the plan. A panel
+// is its name, its weight and its position.
+fn trench_job(
+  row: Str,
+  clearance: Str,
+  panels: List<(Text, Int, Text)> = [("Wall", 900, "2, 1")],
+) -> Text {
+  entries = panels.map(((name, weight, position)) => {
+    """
+      \{
+        "name": "{name}", "weight": {weight},
+        "delivery": [3.5, -1], "position": [{position}], "size": [1, 0.2]
+      }
+      """
+  })
+
+  strip_job(row, [])
     .replace(`"trench_clearance": 0`, "\"trench_clearance\": {clearance}")
-    .replace(`"delivery": [3.5, 0.5]`, `"delivery": [3.5, -1]`)
-    .replace(`[2.5, 0.5], "size": [1, 1]`, `[2, 1], "size": [1, 0.2]`)
+    .replace(`"panels": []`, "\"panels\": [{entries.join(", ")}]")
 }
 
 test "the clearance is blamed if the footprint would fit without it" with scenarios {
@@ -354,6 +371,41 @@ test "a map's title says if the chosen cell works the other way round too" with 
         0 # . P # # # #
         1 . . P . @ . .
         2 # . # # D # #
+
+        {model_report.key}
+        """,
+    }
+  })
+}
+
+test "the first panel that's placed off the plan is refused" with scenarios {
+  with_tool(() => {
+    expect run_job(bungalow.replace("[21, 14]", "[41, 14]")) == off_the_plan(9)
+    expect run_job(bungalow.replace("[21, 14]", "[21, -14]")) == off_the_plan(9)
+    expect run_job(trench_job("T...", "2", [("Wall", 900, "2, 1"), ("Gable", 400, "2, -0.001")]))
+      == off_the_plan(1)
+    expect run_job(trench_job("T...", "2", [("Wall", 900, "5, 1"), ("Gable", 400, "2, -0.001")]))
+      == off_the_plan(0)
+  })
+}
+
+test "a panel may overhang a corner of the plan, and be delivered off it" with scenarios {
+  with_tool(() => {
+    job = trench_job("T....", "2", [("Wall", 900, "5, 1"), ("Gable", 400, "0, 0")])
+    expect run_job(job) == CommandResult {
+      stdout: """
+        2 lifts from 1 crane position.
+
+        Position 1: lifts 1 to 2, from (3.5, 0.5), lying east-west
+
+        Lift  Panel  Pick-up m  Set-down m  Load kg  Capacity kg  Used
+           1  Wall       1.500       1.582    1,000        2,000   50%
+           2  Gable      1.500       3.536      500          500  100%
+
+        Workable places for position 1 (@ works lying north-south too)
+
+          0
+        0 P . . @ P
 
         {model_report.key}
         """,

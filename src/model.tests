@@ -61,6 +61,15 @@ pub fn panel_sides(panel: Panel) -> Sides {
   sides(panel.placed.centre.x, panel.placed.centre.y, panel.placed.width, panel.placed.depth)
 }
 
+// Returns the first panel whose middle is beyond an edge of the plan.
+pub fn first_stray(job: Job) -> Int? {
+  size = job.site.cell_size
+  job.panels.find_where(panel => {
+    (x, y) = (panel.placed.centre.x, panel.placed.centre.y)
+    x < 0 or y < 0 or x > size * job.site.columns or y > size * job.site.rows.size
+  })
+}
+
 fn is_off_panels(job: Job, place: Place, lift: Int) -> Bool {
   crane = crane_sides(job, place)
   panel = job.panels[lift]

@@ -117,6 +117,23 @@ pub fn hard_job(seed: u32, kind: Kind) -> Job {
   job
 }
 
+// Some of its panels are moved to an edge or a corner of the plan, or just to either side of one.
+pub fn edge_job(seed: u32, kind: Kind) -> Job {
+  var job = random_job(seed, kind), rng = random.new(seed +% 1)
+  (width, depth) = (job.site.columns * job.site.cell_size, job.site.rows.size * job.site.cell_size)
+  for edit panel in job.panels {
+    if rng.below(4) == 0 { panel.placed.centre.x = near_an_end(edit rng, width) }
+    if rng.below(4) == 0 { panel.placed.centre.y = near_an_end(edit rng, depth) }
+  }
+
+  job
+}
+
+fn near_an_end(edit rng: Rng, length: Int) -> Int {
+  end = rng.below(2) * length
+  end + rng.below(3) - 1
+}
+
 // A hard job with at least one trench, and a clearance of up to six cells.
 pub fn trenched_job(seed: u32, kind: Kind) -> Job {
   var job = hard_job(seed, kind), rng = random.new(seed +% 1)

@@ -88,6 +88,11 @@ spec fn cell_permits(site: Site, column: Int, row: Int, crane: Area) -> Bool {
   }
 }
 
+// Only the panel's middle counts, and it may be on the plan's edge.
+pub spec fn lands_on_the_plan(job: Job, lift: Int) -> Bool {
+  0 <= lift < job.panels.size and plan_area(job.site).has(spot_at(job.panels[lift].placed.centre))
+}
+
 // The crane is wholly on the plan, and only firm ground is under it. A trench may be right beside
 // it.
 pub spec fn fits_on_firm_ground(job: Job, place: Place) -> Bool {

@@ -45,6 +45,11 @@ pub fn Site.square(self, cell: Cell) -> Rect {
   Rect { centre: @centre(cell), width: @cell_size, depth: @cell_size }
 }
 
+// A point on the plan's edge is on the plan.
+pub fn Site.takes_in(self, point: Point) -> Bool {
+  0 <= point.x <= @width() and 0 <= point.y <= @depth()
+}
+
 // A point on a grid line belongs to the cell that's east or south of it.
 pub fn Site.cell_at(self, point: Point) -> Cell? {
   if not (0 <= point.x < @width() and 0 <= point.y < @depth()) { return none }

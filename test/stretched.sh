@@ -15,12 +15,12 @@ expect_plan() {
       for (x = 0; x < columns; x++) printf "%s", x || y ? "#" : "."
       printf "\"\n"
     }
-    printf "]}, \"crane\": {\"length\": 0.01, \"width\": 0.01, \"rigging\": 0, \"loads\": [\n"
+    printf "]}, \"crane\": {\"length\": 0.002, \"width\": 0.002, \"rigging\": 0, \"loads\": [\n"
     printf "{\"reach\": 0, \"capacity\": 500}, {\"reach\": 5, \"capacity\": 500}"
     printf "]}, \"panels\": [\n"
     for (i = 0; i < panels; i++) {
       printf "%s{\"name\": \"P\", \"weight\": 500, ", i ? "," : ""
-      printf "\"delivery\": [-1, 0], \"position\": [-2, 0], \"size\": [1, 1]}\n"
+      printf "\"delivery\": [-1, 0], \"position\": [0, 0], \"size\": [0.002, 0.002]}\n"
     }
     print "]}"
   }' > job.json
