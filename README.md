@@ -21,6 +21,10 @@ That prints [examples/bungalow.txt](examples/bungalow.txt), which begins:
     Lift  Panel             Pick-up m  Set-down m  Load kg  Capacity kg  Used
        1  West gable            8.515       5.223    2,550        3,900   66%
 
+A map marks the chosen place with `@`. If that cell works the other way round too, its title says so:
+
+    Workable places for position 1 (@ works lying east-west too)
+
 It exits with 0 for a plan, 1 if there's none, 2 for bad input and 3 if output was lost. If
 its reader goes away, as with `| head`, it ends quietly with 141. 102 means that memory ran out.
 
@@ -38,8 +42,11 @@ is allowed, and later panels don't count. Each impossible lift gets the first re
 
    Both figures include the rigging, so take that off to get the most that the panel may weigh.
 
-If the ground allows no place at all, one line stands in for those: "The crane's footprint fits
-nowhere on the firm ground." Check the trench clearance too, since it may be the only cause.
+If the ground allows no place at all, one line stands in for those. It's the first of these if a
+trench clearance of 0 would allow a place, and the second if even that wouldn't:
+
+    The crane's footprint fits on the firm ground, but nowhere that's 15 m clear of every trench.
+    The crane's footprint fits nowhere on the firm ground.
 
 ## The job file
 
@@ -68,6 +75,10 @@ nowhere on the firm ground." Check the trench clearance too, since it may be the
 Every field is required. Lengths are in metres, with up to three decimals, and weights are in whole
 kilograms. A point is `[x, y]`, measured east and south from the plan's top left corner.
 
+The plan has to take in the house. If a panel's `position` is off the plan, the job is refused as bad
+input, and the first such panel is named. A position may be on the plan's edge or corner, and the
+rest of the panel may overhang.
+
 | Field | Meaning |
 |-|-|
 | `plan` | A row of square cells on each line: `.` is firm, `T` is a trench, and `#` is out of bounds, which suits any other forbidden ground. All that's off the plan is out of bounds. |
@@ -93,7 +104,7 @@ spot and share no code with the planner. The planner is proved to allow just wha
 can be neither too loose nor too strict. That file is the one to check against your own rules.
 
 For every job that has been read, the plan that the planner returns has these properties:
-- Every panel is lifted once, in the given order.
+- Every panel is lifted once, in the given order, and its middle is set down on the plan.
 - Both ends of every lift are between the near and far limits, by exact squared distances.
 - At both ends and every reach between, the load is within the table's row for that reach, or else
   within the rows on both sides.
@@ -108,10 +119,12 @@ For every job that has been read, the plan that the planner returns has these pr
 - Each position's list of workable places has just the places that can do all of its lifts.
 
 The marks that are worked out for a position's map have `@` on the chosen cell alone. On every other
-cell, `-`, `|` and `+` offer just the places in that list.
+cell, `-`, `|` and `+` offer just the places in that list. With the chosen heading, and the one that's
+worked out for the map's title, they offer every place that works, and no other.
 
 A reason is found for a lift just if it's impossible, and then:
-- It's true, and it's the first that applies.
+- It's true, and it's the first that applies. The footprint is only said to fit nowhere if it's on
+  firm ground at no cell's middle, in either heading, however near a trench.
 - If the best place can carry C kg, some place can do that lift with a load of C kg, and none can
   with more. So with another weight for the panel, the lift is possible just if its load is within C.
 
@@ -119,6 +132,8 @@ Of the command as a whole:
 - Given a job file, it exits with 0 only after printing the whole report on the planner's plan, and
   with 1 only after the planner gave up and the reasons were printed.
 - The job is read from the file's text, unchanged. Once it's accepted, it's planned and answered.
+- No job with a panel's position off the plan is accepted. The check for that picks the first such
+  panel, and none if they're all on the plan.
 - If printing fails, even for the help, it exits with 3, unless a closed pipe has ended it with 141.
 - No input makes it panic, and reading the job, planning and writing the report all come to an end.
   That says nothing of how long they take, and a large enough job can still run out of memory.
@@ -126,15 +141,17 @@ Of the command as a whole:
 ## What's only tested
 
 The proofs begin at the job as it was read, and stop before anything is put into words.
-- That the job file is read correctly, and that a bad one is refused with exit code 2.
+- That the job file is read correctly, that a good one is accepted, and that a bad one is refused
+  with exit code 2 and the right message.
 - The text of the report: each position's coordinates, the tables of lifts, the warning to leave a
   place, and the words and figures of each reason, with a line for every impossible lift.
-- Drawing the marks as a map, its labels and its key, and the marks for ground, panels and delivery
-  points.
+- Drawing the marks as a map, its title, labels and key, and the marks for ground, panels and
+  delivery points.
 - Which of the workable places is chosen.
 
 For these, the whole output and the exit code are compared with those of a slow model that shares
 none of the program's rules. Its random jobs have up to 9 panels, on sites of up to 14 by 7 cells
-either way round, with cells of 2 mm to 6 km. Random names are checked for control
-characters that reach the output, and damaged files for panics. The messages for bad files, and
-larger jobs, have only fixed examples.
+either way round, with cells of 2 mm to 6 km. The printed maps and titles are also read back, and
+compared with the places that work in the model. Random names are checked for control characters
+that reach the output, and damaged files for panics. Larger jobs, and the messages for bad files
+other than a position off the plan, have only fixed examples.
