@@ -6,19 +6,29 @@ None.
 ## Rules that must always hold
 1. Both ends of every lift are within the crane's reach, to the millimetre.
 2. The crane never lifts more than its table allows. Between two rows, the smaller capacity counts.
-3. The crane never stands on forbidden ground, over the edge of the plan or too near a trench.
+3. The crane never stands on forbidden ground or a road, over the edge of the plan or too near a
+   trench. It may drive on a road.
 4. The crane never stands on a panel that's already placed, or sets one down on itself.
 5. Every panel is lifted once, in the order that I gave.
 6. I never pay for more crane positions than I need, and I'm only told "no plan" if there is none.
 7. A position's map, with its title, shows every place that works, and no other.
 8. If I'm told that the best place can carry C kg, some place can do that lift with a load of C kg,
-   and none can with more.
+   and none can with more. A place that's cut off from the road doesn't count.
 9. Every reason that I'm given for having no plan is true.
 10. I never get a plan that sets a panel's middle down off the site plan.
+11. With `driving`, the crane is never shut in: each way that I'm given can be driven, both before
+    that position's first lift and after its last.
+12. I'm only told that a place is cut off if the rules for driving allow no way to it.
 
 ## Other rules that a user would notice
-- No driving route is checked. A plan may use an island of firm ground, or a yard that the walls
-  close in.
+- Without `driving`, no way is checked, even if the plan has a road. A plan may then use an island of
+  firm ground, or a yard that the walls close in.
+- `driving` may be left out, but `"driving": null` is refused, so that the check isn't lost by accident.
+- The driving length and width needn't be within the working footprint's. Both have to fit at a place.
+- Any road cell with room for the crane is a start, even one that no other road joins. So two
+  positions may have their ways from different roads.
+- A panel that's placed on a road blocks it, like any other ground.
+- The message for an unknown symbol in the plan lists `R` too, whether or not the job has a road.
 - Each panel arrives when it's needed, so the crane keeps off a delivery point only while it does
   that lift. A stack or a parked trailer has to be drawn as forbidden ground.
 - Every reach between a lift's two ends has to carry the load, even where the load table dips.
