@@ -80,7 +80,7 @@ fn SiteEntry.site(self) -> Site {
     path = "site.plan[{index}]"
     row = line.char_list().map(symbol => {
       Ground.of_symbol(symbol)
-        else fail invalid(path, "has '{symbol}', but a cell is '.', 'T' or '#'")
+        else fail invalid(path, "has '{symbol}', but a cell is '.', 'R', 'T' or '#'")
     })
 
     if row.size != columns {

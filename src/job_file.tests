@@ -56,7 +56,7 @@ test "a plan may be 100 km each way, and no more" {
 test "a mistake in the plan is refused" {
   expect complaint(`"..."`, `"...."`) == `"site.plan[1]": is 4 cells long, but the first row is 3`
   expect complaint(`"..."`, `".."`) == `"site.plan[1]": is 2 cells long, but the first row is 3`
-  expect complaint(".T#", ".t#") == `"site.plan[0]": has 't', but a cell is '.', 'T' or '#'`
+  expect complaint(".T#", ".t#") == `"site.plan[0]": has 't', but a cell is '.', 'R', 'T' or '#'`
   expect complaint(`".T#", "..."`, each("", `""`)) == `"site.plan": needs at least one cell`
   expect complaint(": 0.5", ": 0.125") == `"site.cell_size": must be an even number of millimetres`
   expect complaint(": 0.5", ": 40000") == `"site.plan": must be at most 100 km across`

@@ -5,6 +5,7 @@ import ./site { Ground }
 
 table symbol(ground: Ground) -> Str {
   :firm          => "."
+  :road          => "R"
   :trench        => "T"
   :out_of_bounds => "#"
 }

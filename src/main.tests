@@ -412,3 +412,51 @@ test "a panel may overhang a corner of the plan, and be delivered off it" with s
     }
   })
 }
+
+// A lane of firm ground that runs north from a road, with a trench beside its mouth.
+const lane = """
+  \{
+    "site": \{
+      "cell_size": 1.5, "trench_clearance": 1,
+      "plan": ["#...#", "#...#", "#...#", "T...#", "T...#", "RRRRR", "RRRRR"]
+    },
+    "crane": \{
+      "length": 2, "width": 2, "rigging": 100,
+      "loads": [
+        \{"reach": 1, "capacity": 3000}, \{"reach": 5, "capacity": 2000},
+        \{"reach": 7, "capacity": 1000}
+      ]
+    },
+    "panels": [
+      \{"name": "Gable", "weight": 1500, "delivery": [3.75, 6], "position": [3.75, 0.1], "size": [4, 0.2]}
+    ]
+  }
+  """
+
+test "a road is mapped, and no way is printed without `driving`" with scenarios {
+  with_tool(() => {
+    expect run_job(lane) == CommandResult {
+      stdout: """
+        1 lift from 1 crane position.
+
+        Position 1: lift 1, from (3.75, 3.75), lying east-west
+
+        Lift  Panel  Pick-up m  Set-down m  Load kg  Capacity kg  Used
+           1  Gable      2.250       3.650    1,600        2,000   80%
+
+        Workable places for position 1 (@ works lying north-south too)
+
+            0
+          0 # P P P #
+        1.5 # . + . #
+          3 # . @ . #
+        4.5 T . . . #
+          6 T . D . #
+        7.5 R R R R R
+          9 R R R R R
+
+        {model_report.key_with_road}
+        """,
+    }
+  })
+}

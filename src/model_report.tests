@@ -110,6 +110,7 @@ fn symbol(job: Job, stop: Stop, cell: Cell) -> Char {
   match job.site.rows[cell.row][cell.column] {
     :out_of_bounds => '#'
     :trench => 'T'
+    :road => 'R'
     :firm => '.'
   }
 }
@@ -151,6 +152,8 @@ pub const key = """
 
   """
 
+pub const key_with_road = key.replace("  .  firm", "  R  road, for driving only\n  .  firm")
+
 // Returns all that's printed for a plan, or none if there's no plan.
 pub fn report_for(job: Job) -> Text? {
   safe_places = model.safe_places_for(job)
@@ -162,7 +165,8 @@ pub fn report_for(job: Job) -> Text? {
     text.add("\nWorkable places for position {index + 1}{remark(stop)}\n\n{map(job, stop)}")
   }
 
-  "{text}\n{key}"
+  has_road = job.site.rows.any(row => row.any(ground => ground == :road))
+  "{text}\n{if has_road { key_with_road } else { key }}"
 }
 
 // Returns the report, which is empty if there's no plan.
@@ -180,10 +184,12 @@ test "the tables and maps agree with the model" (seed: u32) {
 test "the reports include every mark, both kinds of title and a place that the crane has to leave" {
   kind = each(Kind.all)
   bodies = List.filled_by(200, seed => {
-    compare_report_with_model(random_job(u32(seed), kind)).replace(key, "")
+    compare_report_with_model(random_job(u32(seed), kind))
+      .replace(key, "")
+      .replace(key_with_road, "")
   })
 
-  for words in [" @", " +", " |", " -", " D", " P ", " #", " T ", "100%", "has to leave"] {
+  for words in [" @", " +", " |", " -", " D", " P ", " #", " T ", " R ", "100%", "has to leave"] {
     expect bodies.count(body => body.contains(words)) >= 5
   }
 

@@ -56,7 +56,7 @@ fn Scale.weight(self, edit rng: Rng, least: Int, most: Int) -> Int {
 fn Scale.site(self, edit rng: Rng) -> Site {
   var grid = List.filled(@rows, List.filled(@columns, Ground.firm))
   for _ in 0..rng.below(2 + @columns * @rows / 12) {
-    grid[rng.below(@rows)][rng.below(@columns)] = Ground.all[rng.below(3)]
+    grid[rng.below(@rows)][rng.below(@columns)] = Ground.all[rng.below(Ground.all.size)]
   }
 
   trench_clearance = @length(edit rng, 0, 3)

@@ -37,7 +37,7 @@ pub fn describe_maps(job: Job, stops: [Stop]) -> Text {
     text.add("\n{map_title(stop, index + 1)}\n\n{site_map.draw(job, stop)}")
   }
 
-  "{text}\n{site_map.key()}"
+  "{text}\n{site_map.key(job.site)}"
 }
 
 fn map_title(stop: Stop, number: Int) -> Text {

@@ -83,7 +83,7 @@ spec fn cell_permits(site: Site, column: Int, row: Int, crane: Area) -> Bool {
   cell = cell_area(site, column, row)
   0 <= row < site.rows.size and 0 <= column < site.columns and match site.rows[row][column] {
     :firm => true
-    :out_of_bounds => not share_ground(crane, cell)
+    :road | :out_of_bounds => not share_ground(crane, cell)
     :trench => not share_ground(crane, cell) and are_apart_by(crane, cell, site.trench_clearance)
   }
 }

@@ -3,12 +3,18 @@ import ./geometry { Coordinate, Length, Point, Rect, max_length }
 
 pub table Ground | symbol: Char {
   firm           | '.'
+  road           | 'R'
   trench         | 'T'
   out_of_bounds  | '#'
 }
 
 pub fn Ground.of_symbol(symbol: Char) -> Ground? {
   Ground.all.first_where(ground => ground.symbol == symbol)
+}
+
+// To a crane with its outriggers out, a road is out of bounds.
+fn Ground.for_standing(self) -> Ground {
+  if self == :road { :out_of_bounds } else { self }
 }
 
 // It's even, so that the middle of a cell is a whole millimetre.
@@ -81,7 +87,7 @@ fn Site.clearance(self, ground: Ground) -> Length? {
   match ground {
     :firm => none
     :trench => @trench_clearance
-    :out_of_bounds => 0
+    :road | :out_of_bounds => 0
   }
 }
 
@@ -110,16 +116,20 @@ pub spec fn Site.bears(self, footprint: Rect) -> Bool {
 type Nearest { west: List<Size?>, east: List<Size?> }
 
 spec fn is_nearest_west(row: [Ground], ground: Ground, column: Int, found: Size?) -> Bool {
-  (if found is some(at) { at <= column < row.size and row[at] == ground })
+  (if found is some(at) { at <= column < row.size and row[at].for_standing() == ground })
     and every other in 0..row.size {
-      if other <= column and row[other] == ground { found is some(at) and other <= at }
+      if other <= column and row[other].for_standing() == ground {
+        found is some(at) and other <= at
+      }
     }
 }
 
 spec fn is_nearest_east(row: [Ground], ground: Ground, column: Int, found: Size?) -> Bool {
-  (if found is some(at) { column <= at < row.size and row[at] == ground })
+  (if found is some(at) { column <= at < row.size and row[at].for_standing() == ground })
     and every other in 0..row.size {
-      if other >= column and row[other] == ground { found is some(at) and other >= at }
+      if other >= column and row[other].for_standing() == ground {
+        found is some(at) and other >= at
+      }
     }
 }
 
@@ -138,7 +148,7 @@ fn Nearest.in_row(row: [Ground], ground: Ground) -> Nearest {
     invariant west.size == column and is_nearest_west(row, ground, column - 1, latest)
     invariant every done in 0..column { is_nearest_west(row, ground, done, west[done]) }
 
-    if here == ground { latest = column }
+    if here.for_standing() == ground { latest = column }
     west.push(latest)
   }
 
@@ -147,7 +157,7 @@ fn Nearest.in_row(row: [Ground], ground: Ground) -> Nearest {
   for column, here in reverse row {
     invariant east.size == row.size and is_nearest_east(row, ground, column, latest)
 
-    if here == ground { latest = column }
+    if here.for_standing() == ground { latest = column }
     east[column] = latest
   }
 
@@ -246,7 +256,7 @@ proof fn nearest_decide(
 
   claim every column in 0..site.columns {
     if site.nearest_allow(nearest, row, middle.column, footprint)
-        and site.rows[row][column] == ground {
+        and site.rows[row][column].for_standing() == ground {
       site.cell_allows(Cell { column, row }, footprint)
     }
   } by {
@@ -272,7 +282,7 @@ proof fn farther_cell_allows(
   require row < site.rows.size and near < site.columns and far < site.columns
 
   claim if (far <= near <= middle.column or middle.column <= near <= far)
-      and site.rows[row][near] == site.rows[row][far]
+      and site.rows[row][near].for_standing() == site.rows[row][far].for_standing()
       and site.cell_allows(Cell { column: near, row }, footprint) {
     site.cell_allows(Cell { column: far, row }, footprint)
   }

@@ -15,13 +15,18 @@ test "a footprint may touch the edge of the plan, but not cross it" {
 }
 
 test "a footprint may touch forbidden ground, but not cover any" {
-  site = site_of(["...", each("..#", "T.."), "..."])
+  site = site_of(["...", each("..#", "T..", "..R"), "..."])
   expect bears(site, 1, 1, 1000, 3000)
   expect not bears(site, 1, 1, 1001, 1000)
 }
 
 test "forbidden ground counts between the outriggers too" {
   expect not bears(site_of(["...", ".#.", "..."]), 1, 1, 3000, 3000)
+}
+
+test "a road needs no clearance, and doesn't hide what's beyond it" {
+  expect bears(site_of([".R."], 2000), 0, 0, 1000, 1000)
+  expect not bears(site_of([".RT"], 2000), 0, 0, 1000, 1000)
 }
 
 test "the clearance is kept from a trench, even beyond a boundary" {

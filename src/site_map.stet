@@ -7,6 +7,7 @@ import ./site { Cell, Ground, Site }
 // Where two marks fall on one cell, the one that's lower in this table is shown.
 pub table Mark  | symbol: Char | meaning: Str {
   firm          | '.'          | "firm ground"
+  road          | 'R'          | "road, for driving only"
   trench        | 'T'          | "trench"
   out_of_bounds | '#'          | "out of bounds"
   panel         | 'P'          | "panel in place by the last lift"
@@ -101,7 +102,7 @@ fn background(job: Job, stop: Stop) -> List<List<Mark>> {
   claim has_a_mark_for_each_cell(job.site, result)
   claim every line in result {
     every mark in line {
-      mark is :firm | :trench | :out_of_bounds | :panel | :delivery
+      mark is :firm | :road | :trench | :out_of_bounds | :panel | :delivery
     }
   }
 
@@ -119,6 +120,7 @@ fn background(job: Job, stop: Stop) -> List<List<Mark>> {
 
 table ground_mark(ground: Ground) -> Mark {
   :firm          => :firm
+  :road          => :road
   :trench        => :trench
   :out_of_bounds => :out_of_bounds
 }
@@ -159,8 +161,12 @@ fn ruler(site: Site) -> Text {
   text.trim_end()
 }
 
-pub fn key() -> Text {
+pub fn key(site: Site) -> Text {
+  has_road = site.rows.any(row => row.has(:road))
   var text = "Key to the maps. A place is where the middle of the crane stands.\n"
-  for mark in reverse Mark.all { text.add("  {mark.symbol}  {mark.meaning}\n") }
+  for mark in reverse Mark.all {
+    if mark != :road or has_road { text.add("  {mark.symbol}  {mark.meaning}\n") }
+  }
+
   text
 }

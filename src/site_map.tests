@@ -62,3 +62,10 @@ test "a cell that works either way shows that, however its places are listed" {
   stop.workable = stop.workable.reversed() + [stop.workable[0]]
   expect marks(job, stop) == [[:either_way, :chosen, :delivery]]
 }
+
+test "the key has a road if the plan does, even one that a panel hides" {
+  job = job_of(["..R"], [panel((2, 0), (2, 0))])
+  expect not draw(job, planner.plan(job)[0]).contains("R")
+  expect key(job.site).ends_with("  T  trench\n  R  road, for driving only\n  .  firm ground\n")
+  expect key(job_of(["..T"], []).site).ends_with("  T  trench\n  .  firm ground\n")
+}
