@@ -3,10 +3,20 @@ import ./chart { Chart, Kilograms, Span }
 import ./geometry { Length, Point, Rect }
 import ./site { Cell, Site, Survey }
 
+// The crane with its outriggers in. `turning_room` is the side of the square that a turn takes.
+pub data Driving { length: Length, width: Length, turning_room: Length }
+  where 0 < length <= turning_room and 0 < width <= turning_room
+
 // The length and width are those of the footprint, with the outriggers out. `rigging` is the weight
-// of the hook block and slings, which counts toward every load.
-pub data Crane { length: Length, width: Length, rigging: Kilograms, chart: Chart }
-  where length > 0 and width > 0
+// of the hook block and slings, which counts toward every load. Without `driving`, no way from the
+// road is needed.
+pub data Crane {
+  length: Length,
+  width: Length,
+  rigging: Kilograms,
+  chart: Chart,
+  driving: Driving? = none,
+} where length > 0 and width > 0
 
 // `placed` is the ground that the panel covers once it's set down. The hook is then over its
 // centre.

@@ -4,7 +4,7 @@ import json { Json }
 import ./rules
 import ./chart { Chart, Kilograms, Row, max_kilograms }
 import ./geometry { Metres, Point, Rect, max_length }
-import ./job { Crane, Job, Panel }
+import ./job { Crane, Driving, Job, Panel }
 import ./site { Ground, Site }
 
 type Offset = Metres where -100_000 <= it <= 100_000, "must be within 100 km"
@@ -14,8 +14,19 @@ type Weight = Int where 1 <= it <= max_kilograms
 
 data JobEntry is Json { site: SiteEntry, crane: CraneEntry, panels: List<PanelEntry> }
 data SiteEntry is Json { cell_size: Extent, trench_clearance: Distance, plan: List<Text> }
-data CraneEntry is Json { length: Extent, width: Extent, rigging: Kilograms, loads: List<RowEntry> }
 data RowEntry is Json { reach: Distance, capacity: Kilograms }
+data DrivingEntry is Json { length: Extent, width: Extent, turning_room: Extent }
+
+data CraneEntry {
+  length: Extent,
+  width: Extent,
+  rigging: Kilograms,
+  loads: List<RowEntry>,
+  driving: DrivingEntry?,
+}
+
+// A null is refused, since it would turn the check of the ways off without a word.
+CraneEntry is Json { null_is_none = false }
 
 data PanelEntry is Json {
   name: Text,
@@ -104,7 +115,21 @@ fn CraneEntry.crane(self) -> Crane {
   }
 
   rows = @loads.map(row => Row { reach: row.reach.units, capacity: row.capacity })
-  Crane { length: @length.units, width: @width.units, rigging: @rigging, chart: Chart { rows } }
+  Crane {
+    length: @length.units,
+    width: @width.units,
+    rigging: @rigging,
+    chart: Chart { rows },
+    driving: @driving.map(entry => entry.driving()),
+  }
+}
+
+fn DrivingEntry.driving(self) -> Driving {
+  if @turning_room < @length or @turning_room < @width {
+    fail invalid("crane.driving.turning_room", "must be at least the driving length and width")
+  }
+
+  Driving { length: @length.units, width: @width.units, turning_room: @turning_room.units }
 }
 
 fn PanelEntry.panel(self) -> Panel {

@@ -1,5 +1,5 @@
 import ./job_writer
-import ./random_jobs { Kind, random_job }
+import ./random_jobs { Kind, driven_job, random_job }
 
 const sample = """
   \{
@@ -36,7 +36,7 @@ test "every number is read exactly, in millimetres and kilograms" {
 }
 
 test "a job reads back as it was written" (seed: u32, kind: Kind) {
-  job = random_job(seed, kind)
+  job = each(random_job(seed, kind), driven_job(seed, kind))
   if job.panels.is_empty() {
     expect read(job_writer.write(job)) fails InvalidJob(_)
   } else {
@@ -103,6 +103,31 @@ test "a figure that would make a lift look safer than it is gets refused" {
     == `"crane.width": must be above 0, and at most 100 km`
   expect complaint("1200", "1200.5") == `"panels[0].weight": must be a whole number`
   expect complaint("1200", `1200, "weight": 1`) == `"panels[0].weight": appears twice`
+}
+
+fn driving_complaint(entry: Str) -> Text {
+  complaint(`"rigging": 150,`, "\"rigging\": 150, \"driving\": {entry},")
+}
+
+test "the turning room has to take the driving length and width" {
+  expect driving_complaint(`{"length": 3, "width": 3, "turning_room": 3}`) == "accepted"
+  size = each(`"length": 3, "width": 2.5`, `"length": 2.5, "width": 3`)
+  expect driving_complaint("\{{size}, \"turning_room\": 2.999}")
+    == `"crane.driving.turning_room": must be at least the driving length and width`
+}
+
+test "driving needs all three fields, each above 0" {
+  entry = `{"length": 1, "width": 1, "turning_room": 1}`
+  field = each("length", "width", "turning_room")
+  expect driving_complaint(entry.replace("{field}\": 1", "{field}\": 0"))
+    == "\"crane.driving.{field}\": must be above 0, and at most 100 km"
+
+  without = entry.replace("\"{field}\": 1, ", "").replace(", \"{field}\": 1", "")
+  expect driving_complaint(without) == "\"crane.driving.{field}\": is needed"
+}
+
+test "a null doesn't turn the check of the ways off" {
+  expect driving_complaint("null") == `"crane.driving": is null`
 }
 
 test "no field has a default" {

@@ -1,5 +1,5 @@
 // Writes a job as a job file, by README.md's description of one.
-import ./job { Job, Panel }
+import ./job { Crane, Job, Panel }
 import ./model_report { metres }
 import ./site { Ground }
 
@@ -24,6 +24,16 @@ fn panel_entry(panel: Panel) -> Text {
     """
 }
 
+fn driving_entry(crane: Crane) -> Text {
+  driving = crane.driving else return ""
+  """
+    "driving": \{
+      "length": {metres(driving.length)}, "width": {metres(driving.width)},
+      "turning_room": {metres(driving.turning_room)}
+    },
+    """
+}
+
 pub fn write(job: Job) -> Text {
   plan = job.site.rows.map(row => "\"{row.map(symbol).join("")}\"")
   loads = job.crane.chart.rows.map(
@@ -38,6 +48,7 @@ pub fn write(job: Job) -> Text {
       },
       "crane": \{
         "length": {metres(job.crane.length)}, "width": {metres(job.crane.width)},
+        {driving_entry(job.crane)}
         "rigging": {job.crane.rigging}, "loads": [{loads.join(", ")}]
       },
       "panels": [{job.panels.map(panel_entry).join(", ")}]

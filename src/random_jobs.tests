@@ -2,7 +2,7 @@
 import random { Rng }
 import ./chart { Chart, Row }
 import ./geometry { Point, Rect }
-import ./job { Crane, Job, Panel }
+import ./job { Crane, Driving, Job, Panel }
 import ./site { CellSize, Ground, Site }
 
 // A crowded job is 12 by 5 cells of 2 mm, with weights of a few kilograms, so that reaches often
@@ -142,3 +142,36 @@ pub fn trenched_job(seed: u32, kind: Kind) -> Job {
   job.site.trench_clearance = roughly(edit rng, half_cells, job.site.cell_size / 2)
   job
 }
+
+// The same job with a stretch of road, and a crane that has to drive in from it. Some of its panels
+// become thin walls, which a short crane could jump if only the middles of cells were checked.
+pub fn with_driving(take job: Job, seed: u32) -> Job {
+  var rng = random.new(seed +% 2)
+  (columns, rows, half_cell) = (job.site.columns, job.site.rows.size, job.site.cell_size / 2)
+  (column, row) = (rng.below(columns), rng.below(rows))
+  match rng.below(3) {
+    0 => for edit line in job.site.rows { line[column] = :road }
+    1 => job.site.rows[row] = List.filled(columns, Ground.road)
+    else => job.site.rows[row][column] = :road
+  }
+
+  for edit panel in job.panels {
+    if rng.below(6) == 0 {
+      panel.placed = Rect { ..panel.placed, width: 1, depth: 10 * half_cell }
+    }
+
+    if rng.below(12) == 0 {
+      panel.placed = Rect { ..panel.placed, width: 10 * half_cell, depth: 1 }
+    }
+  }
+
+  (half_lengths, half_widths) = (1 + rng.below(4), 1 + rng.below(2))
+  length = roughly(edit rng, half_lengths, half_cell)
+  width = roughly(edit rng, half_widths, half_cell)
+  spare = max(rng.below(5) - 2, 0)
+  turning_room = max(length, width) + roughly(edit rng, spare, half_cell)
+  job.crane.driving = Driving { length, width, turning_room }
+  job
+}
+
+pub fn driven_job(seed: u32, kind: Kind) -> Job { with_driving(random_job(seed, kind), seed) }
