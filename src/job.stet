@@ -159,6 +159,10 @@ fn Job.stand_at(self, survey: Survey, place: Place) -> Stand? {
   footprint = @footprint(place)
   if not survey.bears(place.cell, footprint) { return none }
 
-  first_clash = @panels.find_where(panel => footprint.overlaps(panel.placed)) else @panels.size
-  Stand { place, footprint, first_clash }
+  Stand { place, footprint, first_clash: @first_clash(footprint) }
+}
+
+// Returns the first lift whose panel lands on the rectangle, or the number of lifts if none does.
+pub fn Job.first_clash(self, rect: Rect) -> Size {
+  @panels.find_where(panel => rect.overlaps(panel.placed)) else @panels.size
 }

@@ -19,14 +19,14 @@ pub fn Sides.meets(self, other: Sides) -> Bool {
   @west < other.east and other.west < @east and @north < other.south and other.north < @south
 }
 
-fn ground_is_good(site: Site, crane: Sides) -> Bool {
+pub fn ground_is_good(site: Site, crane: Sides, allowed: [Ground] = [:firm]) -> Bool {
   size = site.cell_size
   if crane.west < 0 or crane.east > 2 * size * site.columns { return false }
   if crane.north < 0 or crane.south > 2 * size * site.rows.size { return false }
   for y, row in site.rows {
     for x, ground in row {
       cell = sides(x * size + size / 2, y * size + size / 2, size, size)
-      if ground != :firm and crane.meets(cell) { return false }
+      if not allowed.has(ground) and crane.meets(cell) { return false }
 
       across = max(0, max(cell.west - crane.east, crane.west - cell.east))
       down = max(0, max(cell.north - crane.south, crane.north - cell.south))
@@ -145,7 +145,7 @@ fn shared_places(safe_places: [List<Place>]) -> List<Place> {
 }
 
 // They're in reading order, with east-west before north-south.
-fn every_place(site: Site) -> List<Place> {
+pub fn every_place(site: Site) -> List<Place> {
   List.filled_by(2 * site.columns * site.rows.size, i => {
     Place {
       cell: Cell { column: i / 2 % site.columns, row: i / 2 / site.columns },

@@ -51,6 +51,12 @@ pub fn Site.square(self, cell: Cell) -> Rect {
   Rect { centre: @centre(cell), width: @cell_size, depth: @cell_size }
 }
 
+// The site as it is to a crane that's driving.
+pub fn Site.with_firm_roads(self) -> Site {
+  rows = @rows.map(row => row.map(ground => if ground == :road { :firm } else { ground }))
+  Site { ..self, rows }
+}
+
 // A point on the plan's edge is on the plan.
 pub fn Site.takes_in(self, point: Point) -> Bool {
   0 <= point.x <= @width() and 0 <= point.y <= @depth()

@@ -1,0 +1,49 @@
+// A slow model of driving, written from the ticket's words. It calls none of the program's rules.
+// `placed` is always the number of panels that are in place.
+import ./model { Sides, middle, sides }
+import ./job { Driving, Job, Place }
+import ./site { Cell }
+
+fn driving_of(job: Job) -> Driving { job.crane.driving else panic("the job has driving") }
+
+fn is_clear(job: Job, covered: Sides, placed: Int) -> Bool {
+  model.ground_is_good(job.site, covered, allowed: [:firm, :road])
+    and not job.panels[..placed].any(panel => covered.meets(model.panel_sides(panel)))
+}
+
+// The crane drives straight between two places with the same heading.
+fn can_drive(job: Job, from: Place, to: Place, placed: Int) -> Bool {
+  (length, width) = (driving_of(job).length, driving_of(job).width)
+  (across, down) = if from.heading == :east_west { (length, width) } else { (width, length) }
+  ((x1, y1), (x2, y2)) = (middle(job, from), middle(job, to))
+  covered = sides((x1 + x2) / 2, (y1 + y2) / 2, (x1 - x2).abs() + across, (y1 - y2).abs() + down)
+  is_clear(job, covered, placed)
+}
+
+fn can_turn(job: Job, place: Place, placed: Int) -> Bool {
+  (x, y) = middle(job, place)
+  is_clear(job, sides(x, y, driving_of(job).turning_room, driving_of(job).turning_room), placed)
+}
+
+pub fn can_start(job: Job, place: Place, placed: Int) -> Bool {
+  job.site.rows[place.cell.row][place.cell.column] == :road and can_drive(job, place, place, placed)
+}
+
+fn turned(place: Place) -> Place {
+  Place { ..place, heading: if place.heading == :east_west { :north_south } else { :east_west } }
+}
+
+// Returns the place that's some cells along the heading. It may be off the plan's east or south.
+fn along(place: Place, cells: Int) -> Place? {
+  (east, south) = if place.heading == :east_west { (cells, 0) } else { (0, cells) }
+  column = try Size.of(place.cell.column + east)
+  Place { ..place, cell: Cell { column, row: try Size.of(place.cell.row + south) } }
+}
+
+// Returns where the crane can get to by a turn, or by driving one cell.
+pub fn next_places(job: Job, from: Place, placed: Int) -> List<Place> {
+  var places = [-1, 1].filter_map(cells => along(from, cells))
+  places.retain(to => can_drive(job, from, to, placed))
+  if can_turn(job, from, placed) { places.push(turned(from)) }
+  places
+}
