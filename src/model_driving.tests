@@ -47,3 +47,18 @@ pub fn next_places(job: Job, from: Place, placed: Int) -> List<Place> {
   if can_turn(job, from, placed) { places.push(turned(from)) }
   places
 }
+
+// Returns every place where some way ends. Without `driving`, that's all of them.
+pub fn reachable(job: Job, placed: Int) -> Set<Place> {
+  if job.crane.driving is none { return Set.of(model.every_place(job.site)) }
+
+  var waiting = model.every_place(job.site).filter(place => can_start(job, place, placed))
+  var found = Set<Place>()
+  while waiting.pop() is some(place) {
+    if found.has(place) { continue }
+    found.add(place)
+    waiting.extend(next_places(job, place, placed))
+  }
+
+  found
+}
