@@ -3,7 +3,7 @@
 // A way closes with the first of its parts to close, and a place with the last of its ways. So one
 // flood from the road answers for all the lifts.
 import ./numbering
-import ./job { Job, Place }
+import ./job { Job, Place, Stand }
 import ./site { Site }
 import ./tracks { Tracks }
 
@@ -19,6 +19,11 @@ pub fn Access.new(job: Job) -> Access {
 // Returns true if no way ends here, once this lift's panel and all earlier ones are placed.
 pub fn Access.cuts_off(self, place: Place, lift: Size) -> Bool {
   @tracks is some(tracks) and @closes_at[numbering.of_place(tracks.job.site, place)] <= lift + 1
+}
+
+// The whole rule for one lift.
+pub fn Access.suits(self, job: Job, stand: Stand, lift: Size) -> Bool {
+  stand.can_lift(job, lift) and not @cuts_off(stand.place, lift)
 }
 
 // Returns true if the crane needs a way, and none can start even with no panel placed.

@@ -79,7 +79,7 @@ pub spec fn Job.is_free(self, place: Place, lift: Int) -> Bool {
     and every placed in 0..lift + 1 { not @footprint(place).overlaps(@panels[placed].placed) }
 }
 
-// The whole rule for one lift.
+// The rule for one lift, apart from getting to the place.
 pub spec fn Job.can_lift(self, place: Place, lift: Int) -> Bool {
   @is_free(place, lift) and @crane.can_carry(@panels[lift], @footprint(place).centre)
 }

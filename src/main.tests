@@ -9,6 +9,7 @@ import ./random_jobs { edge_job, hard_job, random_job }
 
 const bungalow: Str = embed "../examples/bungalow.json"
 const bungalow_report: Str = embed "../examples/bungalow.txt"
+const gates: Str = embed "../examples/gates.json"
 
 // Runs a test's commands on a machine that has the example as job.json.
 fn with_tool(scene: fn()) {
@@ -458,5 +459,83 @@ test "a road is mapped, and no way is printed without `driving`" with scenarios 
         {model_report.key_with_road}
         """,
     }
+  })
+}
+
+fn lane_with_turning_room(metres: Str) -> Text {
+  driving = "\"driving\": \{\"length\": 3, \"width\": 2.5, \"turning_room\": {metres}}"
+  lane.replace(`"rigging": 100`, "\"rigging\": 100, {driving}")
+}
+
+test "too little turning room is bad input" with scenarios {
+  with_tool(() => {
+    expect run_job(lane_with_turning_room("2.999")) == CommandResult {
+      exit_code: 2,
+      stderr: "crane: \"crane.driving.turning_room\": must be at least the driving length and width\n",
+    }
+  })
+}
+
+test "with one gate, the places that could lift the east walls are cut off" with scenarios {
+  with_tool(() => {
+    expect run_job(gates.replace(`#....####"`, `#########"`)) == refused([
+      "No place suits lift 5 (North wall, east): the load is 2,050 kg, and the best place can carry 1,300 kg. A place that's cut off from the road could do it.",
+      "No place suits lift 6 (South wall, east): the load is 1,900 kg, and the best place can carry 1,700 kg. A place that's cut off from the road could do it.",
+      "No place suits lift 7 (East gable): the load is 2,550 kg, and the best place can carry 1,300 kg. A place that's cut off from the road could do it.",
+    ])
+  })
+}
+
+const garden = """
+  \{
+    "site": \{"cell_size": 4, "trench_clearance": 0, "plan": ["R...."]},
+    "crane": \{
+      "length": 2, "width": 2, "rigging": 100,
+      "loads": [\{"reach": 1, "capacity": 3000}, \{"reach": 6, "capacity": 3000}],
+      "driving": \{"length": 2, "width": 1, "turning_room": 2}
+    },
+    "panels": [
+      \{"name": "Garden wall", "weight": 1000, "delivery": [12, -1], "position": [12, 2], "size": [0.2, 4]},
+      \{"name": "Shed wall", "weight": 1000, "delivery": [17, -1], "position": [19.9, 2], "size": [0.2, 4]}
+    ]
+  }
+  """
+
+test "a wall between two cells cuts off what's behind it, even if it can't be lifted"
+    with scenarios {
+  with_tool(() => {
+    shed = "No place suits lift 2 (Shed wall): every free place that has both ends within reach is cut off from the road."
+    expect run_job(garden) == refused([shed])
+    expect run_job(garden.replace(`"weight": 1000`, `"weight": 5000`)) == refused([
+      "No place suits lift 1 (Garden wall): the load is 5,100 kg, and the best place can carry 3,000 kg.",
+      shed,
+    ])
+  })
+}
+
+const road_by_a_trench = """
+  \{
+    "site": \{"cell_size": 2, "trench_clearance": 1, "plan": ["....", "....", "...T", "##RR"]},
+    "crane": \{
+      "length": 2, "width": 2, "rigging": 100,
+      "loads": [\{"reach": 1, "capacity": 3000}, \{"reach": 7, "capacity": 1000}],
+      "driving": \{"length": 2, "width": 2, "turning_room": 2}
+    },
+    "panels": [
+      \{"name": "Gable", "weight": 500, "delivery": [1, 5], "position": [3, 0.1], "size": [4, 0.2]}
+    ]
+  }
+  """
+
+test "the road is blamed if no way can start, unless the crane can stand nowhere" with scenarios {
+  with_tool(() => {
+    no_road = refused(["The plan has no road with room for the crane, clear of the trenches."])
+    expect run_job(road_by_a_trench) == no_road
+    expect run_job(garden.replace("R....", ".....")) == no_road
+    expect run_job(garden.replace("R....", "#####"))
+      == refused(["The crane's footprint fits nowhere on the firm ground."])
+    expect run_job(road_by_a_trench.replace(`clearance": 1`, `clearance": 9`)) == refused([
+      "The crane's footprint fits on the firm ground, but nowhere that's 9 m clear of every trench.",
+    ])
   })
 }

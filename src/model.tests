@@ -1,11 +1,12 @@
 // Compares the planner with a slow model that's written from the spec's words. The model calls none
 // of the program's rules, and tries every way to divide the lifts.
+import ./model_driving
 import ./model_report
 import ./report
 import ./chart { Chart, Row }
 import ./job { Crane, Heading, Job, Panel, Place }
 import ./planner { NoPlace, Stop }
-import ./random_jobs { Kind, hard_job, random_job, trenched_job }
+import ./random_jobs { Kind, driven_job, hard_job, random_job, trenched_job, with_driving }
 import ./site { Cell, Ground, Site }
 
 // A rectangle by its sides, in half millimetres.
@@ -118,12 +119,24 @@ fn reason_for(job: Job, allowed: [Place], lift: Int) -> Text? {
   }
 
   free = in_reach.filter(place => is_off_panels(job, place, lift))
-  best = free.filter_map(place => capacity_for(job, place, lift)).max()
-    else return "every place that has both ends within reach is on a placed panel, or on its own delivery point or position"
+  if free.is_empty() {
+    return "every place that has both ends within reach is on a placed panel, or on its own delivery point or position"
+  }
+
+  reachable = model_driving.reachable(job, lift + 1)
+  open = free.filter(place => reachable.has(place))
+  best = open.filter_map(place => capacity_for(job, place, lift)).max()
+    else return "every free place that has both ends within reach is cut off from the road"
 
   load = job.panels[lift].weight + job.crane.rigging
   if load <= best { return none }
-  "the load is {load.with_commas()} kg, and the best place can carry {best.with_commas()} kg"
+
+  told = "the load is {load.with_commas()} kg, and the best place can carry {best.with_commas()} kg"
+  if free.any(place => not reachable.has(place) and is_safe(job, place, lift)) {
+    return "{told}. A place that's cut off from the road could do it"
+  }
+
+  told
 }
 
 // Returns the fewest groups that the lifts from `first` on can be divided into.
@@ -190,7 +203,10 @@ pub fn largest(numbers: [Int]) -> Int { numbers.max() else panic("a stop has a l
 // Returns the places that can do each lift.
 pub fn safe_places_for(job: Job) -> List<List<Place>> {
   places = every_place(job.site)
-  List.filled_by(job.panels.size, lift => places.filter(place => is_safe(job, place, lift)))
+  List.filled_by(job.panels.size, lift => {
+    reachable = model_driving.reachable(job, lift + 1)
+    places.filter(place => reachable.has(place) and is_safe(job, place, lift))
+  })
 }
 
 // Each stop does as many lifts as it can. Every lift has to have a safe place.
@@ -241,7 +257,12 @@ pub fn refusal_for(job: Job) -> Text? {
   }
 
   if reasons.is_empty() { return none }
-  if allowed.is_empty() { reasons = reason_for_no_place(job) }
+  if allowed.is_empty() {
+    reasons = reason_for_no_place(job)
+  } else if model_driving.reachable(job, 0).is_empty() {
+    reasons = "The plan has no road with room for the crane, clear of the trenches.\n"
+  }
+
   "There's no plan.\n{reasons}"
 }
 
@@ -289,5 +310,34 @@ test "the hard jobs include every reason" {
   told = List.filled_by(200, seed => compare_reasons_with_model(hard_job(u32(seed), kind)))
   for words in ["fits nowhere", "can't stand anywhere", "on a placed panel", "can carry"] {
     expect told.count(reasons => reasons.contains(words)) >= 10
+  }
+}
+
+test "the planner agrees with the model when the crane has to drive in" (seed: u32) {
+  for kind in Kind.all { _ = compare_with_model(driven_job(seed, kind)) }
+}
+
+test "the driven jobs include impossible ones, and plans of one, two and three stops" {
+  kind = each(Kind.all)
+  outcomes = List.filled_by(400, seed => compare_with_model(driven_job(u32(seed), kind)))
+  for expected in [none, 1, 2, 3] { expect outcomes.count(outcome => outcome == expected) >= 5 }
+}
+
+test "the reasons agree with the model when the crane has to drive in" (seed: u32, kind: Kind) {
+  for job in [random_job(seed, kind), hard_job(seed, kind), trenched_job(seed, kind)] {
+    _ = compare_reasons_with_model(with_driving(job, seed))
+  }
+}
+
+test "the hard jobs with driving include every reason" {
+  kind = each(Kind.all)
+  told = List.filled_by(400, seed => {
+    compare_reasons_with_model(with_driving(hard_job(u32(seed), kind), u32(seed)))
+  })
+
+  old_reasons = ["fits nowhere", "can't stand anywhere", "on a placed panel", " kg.\n"]
+  for words in old_reasons { expect told.count(reasons => reasons.contains(words)) >= 5 }
+  for words in ["no road with room", "every free place", "could do it"] {
+    expect told.count(reasons => reasons.contains(words)) >= 5
   }
 }

@@ -1,14 +1,20 @@
 // Works out why a lift is impossible, so that the builder knows what to change.
 import ./rules
+import ./access { Access }
 import ./job { Job, Place, Stand }
 import ./site { Site }
 
 pub type Obstacle =
-  | no_ground                      // The footprint fits nowhere on the firm ground.
-  | too_near_trenches              // It fits, but only within a trench's clearance.
-  | out_of_reach                   // No stand has both ends between the near and far limits.
-  | panels_in_the_way              // Each stand in reach is on a panel or the delivery point.
-  | too_heavy(best_capacity: Int)  // This is the most that any free stand can carry.
+  | no_ground          // The footprint fits nowhere on the firm ground.
+  | too_near_trenches  // It fits, but only within a trench's clearance.
+  | no_road            // No way can start, even with no panel placed.
+  | out_of_reach       // No stand has both ends between the near and far limits.
+  | panels_in_the_way  // Each stand in reach is on a panel or the delivery point.
+  | cut_off            // No way leads to any free stand that's in reach.
+  | too_heavy(Shortfall)
+
+// `best_capacity` is the most that any free stand can carry, of those that aren't cut off.
+pub data Shortfall { best_capacity: Int, cut_off_place_could: Bool }
 
 // Each reason is true, and no earlier one applies.
 spec fn explains(job: Job, lift: Size, obstacle: Obstacle) -> Bool {
@@ -24,24 +30,28 @@ spec fn explains(job: Job, lift: Size, obstacle: Obstacle) -> Bool {
       and every place: Place {
         if rules.is_in_reach(job, place, lift) { not rules.is_free(job, place, lift) }
       }
-    :too_heavy(best) => best < job.panels[lift].weight + job.crane.rigging
+    :no_road | :cut_off => job.crane.driving is not none
+    :too_heavy(Shortfall { best_capacity: best, .. }) => best
+        < job.panels[lift].weight + job.crane.rigging
       and (any place: Place { rules.could_lift(job, place, lift, best) })
       and every place: Place { not rules.could_lift(job, place, lift, best + 1) }
   }
 }
 
 // Returns none if some stand can do the lift.
-pub fn find(job: Job, stands: [Stand], lift: Size) -> Obstacle? {
+pub fn find(job: Job, stands: [Stand], access: Access, lift: Size) -> Obstacle? {
   require lift < job.panels.size
   proved require job.lists_every_stand(stands)
 
   claim (result is none) == any place: Place { rules.can_lift(job, place, lift) }
   claim if result is some(obstacle) { explains(job, lift, obstacle) }
 
-  if stands.any(stand => stand.can_lift(job, lift)) { return none }
+  if stands.any(stand => access.suits(job, stand, lift)) { return none }
   if stands.is_empty() {
     return if fits_somewhere(job) { :too_near_trenches } else { :no_ground }
   }
+
+  if access.lacks_a_road() { return :no_road }
 
   panel = job.panels[lift]
   chart = job.crane.chart
@@ -50,13 +60,23 @@ pub fn find(job: Job, stands: [Stand], lift: Size) -> Obstacle? {
   }
 
   capacities = stands.filter_map(stand => {
-    if not stand.is_free(job, lift) { return none }
+    if not stand.is_free(job, lift) or access.cuts_off(stand.place, lift) { return none }
     chart.capacity(panel.span_from(stand.footprint.centre))
   })
 
-  best = capacities.max() else return :panels_in_the_way
+  best = capacities.max() else {
+    is_any_free = stands.any(stand => {
+      stand.is_free(job, lift) and chart.reaches(panel.span_from(stand.footprint.centre))
+    })
+
+    return if is_any_free { :cut_off } else { :panels_in_the_way }
+  }
+
   prove any stand in stands { rules.could_lift(job, stand.place, lift, best) }
-  :too_heavy(best)
+
+  // No stand suits the lift, so any that could do it is cut off.
+  cut_off_place_could = stands.any(stand => stand.can_lift(job, lift))
+  :too_heavy(Shortfall { best_capacity: best, cut_off_place_could })
 }
 
 // Returns true if the ground would allow some place with a trench clearance of 0.
@@ -78,15 +98,16 @@ fn fits_somewhere(job: Job) -> Bool {
 pub proof fn the_best_capacity_can_be_relied_on(
   job: Job,
   stands: [Stand],
+  access: Access,
   lift: Size,
   redesigned: Job,
 ) {
   require lift < job.panels.size and job.lists_every_stand(stands)
   require differs_only_in_weights(job, redesigned)
 
-  claim if find(job, stands, lift) is some(:too_heavy(best)) {
+  claim if find(job, stands, access, lift) is some(:too_heavy(shortfall)) {
     (any place: Place { rules.can_lift(redesigned, place, lift) })
-      == (redesigned.panels[lift].weight + job.crane.rigging <= best)
+      == (redesigned.panels[lift].weight + job.crane.rigging <= shortfall.best_capacity)
   }
 
   load = redesigned.panels[lift].weight + job.crane.rigging

@@ -1,8 +1,10 @@
 // Divides the lifting order among as few crane positions as possible.
 //
-// Whether a place suits a lift doesn't depend on where the crane stood before. So it never pays to
-// move early, and each stop simply goes on until no place can do one more lift.
+// Whether a place suits a lift doesn't depend on where the crane stood before, since it always
+// comes from the road. So it never pays to move early, and each stop simply goes on until no place
+// can do one more lift.
 import ./rules
+import ./access { Access }
 import ./job { Job, Place, Stand }
 
 // One crane position, for the lifts in first..end. `workable` has every place that can do them all.
@@ -69,12 +71,13 @@ pub fn plan(job: Job) -> List<Stop> {
   }
 
   stands = job.stands()
+  access = Access.new(job)
   var stops = List<Stop>(), first: Size = 0
   while first < job.panels.size {
     // The stops so far do every lift before `first`.
     invariant first <= job.panels.size and do_lifts(job, stops, first)
 
-    stop = longest_stop(job, stands, first) else fail NoPlace { lift: first }
+    stop = longest_stop(job, stands, access, first) else fail NoPlace { lift: first }
     first = stop.end
     stops.push(stop)
   }
@@ -115,7 +118,7 @@ proof fn stays_ahead(job: Job, stops: [Stop], rival: [Stop], i: Int) {
   prove not can_do(job, rival[i].place, stops[i].first, stops[i].end + 1)
 }
 
-fn longest_stop(job: Job, stands: [Stand], first: Size) -> Stop? {
+fn longest_stop(job: Job, stands: [Stand], access: Access, first: Size) -> Stop? {
   proved require first < job.panels.size and job.lists_every_stand(stands)
 
   claim if result is none {
@@ -130,17 +133,17 @@ fn longest_stop(job: Job, stands: [Stand], first: Size) -> Stop? {
       and is_longest(job, stop)
   }
 
-  var workable = stands.filter(stand => stand.can_lift(job, first)), end = first + 1
+  var workable = stands.filter(stand => access.suits(job, stand, first)), end = first + 1
   if workable.is_empty() { return none }
 
-  while end < job.panels.size and workable.any(stand => stand.can_lift(job, end)) {
+  while end < job.panels.size and workable.any(stand => access.suits(job, stand, end)) {
     invariant first < end <= job.panels.size and workable.size > 0
     invariant every stand in workable { stand.is_on(job) and can_do(job, stand.place, first, end) }
     invariant every stand in stands {
       if can_do(job, stand.place, first, end) { workable.has(stand) }
     }
 
-    workable.retain(stand => stand.can_lift(job, end))
+    workable.retain(stand => access.suits(job, stand, end))
     end += 1
   }
 

@@ -1,9 +1,10 @@
 // Puts a plan into words and tables.
 import printf
 import unicode
+import ./access { Access }
 import ./geometry { Metres, Point, metres_text }
 import ./job { Job }
-import ./obstacles
+import ./obstacles { Shortfall }
 import ./planner { Stop }
 import ./rules
 import ./site_map
@@ -92,9 +93,10 @@ pub fn describe_no_plan(job: Job) -> Text {
   claim terminates
 
   stands = job.stands()
+  access = Access.new(job)
   var text = "There's no plan.\n"
   for lift, panel in job.panels {
-    obstacle = obstacles.find(job, stands, lift) else continue
+    obstacle = obstacles.find(job, stands, access, lift) else continue
     reason: Text = match obstacle {
       :no_ground => return text + "The crane's footprint fits nowhere on the firm ground.\n"
       :too_near_trenches => {
@@ -102,15 +104,25 @@ pub fn describe_no_plan(job: Job) -> Text {
         return text
           + "The crane's footprint fits on the firm ground, but nowhere that's {clearance} m clear of every trench.\n"
       }
+      :no_road =>
+        return text + "The plan has no road with room for the crane, clear of the trenches.\n"
       :out_of_reach => "the crane can't stand anywhere that has both ends within its reach"
       :panels_in_the_way => "every place that has both ends within reach is on a placed panel, or on its own delivery point or position"
-      :too_heavy(best_capacity) => "the load is {job.crane.load(panel).with_commas()} kg, and the best place can carry {best_capacity.with_commas()} kg"
+      :cut_off => "every free place that has both ends within reach is cut off from the road"
+      :too_heavy(shortfall) => shortfall_text(job.crane.load(panel), shortfall)
     }
 
     text.add("No place suits {lift_name(job, lift)}: {reason}.\n")
   }
 
   text
+}
+
+fn shortfall_text(load: Int, shortfall: Shortfall) -> Text {
+  best = shortfall.best_capacity.with_commas()
+  text = "the load is {load.with_commas()} kg, and the best place can carry {best} kg"
+  if not shortfall.cut_off_place_could { return text }
+  "{text}. A place that's cut off from the road could do it"
 }
 
 fn lift_name(job: Job, lift: Int) -> Text {
