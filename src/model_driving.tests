@@ -62,3 +62,56 @@ pub fn reachable(job: Job, placed: Int) -> Set<Place> {
 
   found
 }
+
+// `order` has the row and column of the start, and then of each turn.
+pub data Route { places: List<Place>, millimetres: Int, order: List<(Int, Int)> }
+
+fn Route.end(self) -> Place { @places[@places.size - 1] }
+
+fn row_and_column(place: Place) -> (Int, Int) { (place.cell.row, place.cell.column) }
+
+// Returns the best route to each place, of those that go straight on from one of these.
+fn driven_on(job: Job, routes: [Route], placed: Int) -> Map<Place, Route> {
+  var best = Map<Place, Route>()
+  for route in routes {
+    for direction in [-1, 1] {
+      var longer = copy route
+      loop {
+        is_best = best.get(longer.end()) is not some(rival)
+          or (longer.millimetres, longer.order) < (rival.millimetres, rival.order)
+        if is_best { best[longer.end()] = longer }
+
+        next = along(longer.end(), direction) else break
+        if not can_drive(job, route.end(), next, placed) { break }
+        longer.places.push(next)
+        longer.millimetres += job.site.cell_size
+      }
+    }
+  }
+
+  best
+}
+
+// Returns the best route to each place that has one. It tries no turns, then one, and so on.
+pub fn best_routes(job: Job, placed: Int) -> Map<Place, Route> {
+  starts = model.every_place(job.site).filter(place => can_start(job, place, placed))
+  var routes = starts.map(place => {
+    Route { places: [place], millimetres: 0, order: [row_and_column(place)] }
+  })
+
+  var best = Map<Place, Route>()
+  while not routes.is_empty() {
+    arrivals = driven_on(job, routes, placed)
+    routes = []
+    for place, route in arrivals {
+      if best.has(place) { continue }
+      best[place] = route
+      if can_turn(job, place, placed) {
+        order = route.order + [row_and_column(place)]
+        routes.push(Route { ..route, places: route.places + [turned(place)], order })
+      }
+    }
+  }
+
+  best
+}

@@ -175,3 +175,17 @@ pub fn with_driving(take job: Job, seed: u32) -> Job {
 }
 
 pub fn driven_job(seed: u32, kind: Kind) -> Job { with_driving(random_job(seed, kind), seed) }
+
+// A crane of one cell, on a site with scattered posts and bits of road. Its ways wind, and often
+// tie.
+pub fn maze_job(seed: u32) -> Job {
+  var job = random_job(seed, :crowded), rng = random.new(seed +% 3)
+  var rows: List<List<Ground>> = List.filled_by(9, _ => {
+    List.filled_by(9, _ => if rng.below(4) == 0 { :out_of_bounds } else { :firm })
+  })
+
+  for _ in 0..1 + rng.below(3) { rows[rng.below(9)][rng.below(9)] = :road }
+  job.site = Site { ..job.site, columns: 9, rows }
+  job.crane.driving = Driving { length: 2, width: 2, turning_room: 2 }
+  job
+}
