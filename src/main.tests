@@ -5,11 +5,12 @@ import ./job { Job }
 import ./job_writer
 import ./model
 import ./model_report
-import ./random_jobs { edge_job, hard_job, random_job }
+import ./random_jobs { driven_job, edge_job, hard_job, random_job }
 
 const bungalow: Str = embed "../examples/bungalow.json"
 const bungalow_report: Str = embed "../examples/bungalow.txt"
 const gates: Str = embed "../examples/gates.json"
+const gates_report: Str = embed "../examples/gates.txt"
 
 // Runs a test's commands on a machine that has the example as job.json.
 fn with_tool(scene: fn()) {
@@ -187,6 +188,13 @@ test "the command agrees with the model, from the job file to the exit code" (se
     for job in [random_job(seed, :varied), hard_job(seed, :varied), edge_job(seed, :varied)] {
       expect run_job(job_writer.write(job)) == result_by_model(job)
     }
+  })
+}
+
+test "the command agrees with the model when the crane has to drive in" (seed: u32) with scenarios {
+  with_tool(() => {
+    job = driven_job(seed, :varied)
+    expect run_job(job_writer.write(job)) == result_by_model(job)
   })
 }
 
@@ -537,5 +545,169 @@ test "the road is blamed if no way can start, unless the crane can stand nowhere
     expect run_job(road_by_a_trench.replace(`clearance": 1`, `clearance": 9`)) == refused([
       "The crane's footprint fits on the firm ground, but nowhere that's 9 m clear of every trench.",
     ])
+  })
+}
+
+test "each position has its way in, through its own gate" with scenarios {
+  with_tool(() => {
+    expect run_job(gates) == CommandResult { stdout: gates_report }
+  })
+}
+
+test "a crane with no room to turn keeps the heading that it came in with" with scenarios {
+  with_tool(() => {
+    expect run_job(lane_with_turning_room("5")) == CommandResult {
+      stdout: """
+        1 lift from 1 crane position.
+
+        Position 1: lift 1, from (3.75, 3.75), lying north-south
+        Way in and out: 4.5 m from the road at (3.75, 8.25), lying north-south, with no turns.
+
+        Lift  Panel  Pick-up m  Set-down m  Load kg  Capacity kg  Used
+           1  Gable      2.250       3.650    1,600        2,000   80%
+
+        Workable places for position 1
+
+            0
+          0 # P P P #
+        1.5 # . | . #
+          3 # . @ . #
+        4.5 T . . . #
+          6 T . D . #
+        7.5 R R R R R
+          9 R R R R R
+
+        {model_report.key_with_road}
+        """,
+    }
+  })
+}
+
+// The four walls of a 12 m square house, on open ground with a road along its south side.
+fn square_house() -> Text {
+  plan = List.filled(28, "\"{".".repeat(26)}\"") + List.filled(6, "\"{"R".repeat(26)}\"")
+  """
+    \{
+      "site": \{"cell_size": 1, "trench_clearance": 0, "plan": [{plan.join(", ")}]},
+      "crane": \{
+        "length": 6.8, "width": 4.8, "rigging": 150,
+        "loads": [
+          \{"reach": 3, "capacity": 12000}, \{"reach": 5, "capacity": 8500},
+          \{"reach": 7, "capacity": 5600}, \{"reach": 9, "capacity": 3900},
+          \{"reach": 11, "capacity": 2900}, \{"reach": 13, "capacity": 2200},
+          \{"reach": 15, "capacity": 1700}, \{"reach": 17, "capacity": 1300},
+          \{"reach": 19, "capacity": 1000}
+        ],
+        "driving": \{"length": 8, "width": 2.5, "turning_room": 9}
+      },
+      "panels": [
+        \{"name": "North wall", "weight": 3000, "delivery": [13, 20], "position": [13, 6], "size": [12, 0.3]},
+        \{"name": "West wall", "weight": 3000, "delivery": [13, 20], "position": [7, 12], "size": [0.3, 12]},
+        \{"name": "East wall", "weight": 3000, "delivery": [13, 20], "position": [19, 12], "size": [0.3, 12]},
+        \{"name": "South wall", "weight": 3000, "delivery": [13, 20], "position": [13, 18], "size": [12, 0.3]}
+      ]
+    }
+    """
+}
+
+test "the crane leaves the house before the last wall shuts it in" with scenarios {
+  with_tool(() => {
+    expect run_job(square_house()) == CommandResult {
+      stdout: """
+        4 lifts from 2 crane positions.
+
+        Position 1: lifts 1 to 3, from (12.5, 12.5), lying east-west
+        Way in and out: 16 m from the road at (12.5, 28.5), lying north-south, turning at (12.5, 12.5).
+
+        Lift  Panel       Pick-up m  Set-down m  Load kg  Capacity kg  Used
+           1  North wall      7.517       6.520    3,150        3,900   81%
+           2  West wall       7.517       5.523    3,150        3,900   81%
+           3  East wall       7.517       6.520    3,150        3,900   81%
+
+        Position 2: lift 4, from (10.5, 22.5), lying north-south
+        Way in and out: 6 m from the road at (10.5, 28.5), lying north-south, with no turns.
+
+        Lift  Panel       Pick-up m  Set-down m  Load kg  Capacity kg  Used
+           4  South wall      3.536       5.148    3,150        5,600   57%
+
+        Workable places for position 1 (@ works lying north-south too)
+
+           0         5         10        15        20        25
+         0 . . . . . . . . . . . . . . . . . . . . . . . . . .
+         1 . . . . . . . . . . . . . . . . . . . . . . . . . .
+         2 . . . . . . . . . . . . . . . . . . . . . . . . . .
+         3 . . . . . . . . . . . . . . . . . . . . . . . . . .
+         4 . . . . . . . . . . . . . . . . . . . . . . . . . .
+         5 . . . . . . . P P P P P P P P P P P P . . . . . . .
+         6 . . . . . . P P P P P P P P P P P P P P . . . . . .
+         7 . . . . . . P P . . . . . . . . . . P P . . . . . .
+         8 . . . . . . P P . . . . . . . . . . P P . . . . . .
+         9 . . . . . . P P . . . . . . . . . . P P . . . . . .
+        10 . . . . . . P P . . . . . . . . . . P P . . . . . .
+        11 . . . . . . P P . . | + + + + | . . P P . . . . . .
+        12 . . . . . . P P . . | + @ + + | . . P P . . . . . .
+        13 . . . . . . P P . . | + + + + | . . P P . . . . . .
+        14 . . . . . . P P . . | + + + + | . . P P . . . . . .
+        15 . . . . . . P P . . . . . . . . . . P P . . . . . .
+        16 . . . . . . P P . . . . . . . . . . P P . . . . . .
+        17 . . . . . . P P . . . . . . . . . . P P . . . . . .
+        18 . . . . . . . . . . . . . . . . . . . . . . . . . .
+        19 . . . . . . . . . . . . . . . . . . . . . . . . . .
+        20 . . . . . . . . . . . . . D . . . . . . . . . . . .
+        21 . . . . . . . . . . . . . . . . . . . . . . . . . .
+        22 . . . . . . . . . . . . . . . . . . . . . . . . . .
+        23 . . . . . . . . . . . . . . . . . . . . . . . . . .
+        24 . . . . . . . . . . . . . . . . . . . . . . . . . .
+        25 . . . . . . . . . . . . . . . . . . . . . . . . . .
+        26 . . . . . . . . . . . . . . . . . . . . . . . . . .
+        27 . . . . . . . . . . . . . . . . . . . . . . . . . .
+        28 R R R R R R R R R R R R R R R R R R R R R R R R R R
+        29 R R R R R R R R R R R R R R R R R R R R R R R R R R
+        30 R R R R R R R R R R R R R R R R R R R R R R R R R R
+        31 R R R R R R R R R R R R R R R R R R R R R R R R R R
+        32 R R R R R R R R R R R R R R R R R R R R R R R R R R
+        33 R R R R R R R R R R R R R R R R R R R R R R R R R R
+
+        Workable places for position 2
+
+           0         5         10        15        20        25
+         0 . . . . . . . . . . . . . . . . . . . . . . . . . .
+         1 . . . . . . . . . . . . . . . . . . . . . . . . . .
+         2 . . . . . . . . . . . . . . . . . . . . . . . . . .
+         3 . . . . . . . . . . . . . . . . . . . . . . . . . .
+         4 . . . . . . . . . . . . . . . . . . . . . . . . . .
+         5 . . . . . . . P P P P P P P P P P P P . . . . . . .
+         6 . . . . . . P P P P P P P P P P P P P P . . . . . .
+         7 . . . . . . P P . . . . . . . . . . P P . . . . . .
+         8 . . . . . . P P . . . . . . . . . . P P . . . . . .
+         9 . . . . . . P P . . . . . . . . . . P P . . . . . .
+        10 . . . . . . P P . . . . . . . . . . P P . . . . . .
+        11 . . . . . . P P . . . . . . . . . . P P . . . . . .
+        12 . . . . . . P P . . . . . . . . . . P P . . . . . .
+        13 . . . . . . P P . . . . . . . . . . P P . . . . . .
+        14 . . . . . . P P . . . . . . . . . . P P . . . . . .
+        15 . . . . . . P P . . . . . . . . . . P P . . . . . .
+        16 . . . . . . P P . . . . . . . . . . P P . . . . . .
+        17 . . . . . . P P P P P P P P P P P P P P . . . . . .
+        18 . . . . . . . P P P P P P P P P P P P . . . . . . .
+        19 . . . . . . . . . . . . . . . . . . . . . . . . . .
+        20 . . . . . . . . . . . . . D . . . . . . . . . . . .
+        21 . . . . . . . . . . . . . . . . . . . . . . . . . .
+        22 . . . . . | | | | | @ . . . . | | | | | | . . . . .
+        23 . . . . . . + + + + + + + + + + + + + + . . . . . .
+        24 . . . . . . . + + + + + + + + + + + + . . . . . . .
+        25 . . . . . . . . - - - - - - - - - - . . . . . . . .
+        26 . . . . . . . . . . . . . . . . . . . . . . . . . .
+        27 . . . . . . . . . . . . . . . . . . . . . . . . . .
+        28 R R R R R R R R R R R R R R R R R R R R R R R R R R
+        29 R R R R R R R R R R R R R R R R R R R R R R R R R R
+        30 R R R R R R R R R R R R R R R R R R R R R R R R R R
+        31 R R R R R R R R R R R R R R R R R R R R R R R R R R
+        32 R R R R R R R R R R R R R R R R R R R R R R R R R R
+        33 R R R R R R R R R R R R R R R R R R R R R R R R R R
+
+        {model_report.key_with_road}
+        """,
+    }
   })
 }

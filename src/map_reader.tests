@@ -4,7 +4,7 @@ import ./model
 import ./planner
 import ./report
 import ./job { Heading, Job, Place }
-import ./random_jobs { Kind, random_job }
+import ./random_jobs { Kind, driven_job, random_job }
 import ./site { Cell }
 
 table words(heading: Heading) -> Str {
@@ -60,4 +60,8 @@ fn check_maps(job: Job) {
 
 test "a map, with its title, shows every place that works and no other" (seed: u32) {
   for kind in Kind.all { check_maps(random_job(seed, kind)) }
+}
+
+test "a map leaves out just the places that are cut off" (seed: u32) {
+  for kind in Kind.all { check_maps(driven_job(seed, kind)) }
 }

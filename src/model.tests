@@ -8,6 +8,7 @@ import ./job { Crane, Heading, Job, Panel, Place }
 import ./planner { NoPlace, Stop }
 import ./random_jobs { Kind, driven_job, hard_job, random_job, trenched_job, with_driving }
 import ./site { Cell, Ground, Site }
+import ./way { Way }
 
 // A rectangle by its sides, in half millimetres.
 pub type Sides { west: Int, east: Int, north: Int, south: Int }
@@ -216,7 +217,9 @@ pub fn stops_for(job: Job, safe_places: [List<Place>]) -> List<Stop> {
     var end = job.panels.size
     while shared_places(safe_places[first..end]).is_empty() { end -= 1 }
     workable = shared_places(safe_places[first..end])
-    stops.push(Stop { first, end, place: choose(job, workable, first, end), workable })
+    place = choose(job, workable, first, end)
+    way = model_driving.route_to(job, place, end).map(route => Way { places: route.places })
+    stops.push(Stop { first, end, place, workable, way })
     first = end
   }
 

@@ -115,3 +115,9 @@ pub fn best_routes(job: Job, placed: Int) -> Map<Place, Route> {
 
   best
 }
+
+// Returns none without `driving`.
+pub fn route_to(job: Job, place: Place, placed: Int) -> Route? {
+  if job.crane.driving is none { return none }
+  best_routes(job, placed).get(place) else panic("a chosen place has a route")
+}

@@ -1,10 +1,11 @@
 // Writes out the model's plan, and compares it with the program's report, character by character.
 // Like the model, this calls none of the program's rules or formatting.
 import ./model
+import ./model_driving
 import ./report
 import ./job { Job, Place }
 import ./planner { Stop }
-import ./random_jobs { Kind, random_job }
+import ./random_jobs { Kind, driven_job, random_job }
 import ./site { Cell }
 
 fn three_decimals(millimetres: Int) -> Text {
@@ -39,6 +40,21 @@ fn title(job: Job, stop: Stop, number: Int) -> Text {
   (x, y) = model.middle(job, stop.place)
   heading = if stop.place.heading == :east_west { "east-west" } else { "north-south" }
   "Position {number}: {lifts}, from ({metres(x)}, {metres(y)}), lying {heading}"
+}
+
+// It's empty without `driving`.
+fn way_line(job: Job, stop: Stop) -> Text {
+  route = model_driving.route_to(job, stop.place, stop.end) else return ""
+  size = job.site.cell_size
+  points = route.order.map(((row, column)) => {
+    "({metres(column * size + size / 2)}, {metres(row * size + size / 2)})"
+  })
+
+  heading = if route.places[0].heading == :east_west { "east-west" } else { "north-south" }
+  start =
+    "Way in and out: {metres(route.millimetres)} m from the road at {points[0]}, lying {heading}"
+  if points.size == 1 { return "{start}, with no turns.\n" }
+  "{start}, turning at {points[1..].join(", ")}.\n"
 }
 
 fn lift_row(job: Job, place: Place, lift: Int) -> List<Text> {
@@ -77,7 +93,7 @@ fn lift_table(job: Job, stop: Stop) -> Text {
 fn tables(job: Job, stops: [Stop]) -> Text {
   var text = "{counted(job.panels.size, "lift")} from {counted(stops.size, "crane position")}.\n"
   for index, stop in stops {
-    text.add("\n{title(job, stop, index + 1)}\n\n{lift_table(job, stop)}")
+    text.add("\n{title(job, stop, index + 1)}\n{way_line(job, stop)}\n{lift_table(job, stop)}")
     lift = model.first_landing_on(job, stop.place) else continue
     text.add("\nThe crane has to leave this place before lift {lift + 1} ")
     text.add("({job.panels[lift].name}), which lands on it.\n")
@@ -195,5 +211,17 @@ test "the reports include every mark, both kinds of title and a place that the c
 
   for ending in ["position 1\n", "north-south too)\n"] {
     expect bodies.count(body => body.contains(ending)) >= 5
+  }
+}
+
+test "the report agrees with the model when the crane has to drive in" (seed: u32) {
+  for kind in Kind.all { _ = compare_report_with_model(driven_job(seed, kind)) }
+}
+
+test "the reports include ways with no turns, one turn and several" {
+  kind = each(Kind.all)
+  reports = List.filled_by(400, seed => compare_report_with_model(driven_job(u32(seed), kind)))
+  for words in ["with no turns.", "turning at", "), ("] {
+    expect reports.count(text => text.contains(words)) >= 5
   }
 }

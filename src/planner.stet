@@ -6,9 +6,11 @@
 import ./rules
 import ./access { Access }
 import ./job { Job, Place, Stand }
+import ./way { Way }
 
 // One crane position, for the lifts in first..end. `workable` has every place that can do them all.
-pub data Stop { first: Size, end: Size, place: Place, workable: List<Place> }
+// `way` is still clear after the last of them, and is none for a crane without `driving`.
+pub data Stop { first: Size, end: Size, place: Place, workable: List<Place>, way: Way? }
 
 // No place at all can do this lift.
 pub data NoPlace { lift: Size }
@@ -157,7 +159,19 @@ fn longest_stop(job: Job, stands: [Stand], access: Access, first: Size) -> Stop?
 
   best =
     workable.find_min_by(stand => drawbacks(job, stand, first, end)) else panic("a stand is left")
-  Stop { first, end, place: workable[best].place, workable: workable.map(stand => stand.place) }
+  place = workable[best].place
+  Stop {
+    first,
+    end,
+    place,
+    workable: workable.map(stand => stand.place),
+    way: way_to(access, place, end),
+  }
+}
+
+fn way_to(access: Access, place: Place, placed: Size) -> Way? {
+  tracks = try access.tracks
+  way.find(tracks, place, placed) else panic("the place isn't cut off")
 }
 
 // Ranks the workable places. The best is off the ground where later panels go, then has the most

@@ -8,6 +8,7 @@ import ./obstacles { Shortfall }
 import ./planner { Stop }
 import ./rules
 import ./site_map
+import ./way { Way }
 
 pub fn describe_plan(job: Job, stops: [Stop]) -> Text {
   proved require planner.do_lifts(job, stops, job.panels.size)
@@ -17,7 +18,9 @@ pub fn describe_plan(job: Job, stops: [Stop]) -> Text {
   positions = stops.size.with_noun("crane position", "crane positions")
   var text = "{job.panels.size.with_noun("lift", "lifts")} from {positions}.\n"
   for index, stop in stops {
-    text.add("\n{title(job, stop, index + 1)}\n\n{lift_table(job, stop)}")
+    text.add("\n{title(job, stop, index + 1)}\n")
+    if stop.way is some(way) { text.add("{way_text(job, way)}\n") }
+    text.add("\n{lift_table(job, stop)}")
     if first_in_the_way(job, stop) is some(lift) {
       text.add(
         "\nThe crane has to leave this place before {lift_name(job, lift)}, which lands on it.\n"
@@ -56,6 +59,15 @@ pub fn title(job: Job, stop: Stop, number: Int) -> Text {
 
   centre = job.site.centre(stop.place.cell)
   "Position {number}: {lifts}, from {coordinates(centre)}, lying {stop.place.heading.label}"
+}
+
+fn way_text(job: Job, way: Way) -> Text {
+  distance = metres_text(way.cells_driven() * job.site.cell_size)
+  start = way.places[0]
+  turns = way.turns().map(cell => coordinates(job.site.centre(cell)))
+  ending: Text = if turns.is_empty() { "with no turns" } else { "turning at {turns.join(", ")}" }
+  from = coordinates(job.site.centre(start.cell))
+  "Way in and out: {distance} m from the road at {from}, lying {start.heading.label}, {ending}."
 }
 
 fn lift_table(job: Job, stop: Stop) -> Text {

@@ -23,6 +23,9 @@ examples=$(dirname "$0")/../examples
 expect_exit 0 "$PROGRAM" "$examples/bungalow.json"
 diff "$examples/bungalow.txt" out
 
+expect_exit 0 "$PROGRAM" "$examples/gates.json"
+diff "$examples/gates.txt" out
+
 sed 's/"weight": 600/"weight": 60000/' "$examples/bungalow.json" > heavy.json
 expect_exit 1 "$PROGRAM" heavy.json
 expect_text out "There's no plan."
