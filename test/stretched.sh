@@ -29,6 +29,31 @@ expect_plan() {
   grep -q '^Position 1: lift.*, from (0.005, 0.005), lying east-west$' out
 }
 
+# A lane of one cell's width winds from a road in the north-west corner to the south edge, where
+# the panel goes. The arguments are the numbers of columns and of bends, which has to be even.
+expect_way() {
+  awk -v columns="$1" -v bends="$2" 'BEGIN {
+    printf "{\"site\": {\"cell_size\": 0.01, \"trench_clearance\": 0, \"plan\": [\n"
+    for (y = 0; y <= 2 * bends; y++) {
+      printf "%s\"", y ? "," : ""
+      gap = y % 4 == 1 ? columns - 1 : 0
+      for (x = 0; x < columns; x++) printf "%s", x + y == 0 ? "R" : y % 2 == 0 || x == gap ? "." : "#"
+      printf "\"\n"
+    }
+    printf "]}, \"crane\": {\"length\": 0.002, \"width\": 0.002, \"rigging\": 0,\n"
+    printf "\"driving\": {\"length\": 0.01, \"width\": 0.01, \"turning_room\": 0.01},\n"
+    printf "\"loads\": [{\"reach\": 0, \"capacity\": 500}, {\"reach\": 0.015, \"capacity\": 500}]},\n"
+    end = sprintf("[%.3f, %.3f]", columns / 100, bends / 50 + 0.005)
+    printf "\"panels\": [{\"name\": \"P\", \"weight\": 500, \"size\": [0.002, 0.002],\n"
+    printf "\"delivery\": %s, \"position\": %s}]}\n", end, end
+  }' > job.json
+
+  "$PROGRAM" job.json > out || { echo "no way in time for the size $*"; exit 1; }
+  [ "$(grep '^Way in and out' out | tr -cd '(' | wc -c)" -eq $((1 + 2 * $2)) ]
+}
+
 expect_plan 1 500000 1
 expect_plan 1 1 200000
 expect_plan 2000000 1 1
+expect_way 500000 0
+expect_way 3 100000
