@@ -11,8 +11,7 @@ import ./tracks { Tracks }
 pub type Access { pub readonly tracks: Tracks?, closes_at: List<Size> }
 
 pub fn Access.new(job: Job) -> Access {
-  driving = job.crane.driving else return Access { tracks: none, closes_at: [] }
-  tracks = Tracks.new(job, driving)
+  tracks = Tracks.of(job) else return Access { tracks: none, closes_at: [] }
   Access { closes_at: flood(tracks), tracks }
 }
 
@@ -42,7 +41,7 @@ fn flood(tracks: Tracks) -> List<Size> {
   site = tracks.job.site
   var best: List<Size> = List.filled(numbering.place_count(site), 0), leads = Heap<Lead>()
   for number in 0..best.size {
-    place = numbering.place(site, number)
+    place = numbering.nth_place(site, number)
     offer(site, edit best, edit leads, Lead { place, closes_at: tracks.start_closes_at(place) })
   }
 

@@ -1,16 +1,8 @@
 import ./model
 import ./model_driving
-import ./job { Driving, Panel }
 import ./random_jobs { Kind, driven_job }
-import ./samples { job_of, panel }
+import ./samples { driven, job_of, panel }
 import ./site { Cell }
-
-// The crane fills one cell, and can turn in it.
-fn driven(rows: [Str], panels: [Panel]) -> Job {
-  var job = job_of(rows, panels)
-  job.crane.driving = Driving { length: 1000, width: 1000, turning_room: 1000 }
-  job
-}
 
 // Returns the columns of the first row that are cut off for the lift, lying east-west.
 fn cut_off_columns(job: Job, lift: Size) -> List<Int> {
@@ -21,18 +13,20 @@ fn cut_off_columns(job: Job, lift: Size) -> List<Int> {
 }
 
 test "a panel cuts places off from its own lift on" {
-  job = driven(["R...."], [panel((0, 0), (4, 0)), panel((0, 0), (2, 0)), panel((0, 0), (4, 0))])
+  job = driven(
+    job_of(["R...."], [panel((0, 0), (4, 0)), panel((0, 0), (2, 0)), panel((0, 0), (4, 0))])
+  )
   expect [0, 1, 2].map(lift => cut_off_columns(job, lift)) == [[4], [2, 3, 4], [2, 3, 4]]
 }
 
 test "a place isn't cut off while a longer way round is open" {
-  job = driven(["R...", ".##.", "...."], [panel((0, 0), (1, 0)), panel((0, 0), (1, 2))])
+  job = driven(job_of(["R...", ".##.", "...."], [panel((0, 0), (1, 0)), panel((0, 0), (1, 2))]))
   expect [0, 1].map(lift => cut_off_columns(job, lift)) == [[1], [1, 2, 3]]
 }
 
 test "a road that only a panel blocks is still a road" {
-  expect not Access.new(driven(["R.."], [panel((0, 0), (0, 0))])).lacks_a_road()
-  expect Access.new(driven(["..."], [])).lacks_a_road()
+  expect not Access.new(driven(job_of(["R.."], [panel((0, 0), (0, 0))]))).lacks_a_road()
+  expect Access.new(driven(job_of(["..."], []))).lacks_a_road()
 }
 
 test "without driving, nothing is cut off and no road is needed" {

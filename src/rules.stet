@@ -1,11 +1,11 @@
-// The rules for a lift, spot by spot, as a builder would check them on the ground. They only read
-// the job's fields. They must never call the program's functions, or a slip in one of those would
-// change the rule that it's judged by.
-part proofs/rules
+// The rules for a lift and for driving, spot by spot, as a builder would check them on the ground.
+// They only read the job's fields. They must never call the program's functions, or a slip in one
+// of those would change the rule that it's judged by.
+part proofs/rules, proofs/driving
 
 import ./chart { Row }
 import ./geometry { Point, Rect }
-import ./job { Job, Place }
+import ./job { Driving, Job, Place }
 import ./site { Site }
 
 // In quarter millimetres. Every edge is on a half millimetre, so any overlap has a spot inside it.
@@ -124,6 +124,96 @@ pub spec fn is_free(job: Job, place: Place, lift: Int) -> Bool {
     and every placed in 0..lift + 1 {
       not share_ground(crane_area(job, place), area_of(job.panels[placed].placed))
     }
+}
+
+// What the crane covers at a place, with its outriggers in.
+spec fn driving_area(site: Site, driving: Driving, place: Place) -> Area {
+  middle = middle_of(site, place.cell.column, place.cell.row)
+  match place.heading {
+    :east_west => area_around(middle, driving.length, driving.width)
+    :north_south => area_around(middle, driving.width, driving.length)
+  }
+}
+
+spec fn turning_area(site: Site, driving: Driving, place: Place) -> Area {
+  middle = middle_of(site, place.cell.column, place.cell.row)
+  area_around(middle, driving.turning_room, driving.turning_room)
+}
+
+// The two areas, and all that's between them.
+spec fn spanning(a: Area, b: Area) -> Area {
+  Area {
+    west: min(a.west, b.west),
+    east: max(a.east, b.east),
+    north: min(a.north, b.north),
+    south: max(a.south, b.south),
+  }
+}
+
+// The area is on the plan, only firm ground and road are under it, and no trench is too near.
+spec fn is_drivable(site: Site, area: Area) -> Bool {
+  opaque
+  lies_within(area, plan_area(site)) and every row in 0..site.rows.size {
+    every column in 0..site.columns {
+      site.rows[row][column] == :road or cell_permits(site, column, row, area)
+    }
+  }
+}
+
+// Here and below, `placed` is the number of panels that are in place.
+spec fn is_clear(job: Job, area: Area, placed: Int) -> Bool {
+  is_drivable(job.site, area) and every lift in 0..min(placed, job.panels.size) {
+    not share_ground(area, area_of(job.panels[lift].placed))
+  }
+}
+
+pub spec fn can_start(job: Job, place: Place, placed: Int) -> Bool {
+  opaque
+  job.crane.driving is some(driving)
+    and place.cell.row < job.site.rows.size
+    and place.cell.column < job.site.columns
+    and job.site.rows[place.cell.row][place.cell.column] == :road
+    and is_clear(job, driving_area(job.site, driving, place), placed)
+}
+
+pub spec fn is_a_turn(from: Place, to: Place) -> Bool {
+  from.cell == to.cell and from.heading != to.heading
+}
+
+// One cell forwards or backwards along the heading.
+pub spec fn is_a_step(from: Place, to: Place) -> Bool {
+  (east, south) = (to.cell.column - from.cell.column, to.cell.row - from.cell.row)
+  from.heading == to.heading and match from.heading {
+    :east_west => east.abs() == 1 and south == 0
+    :north_south => east == 0 and south.abs() == 1
+  }
+}
+
+pub spec fn can_move(job: Job, from: Place, to: Place, placed: Int) -> Bool {
+  opaque
+  job.crane.driving is some(driving)
+    and if is_a_turn(from, to) {
+      is_clear(job, turning_area(job.site, driving, from), placed)
+    } else {
+      swept = spanning(driving_area(job.site, driving, from), driving_area(job.site, driving, to))
+      is_a_step(from, to) and is_clear(job, swept, placed)
+    }
+}
+
+// The crane can start at the first of these places, and drive through the rest to `end`.
+pub spec fn is_way_to(job: Job, places: [Place], end: Place, placed: Int) -> Bool {
+  places.size > 0
+    and can_start(job, places[0], placed)
+    and (every i in 1..places.size { can_move(job, places[i - 1], places[i], placed) })
+    and places[places.size - 1] == end
+}
+
+// Unlike one of the program's lists, it may be of any length.
+spec data Route { places: List<Place> }
+
+pub spec fn has_way_to(job: Job, end: Place, placed: Int) -> Bool {
+  opaque
+  any route: Route { is_way_to(job, route.places, end, placed) }
 }
 
 // In square millimetres. The division is exact, since a cell's middle is a whole millimetre.

@@ -1,7 +1,7 @@
 // Small jobs for tests, on a grid of 1 m cells.
 import ./chart { Chart, Kilograms, Row }
 import ./geometry { Length, Point, Rect }
-import ./job { Crane, Job, Panel }
+import ./job { Crane, Driving, Job, Panel }
 import ./site { Ground, Site }
 
 pub fn site_of(rows: [Str], trench_clearance: Length = 0) -> Site {
@@ -36,4 +36,13 @@ pub fn job_of(rows: [Str], panels: [Panel]) -> Job {
   }
 
   Job { site: site_of(rows), crane: Crane { length: 1000, width: 1000, rigging: 0, chart }, panels }
+}
+
+// By default the crane fills one cell as it drives, and can turn in it.
+pub fn driven(
+  take job: Job,
+  driving: Driving = Driving { length: 1000, width: 1000, turning_room: 1000 },
+) -> Job {
+  job.crane.driving = driving
+  job
 }

@@ -51,8 +51,23 @@ pub fn Site.square(self, cell: Cell) -> Rect {
   Rect { centre: @centre(cell), width: @cell_size, depth: @cell_size }
 }
 
+pub spec fn Site.is_with_firm_roads(self, site: Site) -> Bool {
+  @cell_size == site.cell_size
+    and @columns == site.columns
+    and @rows.size == site.rows.size
+    and @trench_clearance == site.trench_clearance
+    and every row in 0..@rows.size {
+      every column in 0..@columns {
+        @rows[row][column]
+          == if site.rows[row][column] == :road { :firm } else { site.rows[row][column] }
+      }
+    }
+}
+
 // The site as it is to a crane that's driving.
 pub fn Site.with_firm_roads(self) -> Site {
+  claim result.is_with_firm_roads(self)
+
   rows = @rows.map(row => row.map(ground => if ground == :road { :firm } else { ground }))
   Site { ..self, rows }
 }

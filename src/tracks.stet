@@ -3,13 +3,30 @@
 // Panels are never taken away, so one number says when a start or a move is clear. It *closes at*
 // some count of placed panels, and is clear while there are fewer. One that the ground doesn't
 // allow closes at 0, and one that no panel lands on closes at one more than there are panels.
+part proofs/tracks
+
 import ./numbering
-import ./geometry { Point, Rect }
+import ./rules
+import ./geometry { Rect }
 import ./job { Driving, Heading, Job, Place }
 import ./site { Cell, Site, Survey }
 
 // A turn, or a step of one cell along the crane's heading.
 pub data Move { to: Place, closes_at: Size }
+
+pub spec fn start_closes(job: Job, place: Place, closes_at: Int) -> Bool {
+  opaque
+  closes_at <= job.panels.size + 1 and every placed in 0..job.panels.size + 1 {
+    (placed < closes_at) == rules.can_start(job, place, placed)
+  }
+}
+
+pub spec fn move_closes(job: Job, from: Place, to: Place, closes_at: Int) -> Bool {
+  opaque
+  every placed in 0..job.panels.size + 1 {
+    (placed < closes_at) == rules.can_move(job, from, to, placed)
+  }
+}
 
 pub type Tracks {
   pub readonly job: Job,
@@ -17,53 +34,176 @@ pub type Tracks {
   steps: List<Size>,   // By the place at the step's west or north end.
   turns: List<Size>,   // By cell.
 }
+  claim lists_the_starts(@job, @starts)
+  claim lists_the_steps(@job, @steps)
+  claim lists_the_turns(@job, @turns)
 
-pub fn Tracks.new(job: Job, driving: Driving) -> Tracks {
-  site = job.site
-  survey = Survey.new(site.with_firm_roads())
-  fits = List.filled_by(numbering.place_count(site), number => {
-    place = numbering.place(site, number)
-    survey.bears(place.cell, body(site, driving, place))
+// Returns none for a crane without `driving`.
+pub fn Tracks.of(job: Job) -> Tracks? {
+  claim (result is none) == (job.crane.driving is none)
+  claim if result is some(tracks) { tracks.job == job }
+
+  driving = try job.crane.driving
+  survey = Survey.new(job.site.with_firm_roads())
+  room = room_by_place(job.site, survey, driving)
+  Tracks {
+    job,
+    starts: starts_by_place(job, driving, room),
+    steps: steps_by_place(job, driving, room),
+    turns: turns_by_cell(job, survey, driving),
+  }
+}
+
+fn room_by_place(site: Site, survey: Survey, driving: Driving) -> List<Bool> {
+  proved require survey.site.is_with_firm_roads(site)
+
+  claim lists_the_room(site, driving, result)
+
+  List.filled_by(numbering.place_count(site), number => {
+    has_room(site, survey, driving, numbering.nth_place(site, number))
   })
+}
 
-  starts = List.filled_by(fits.size, number => {
-    place = numbering.place(site, number)
-    if not fits[number] or site.rows[place.cell.row][place.cell.column] != :road { return 0 }
-    closed_by_panels(job, body(site, driving, place))
-  })
+fn has_room(site: Site, survey: Survey, driving: Driving, place: Place) -> Bool {
+  proved require survey.site.is_with_firm_roads(site) and site.has(place.cell)
 
-  // The ground allows a step if it allows both ends, but a thin panel can lie between them.
-  steps = List.filled_by(fits.size, number => {
-    place = numbering.place(site, number)
-    next = ahead(site, place) else return 0
-    if not (fits[number] and fits[numbering.of_place(site, next)]) { return 0 }
-    closed_by_panels(job, sweep(site, driving, place))
-  })
+  claim result == rules.has_room(site, driving, place)
 
-  turns = List.filled_by(numbering.cell_count(site), number => {
-    cell = numbering.cell(site, number)
-    square = turning_square(site, driving, cell)
-    if survey.bears(cell, square) { closed_by_panels(job, square) } else { 0 }
-  })
+  proof rules.has_room_is_exact(site, survey.site, driving, place)
+  survey.bears(place.cell, body(site, driving, place))
+}
 
-  Tracks { job, starts, steps, turns }
+fn starts_by_place(job: Job, driving: Driving, room: [Bool]) -> List<Size> {
+  proved require job.crane.driving == driving and lists_the_room(job.site, driving, room)
+
+  claim lists_the_starts(job, result)
+
+  List.filled_by(
+    numbering.place_count(job.site),
+    number => start(job, driving, room, numbering.nth_place(job.site, number)),
+  )
+}
+
+fn start(job: Job, driving: Driving, room: [Bool], place: Place) -> Size {
+  proved require job.crane.driving == driving and lists_the_room(job.site, driving, room)
+  proved require job.site.has(place.cell)
+
+  claim start_closes(job, place, result) by {
+    prove every placed in 0..job.panels.size + 1 {
+      (placed < result) == rules.can_start(job, place, placed)
+    } by {
+      rules.start_is_exact(job, driving, place, placed)
+    }
+  }
+
+  is_road = job.site.rows[place.cell.row][place.cell.column] == :road
+  if not (is_road and room[numbering.of_place(job.site, place)]) { return 0 }
+  closed_by_panels(job, body(job.site, driving, place))
+}
+
+fn steps_by_place(job: Job, driving: Driving, room: [Bool]) -> List<Size> {
+  proved require job.crane.driving == driving and lists_the_room(job.site, driving, room)
+
+  claim lists_the_steps(job, result)
+
+  List.filled_by(
+    numbering.place_count(job.site),
+    number => step(job, driving, room, numbering.nth_place(job.site, number)),
+  )
+}
+
+// The ground allows a step if it allows both ends, but a thin panel can lie between them.
+fn step(job: Job, driving: Driving, room: [Bool], from: Place) -> Size {
+  proved require job.crane.driving == driving and lists_the_room(job.site, driving, room)
+  proved require job.site.has(from.cell)
+
+  claim step_closes(job, from, result)
+
+  to = ahead(job.site, from) else return 0
+  if not (room[numbering.of_place(job.site, from)] and room[numbering.of_place(job.site, to)]) {
+    prove every placed in 0..job.panels.size + 1 { not rules.can_move(job, from, to, placed) } by {
+      rules.step_needs_room(job, driving, from, to, placed)
+    }
+
+    return 0
+  }
+
+  proof rules.step_is_on_the_plan(job.site, driving, from, to)
+  closes_at = closed_by_panels(job, sweep(job.site, driving, from))
+  prove every placed in 0..job.panels.size + 1 {
+    (placed < closes_at) == rules.can_move(job, from, to, placed)
+  } by {
+    rules.step_is_exact(job, driving, from, to, placed)
+  }
+
+  closes_at
+}
+
+fn turns_by_cell(job: Job, survey: Survey, driving: Driving) -> List<Size> {
+  proved require job.crane.driving == driving and survey.site.is_with_firm_roads(job.site)
+
+  claim lists_the_turns(job, result)
+
+  List.filled_by(
+    numbering.cell_count(job.site),
+    number => turn(job, survey, driving, numbering.nth_cell(job.site, number)),
+  )
+}
+
+fn turn(job: Job, survey: Survey, driving: Driving, cell: Cell) -> Size {
+  proved require job.crane.driving == driving and survey.site.is_with_firm_roads(job.site)
+  proved require job.site.has(cell)
+
+  claim turn_closes(job, cell, result) by {
+    (from, to) = (Place { cell, heading: :east_west }, Place { cell, heading: :north_south })
+    prove every placed in 0..job.panels.size + 1 {
+      (placed < result) == rules.can_move(job, from, to, placed)
+    } by {
+      rules.turn_is_exact(job, survey.site, driving, from, to, placed)
+    }
+  }
+
+  square = turning_square(job.site, driving, cell)
+  if survey.bears(cell, square) { closed_by_panels(job, square) } else { 0 }
 }
 
 pub fn Tracks.start_closes_at(self, place: Place) -> Size {
+  require @job.site.has(place.cell)
+
+  claim start_closes(@job, place, result)
+
   @starts[numbering.of_place(@job.site, place)]
 }
 
+// These are all the moves that the rules allow from a place, and each has the right closing.
+pub spec fn are_the_moves(job: Job, from: Place, moves: [Move]) -> Bool {
+  (every move in moves {
+    job.site.has(move.to.cell) and move_closes(job, from, move.to, move.closes_at)
+  })
+    and every to: Place {
+      if job.site.has(to.cell) and (rules.is_a_turn(from, to) or rules.is_a_step(from, to)) {
+        any move in moves { move.to == to }
+      }
+    }
+}
+
 pub fn Tracks.moves(self, from: Place) -> List<Move> {
+  require @job.site.has(from.cell)
+
+  claim are_the_moves(@job, from, result)
+
   site = @job.site
   turned = Place { ..from, heading: other_heading(from.heading) }
   var moves: List<Move> = [
     Move { to: turned, closes_at: @turns[numbering.of_cell(site, from.cell)] },
   ]
+  proof closing_is_reversible(@job, turned, from, moves[0].closes_at)
   if ahead(site, from) is some(to) {
     moves.push(Move { to, closes_at: @steps[numbering.of_place(site, from)] })
   }
 
   if behind(from) is some(to) {
+    proof closing_is_reversible(@job, to, from, @steps[numbering.of_place(site, to)])
     moves.push(Move { to, closes_at: @steps[numbering.of_place(site, to)] })
   }
 
@@ -94,7 +234,7 @@ fn behind(place: Place) -> Place? {
   Place { ..place, cell }
 }
 
-fn body(site: Site, driving: Driving, place: Place) -> Rect {
+pub fn body(site: Site, driving: Driving, place: Place) -> Rect {
   centre = site.centre(place.cell)
   match place.heading {
     :east_west => Rect { centre, width: driving.length, depth: driving.width }
@@ -103,7 +243,7 @@ fn body(site: Site, driving: Driving, place: Place) -> Rect {
 }
 
 // All that the crane covers in a step to the place ahead.
-fn sweep(site: Site, driving: Driving, place: Place) -> Rect {
+pub fn sweep(site: Site, driving: Driving, place: Place) -> Rect {
   var rect = body(site, driving, place)
   match place.heading {
     :east_west => {
@@ -119,8 +259,15 @@ fn sweep(site: Site, driving: Driving, place: Place) -> Rect {
   rect
 }
 
-fn turning_square(site: Site, driving: Driving, cell: Cell) -> Rect {
+pub fn turning_square(site: Site, driving: Driving, cell: Cell) -> Rect {
   Rect { centre: site.centre(cell), width: driving.turning_room, depth: driving.turning_room }
 }
 
-fn closed_by_panels(job: Job, rect: Rect) -> Size { job.first_clash(rect) + 1 }
+fn closed_by_panels(job: Job, rect: Rect) -> Size {
+  claim result <= job.panels.size + 1
+  claim every placed in 0..job.panels.size + 1 {
+    (placed < result) == rules.misses_panels(job, rect, placed)
+  }
+
+  job.first_clash(rect) + 1
+}

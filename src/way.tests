@@ -1,12 +1,12 @@
 import ./model
 import ./model_driving
-import ./job { Driving, Heading, Job }
+import ./job { Heading, Job }
 import ./random_jobs { Kind, driven_job, maze_job }
-import ./samples { job_of }
+import ./samples { driven, job_of }
 
 // Returns the columns and rows of the start and the turns, for a crane that fills one cell.
 fn corners(rows: [Str], column: Size, row: Size, heading: Heading) -> List<(Int, Int)> {
-  tracks = Tracks.new(job_of(rows, []), Driving { length: 1000, width: 1000, turning_room: 1000 })
+  tracks = Tracks.of(driven(job_of(rows, []))) else panic("the job has driving")
   way = find(tracks, Place { cell: Cell { column, row }, heading }, 0) else return []
   ([way.places[0].cell] + way.turns()).map(cell => (Int(cell.column), Int(cell.row)))
 }
@@ -28,7 +28,7 @@ test "a place behind a boundary has no way" { expect corners(["R#."], 2, 0, :eas
 
 // Returns the most turns in any way.
 fn compare_ways_with_model(job: Job, placed: Size) -> Int {
-  tracks = Tracks.new(job, job.crane.driving else panic("the job has driving"))
+  tracks = Tracks.of(job) else panic("the job has driving")
   routes = model_driving.best_routes(job, placed)
   for place in model.every_place(job.site) {
     expect find(tracks, place, placed)?.places == routes.get(place)?.places

@@ -1,0 +1,240 @@
+// Proves that the rectangles which the program tests allow just what the rules for driving do.
+part of rules
+
+import ../tracks
+
+proof fn drivable_is_exact(site: Site, paved: Site, rect: Rect) {
+  require paved.is_with_firm_roads(site) and rect.width > 0 and rect.depth > 0
+
+  claim is_drivable(site, area_of(rect)) == paved.bears(rect)
+
+  corners_decide(area_of(rect), plan_area(site))
+  prove every row in 0..site.rows.size {
+    every column in 0..site.columns {
+      paved.cell_allows(Cell { column, row }, rect)
+        == (site.rows[row][column] == :road or cell_permits(site, column, row, area_of(rect)))
+    }
+  } by {
+    cell_allows_is_exact(paved, Cell { column, row }, rect)
+  }
+}
+
+pub spec fn misses_panels(job: Job, rect: Rect, placed: Int) -> Bool {
+  every lift in 0..min(placed, job.panels.size) { not rect.overlaps(job.panels[lift].placed) }
+}
+
+proof fn clear_is_exact(job: Job, rect: Rect, placed: Int) {
+  require rect.width > 0 and rect.depth > 0
+
+  claim is_clear(job, area_of(rect), placed)
+    == (is_drivable(job.site, area_of(rect)) and misses_panels(job, rect, placed))
+
+  prove every panel in job.panels {
+    rect.overlaps(panel.placed) == share_ground(area_of(rect), area_of(panel.placed))
+  } by {
+    overlaps_is_exact(rect, panel.placed)
+  }
+}
+
+// The ground would let the crane be here, with its outriggers in.
+pub spec fn has_room(site: Site, driving: Driving, place: Place) -> Bool {
+  opaque
+  is_drivable(site, driving_area(site, driving, place))
+}
+
+pub proof fn has_room_is_exact(site: Site, paved: Site, driving: Driving, place: Place) {
+  require paved.is_with_firm_roads(site) and site.has(place.cell)
+
+  claim has_room(site, driving, place) == paved.bears(tracks.body(site, driving, place))
+
+  prove driving_area(site, driving, place) == area_of(tracks.body(site, driving, place))
+
+  drivable_is_exact(site, paved, tracks.body(site, driving, place))
+}
+
+pub proof fn start_is_exact(job: Job, driving: Driving, place: Place, placed: Int) {
+  require job.crane.driving == driving and job.site.has(place.cell)
+
+  claim can_start(job, place, placed)
+    == (job.site.rows[place.cell.row][place.cell.column] == :road
+      and has_room(job.site, driving, place)
+      and misses_panels(job, tracks.body(job.site, driving, place), placed))
+
+  prove driving_area(job.site, driving, place) == area_of(tracks.body(job.site, driving, place))
+
+  clear_is_exact(job, tracks.body(job.site, driving, place), placed)
+}
+
+pub proof fn turn_is_exact(
+  job: Job,
+  paved: Site,
+  driving: Driving,
+  from: Place,
+  to: Place,
+  placed: Int,
+) {
+  require job.crane.driving == driving and paved.is_with_firm_roads(job.site)
+  require job.site.has(from.cell) and is_a_turn(from, to)
+
+  claim can_move(job, from, to, placed)
+    == (paved.bears(tracks.turning_square(job.site, driving, from.cell))
+      and misses_panels(job, tracks.turning_square(job.site, driving, from.cell), placed))
+
+  square = tracks.turning_square(job.site, driving, from.cell)
+  prove turning_area(job.site, driving, from) == area_of(square)
+  drivable_is_exact(job.site, paved, square)
+  clear_is_exact(job, square, placed)
+}
+
+spec fn has_ground(area: Area) -> Bool { area.west < area.east and area.north < area.south }
+
+proof fn edges_decide(a: Area, b: Area) {
+  require has_ground(a) and has_ground(b)
+  require a.west + 1 < a.east
+    and a.north + 1 < a.south
+    and b.west + 1 < b.east
+    and b.north + 1 < b.south
+
+  claim share_ground(a, b)
+    == (a.west + 1 < b.east
+      and b.west + 1 < a.east
+      and a.north + 1 < b.south
+      and b.north + 1 < a.south)
+
+  spot = Spot { x: max(a.west, b.west) + 1, y: max(a.north, b.north) + 1 }
+  prove if a.west + 1 < b.east
+      and b.west + 1 < a.east
+      and a.north + 1 < b.south
+      and b.north + 1 < a.south {
+    a.has_inside(spot) and b.has_inside(spot)
+  }
+}
+
+// `to` is the next place to the east or south.
+pub spec fn is_ahead(from: Place, to: Place) -> Bool {
+  is_a_step(from, to) and from.cell.column <= to.cell.column and from.cell.row <= to.cell.row
+}
+
+// A cell is as near to one end of a step as it is to any part of it.
+proof fn nearer_end_decides(
+  site: Site,
+  driving: Driving,
+  from: Place,
+  to: Place,
+  column: Int,
+  row: Int,
+) {
+  require is_ahead(from, to)
+
+  spec a = driving_area(site, driving, from)
+  spec b = driving_area(site, driving, to)
+  claim cell_permits(site, column, row, spanning(a, b))
+    == (cell_permits(site, column, row, a) and cell_permits(site, column, row, b))
+
+  cell = cell_area(site, column, row)
+  swept = spanning(a, b)
+  edges_decide(a, cell)
+  edges_decide(b, cell)
+  edges_decide(swept, cell)
+  gaps_decide(a, cell, site.trench_clearance)
+  gaps_decide(b, cell, site.trench_clearance)
+  gaps_decide(swept, cell, site.trench_clearance)
+  (near, far) = if (from.heading == :east_west and column <= from.cell.column)
+      or (from.heading == :north_south and row <= from.cell.row) {
+    (a, b)
+  } else {
+    (b, a)
+  }
+
+  prove gap_x(swept, cell) == gap_x(near, cell) and gap_y(swept, cell) == gap_y(near, cell)
+  prove share_ground(swept, cell) == share_ground(near, cell)
+  prove are_apart_by(swept, cell, site.trench_clearance)
+    == are_apart_by(near, cell, site.trench_clearance)
+  prove if share_ground(far, cell) { share_ground(swept, cell) }
+  prove if are_apart_by(swept, cell, site.trench_clearance) {
+    are_apart_by(far, cell, site.trench_clearance)
+  }
+}
+
+proof fn ends_decide(site: Site, driving: Driving, from: Place, to: Place) {
+  require is_ahead(from, to)
+
+  spec a = driving_area(site, driving, from)
+  spec b = driving_area(site, driving, to)
+  claim is_drivable(site, spanning(a, b)) == (is_drivable(site, a) and is_drivable(site, b))
+
+  corners_decide(a, plan_area(site))
+  corners_decide(b, plan_area(site))
+  corners_decide(spanning(a, b), plan_area(site))
+  prove every row in 0..site.rows.size {
+    every column in 0..site.columns {
+      cell_permits(site, column, row, spanning(a, b))
+        == (cell_permits(site, column, row, a) and cell_permits(site, column, row, b))
+    }
+  } by {
+    nearer_end_decides(site, driving, from, to, column, row)
+  }
+}
+
+// The crane's length and a cell fit across the plan, so the step's rectangle can be made.
+pub proof fn step_is_on_the_plan(site: Site, driving: Driving, from: Place, to: Place) {
+  require is_ahead(from, to) and has_room(site, driving, from) and has_room(site, driving, to)
+
+  claim driving.length + site.cell_size <= geometry.max_length
+
+  corners_decide(driving_area(site, driving, from), plan_area(site))
+  corners_decide(driving_area(site, driving, to), plan_area(site))
+}
+
+pub proof fn step_needs_room(job: Job, driving: Driving, from: Place, to: Place, placed: Int) {
+  require job.crane.driving == driving and is_ahead(from, to)
+
+  claim if can_move(job, from, to, placed) {
+    has_room(job.site, driving, from) and has_room(job.site, driving, to)
+  }
+
+  ends_decide(job.site, driving, from, to)
+}
+
+pub proof fn step_is_exact(job: Job, driving: Driving, from: Place, to: Place, placed: Int) {
+  require job.crane.driving == driving and is_ahead(from, to) and job.site.has(to.cell)
+  require has_room(job.site, driving, from) and has_room(job.site, driving, to)
+  require driving.length + job.site.cell_size <= geometry.max_length
+
+  claim can_move(job, from, to, placed)
+    == misses_panels(job, tracks.sweep(job.site, driving, from), placed)
+
+  ends_decide(job.site, driving, from, to)
+  prove spanning(driving_area(job.site, driving, from), driving_area(job.site, driving, to))
+    == area_of(tracks.sweep(job.site, driving, from))
+  clear_is_exact(job, tracks.sweep(job.site, driving, from), placed)
+}
+
+pub proof fn moves_are_reversible(job: Job, from: Place, to: Place, placed: Int) {
+  claim can_move(job, from, to, placed) == can_move(job, to, from, placed)
+}
+
+proof fn middle_is_on_the_plan(site: Site, place: Place, area: Area) {
+  require area.has(middle_of(site, place.cell.column, place.cell.row))
+
+  claim if is_drivable(site, area) { site.has(place.cell) }
+
+  prove if is_drivable(site, area) {
+    plan_area(site).has(middle_of(site, place.cell.column, place.cell.row))
+  }
+}
+
+pub proof fn moves_stay_on_the_plan(job: Job, from: Place, to: Place, placed: Int) {
+  claim if can_move(job, from, to, placed) {
+    job.site.has(to.cell) and (is_a_turn(from, to) or is_a_step(from, to))
+  }
+
+  if job.crane.driving is some(driving) {
+    if is_a_turn(from, to) {
+      middle_is_on_the_plan(job.site, to, turning_area(job.site, driving, from))
+    } else {
+      swept = spanning(driving_area(job.site, driving, from), driving_area(job.site, driving, to))
+      middle_is_on_the_plan(job.site, to, swept)
+    }
+  }
+}

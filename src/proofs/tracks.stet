@@ -1,0 +1,54 @@
+// What each of the tracks' lists holds.
+part of tracks
+
+spec fn lists_the_room(site: Site, driving: Driving, room: [Bool]) -> Bool {
+  room.size == numbering.place_count(site) and every number in 0..room.size {
+    room[number] == rules.has_room(site, driving, numbering.nth_place(site, number))
+  }
+}
+
+spec fn lists_the_starts(job: Job, starts: [Size]) -> Bool {
+  opaque
+  starts.size == numbering.place_count(job.site) and every number in 0..starts.size {
+    start_closes(job, numbering.nth_place(job.site, number), starts[number])
+  }
+}
+
+spec fn step_closes(job: Job, from: Place, closes_at: Int) -> Bool {
+  every to: Place {
+    if rules.is_ahead(from, to) and job.site.has(to.cell) { move_closes(job, from, to, closes_at) }
+  }
+}
+
+spec fn lists_the_steps(job: Job, steps: [Size]) -> Bool {
+  opaque
+  steps.size == numbering.place_count(job.site) and every number in 0..steps.size {
+    step_closes(job, numbering.nth_place(job.site, number), steps[number])
+  }
+}
+
+spec fn turn_closes(job: Job, cell: Cell, closes_at: Int) -> Bool {
+  move_closes(
+    job,
+    Place { cell, heading: :east_west },
+    Place { cell, heading: :north_south },
+    closes_at,
+  )
+}
+
+spec fn lists_the_turns(job: Job, turns: [Size]) -> Bool {
+  opaque
+  turns.size == numbering.cell_count(job.site) and every number in 0..turns.size {
+    turn_closes(job, numbering.nth_cell(job.site, number), turns[number])
+  }
+}
+
+proof fn closing_is_reversible(job: Job, from: Place, to: Place, closes_at: Int) {
+  claim move_closes(job, from, to, closes_at) == move_closes(job, to, from, closes_at)
+
+  prove every placed in 0..job.panels.size + 1 {
+    rules.can_move(job, from, to, placed) == rules.can_move(job, to, from, placed)
+  } by {
+    rules.moves_are_reversible(job, from, to, placed)
+  }
+}
