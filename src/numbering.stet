@@ -15,7 +15,7 @@ pub fn of_cell(site: Site, cell: Cell) -> Size {
 pub fn nth_cell(site: Site, number: Size) -> Cell {
   require number < cell_count(site)
 
-  claim site.has(result)
+  claim site.has(result) and result.row * site.columns + result.column == number
 
   Cell { column: number % site.columns, row: number / site.columns }
 }

@@ -60,7 +60,7 @@ pub fn find(job: Job, stands: [Stand], access: Access, lift: Size) -> Obstacle? 
   }
 
   capacities = stands.filter_map(stand => {
-    if not stand.is_free(job, lift) or access.cuts_off(stand.place, lift) { return none }
+    if not stand.is_free(job, lift) or access.cuts_off(job, stand.place, lift) { return none }
     chart.capacity(panel.span_from(stand.footprint.centre))
   })
 

@@ -209,11 +209,21 @@ pub spec fn is_way_to(job: Job, places: [Place], end: Place, placed: Int) -> Boo
 }
 
 // Unlike one of the program's lists, it may be of any length.
-spec data Route { places: List<Place> }
+pub spec data Route { places: List<Place> }
 
 pub spec fn has_way_to(job: Job, end: Place, placed: Int) -> Bool {
   opaque
   any route: Route { is_way_to(job, route.places, end, placed) }
+}
+
+// No way ends here once this lift's panel and all earlier ones are placed.
+pub spec fn is_cut_off(job: Job, place: Place, lift: Int) -> Bool {
+  job.crane.driving is not none and not has_way_to(job, place, lift + 1)
+}
+
+// The crane needs a way, and none can start even with no panel placed.
+pub spec fn lacks_a_road(job: Job) -> Bool {
+  job.crane.driving is not none and every place: Place { not can_start(job, place, 0) }
 }
 
 // In square millimetres. The division is exact, since a cell's middle is a whole millimetre.

@@ -238,3 +238,26 @@ pub proof fn moves_stay_on_the_plan(job: Job, from: Place, to: Place, placed: In
     }
   }
 }
+
+pub proof fn way_starts(job: Job, place: Place, placed: Int) {
+  claim if can_start(job, place, placed) { has_way_to(job, place, placed) }
+
+  route = Route { places: [place] }
+  prove if can_start(job, place, placed) { is_way_to(job, route.places, place, placed) }
+}
+
+proof fn way_is_one(job: Job, route: Route, end: Place, placed: Int) {
+  claim if is_way_to(job, route.places, end, placed) { has_way_to(job, end, placed) }
+}
+
+pub proof fn way_goes_on(job: Job, from: Place, to: Place, placed: Int) {
+  require has_way_to(job, from, placed) and can_move(job, from, to, placed)
+
+  claim has_way_to(job, to, placed)
+
+  prove every route: Route {
+    if is_way_to(job, route.places, from, placed) { has_way_to(job, to, placed) }
+  } by {
+    way_is_one(job, Route { places: route.places + [to] }, to, placed)
+  }
+}
