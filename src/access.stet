@@ -8,11 +8,14 @@ import ./numbering
 import ./rules
 import ./job { Job, Place, Stand }
 import ./tracks { Move, Tracks }
+import ./way { Way }
 
 // `closes_at` is by place. Without `driving` there are no tracks, and no place is ever cut off.
-pub type Access { pub readonly tracks: Tracks?, closes_at: List<Size> }
+pub type Access { tracks: Tracks?, closes_at: List<Size> }
+  claim if @tracks is some(tracks) { @closes_at.size == numbering.place_count(tracks.job.site) }
 
 pub spec fn Access.is_for(self, job: Job) -> Bool {
+  opaque
   match @tracks {
     none => job.crane.driving is none
     some(tracks) =>
@@ -28,19 +31,25 @@ pub fn Access.new(job: Job) -> Access {
 }
 
 // Returns true if no way ends here, once this lift's panel and all earlier ones are placed.
-pub fn Access.cuts_off(self, job: Job, place: Place, lift: Size) -> Bool {
-  proved require @is_for(job) and job.site.has(place.cell) and lift < job.panels.size
+pub fn Access.cuts_off(self, place: Place, lift: Size) -> Bool {
+  claim every job: Job {
+    if @is_for(job) and job.site.has(place.cell) and lift < job.panels.size {
+      result == rules.is_cut_off(job, place, lift)
+    }
+  }
 
-  claim result == rules.is_cut_off(job, place, lift)
-
-  @tracks is not none and @closes_at[numbering.of_place(job.site, place)] <= lift + 1
+  tracks = @tracks else return false
+  site = tracks.job.site
+  not site.has(place.cell) or @closes_at[numbering.of_place(site, place)] <= lift + 1
 }
 
 // The whole rule for one lift.
 pub fn Access.suits(self, job: Job, stand: Stand, lift: Size) -> Bool {
-  proved require @is_for(job) and stand.is_on(job) and lift < job.panels.size
+  require lift < job.panels.size
 
-  stand.can_lift(job, lift) and not @cuts_off(job, stand.place, lift)
+  claim if @is_for(job) and stand.is_on(job) { result == rules.can_lift(job, stand.place, lift) }
+
+  stand.can_lift(job, lift) and not @cuts_off(stand.place, lift)
 }
 
 // Returns true if the crane needs a way, and none can start even with no panel placed.
@@ -52,6 +61,20 @@ pub fn Access.lacks_a_road(self) -> Bool {
   }
 
   @tracks is not none and @closes_at.all(closes_at => closes_at == 0)
+}
+
+// Returns a way that's still clear after the lift, or none if the crane needs no way.
+pub fn Access.way_to(self, job: Job, place: Place, lift: Size) -> Way? {
+  proved require @is_for(job) and job.site.has(place.cell) and lift < job.panels.size
+  proved require not rules.is_cut_off(job, place, lift)
+
+  claim (result is none) == (job.crane.driving is none)
+  claim if result is some(found) {
+    found.is_within(job.site) and rules.is_way_to(job, found.places, place, lift + 1)
+  }
+
+  tracks = try @tracks
+  way.find(tracks, place, lift + 1) else panic("the place isn't cut off")
 }
 
 // A way to this place, whose moves onward haven't been tried yet.

@@ -8,7 +8,7 @@ import ./site { Cell }
 fn cut_off_columns(job: Job, lift: Size) -> List<Int> {
   access = Access.new(job)
   List.filled_by(job.site.columns, column => column).filter(column => {
-    access.cuts_off(job, Place { cell: Cell { column, row: 0 }, heading: :east_west }, lift)
+    access.cuts_off(Place { cell: Cell { column, row: 0 }, heading: :east_west }, lift)
   })
 }
 
@@ -39,7 +39,7 @@ test "a place is cut off just when the model finds no way to it" (seed: u32, kin
   access = Access.new(job)
   expect access.lacks_a_road() == model_driving.reachable(job, 0).is_empty()
   for lift in 0..job.panels.size {
-    open = model.every_place(job.site).filter(place => not access.cuts_off(job, place, lift))
+    open = model.every_place(job.site).filter(place => not access.cuts_off(place, lift))
     expect Set.of(open) == model_driving.reachable(job, lift + 1)
   }
 }

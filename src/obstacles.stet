@@ -24,24 +24,44 @@ spec fn explains(job: Job, lift: Size, obstacle: Obstacle) -> Bool {
     }
     :too_near_trenches => (any place: Place { rules.fits_on_firm_ground(job, place) })
       and every place: Place { not rules.can_stand(job, place) }
+    :no_road => (any place: Place { rules.can_stand(job, place) }) and rules.lacks_a_road(job)
     :out_of_reach => (any place: Place { rules.can_stand(job, place) })
+      and not rules.lacks_a_road(job)
       and every place: Place { not rules.is_in_reach(job, place, lift) }
     :panels_in_the_way => (any place: Place { rules.is_in_reach(job, place, lift) })
+      and not rules.lacks_a_road(job)
       and every place: Place {
         if rules.is_in_reach(job, place, lift) { not rules.is_free(job, place, lift) }
       }
-    :no_road | :cut_off => job.crane.driving is not none
-    :too_heavy(Shortfall { best_capacity: best, .. }) => best
-        < job.panels[lift].weight + job.crane.rigging
-      and (any place: Place { rules.could_lift(job, place, lift, best) })
-      and every place: Place { not rules.could_lift(job, place, lift, best + 1) }
+    :cut_off => (any place: Place { is_free_and_in_reach(job, place, lift) })
+      and not rules.lacks_a_road(job)
+      and every place: Place {
+        if is_free_and_in_reach(job, place, lift) { rules.is_cut_off(job, place, lift) }
+      }
+    :too_heavy(shortfall) => shortfall.is_true(job, lift) and not rules.lacks_a_road(job)
   }
+}
+
+spec fn is_free_and_in_reach(job: Job, place: Place, lift: Size) -> Bool {
+  rules.is_free(job, place, lift) and rules.is_in_reach(job, place, lift)
+}
+
+spec fn Shortfall.is_true(self, job: Job, lift: Size) -> Bool {
+  require lift < job.panels.size
+
+  load = job.panels[lift].weight + job.crane.rigging
+  @best_capacity < load
+    and (any place: Place { rules.could_lift(job, place, lift, @best_capacity) })
+    and (every place: Place { not rules.could_lift(job, place, lift, @best_capacity + 1) })
+    and @cut_off_place_could == any place: Place {
+      rules.is_cut_off(job, place, lift) and rules.could_carry(job, place, lift, load)
+    }
 }
 
 // Returns none if some stand can do the lift.
 pub fn find(job: Job, stands: [Stand], access: Access, lift: Size) -> Obstacle? {
   require lift < job.panels.size
-  proved require job.lists_every_stand(stands)
+  proved require job.lists_every_stand(stands) and access.is_for(job)
 
   claim (result is none) == any place: Place { rules.can_lift(job, place, lift) }
   claim if result is some(obstacle) { explains(job, lift, obstacle) }
@@ -60,7 +80,7 @@ pub fn find(job: Job, stands: [Stand], access: Access, lift: Size) -> Obstacle? 
   }
 
   capacities = stands.filter_map(stand => {
-    if not stand.is_free(job, lift) or access.cuts_off(job, stand.place, lift) { return none }
+    if not stand.is_free(job, lift) or access.cuts_off(stand.place, lift) { return none }
     chart.capacity(panel.span_from(stand.footprint.centre))
   })
 
@@ -69,6 +89,10 @@ pub fn find(job: Job, stands: [Stand], access: Access, lift: Size) -> Obstacle? 
       stand.is_free(job, lift) and chart.reaches(panel.span_from(stand.footprint.centre))
     })
 
+    prove if is_any_free {
+      any stand in stands { is_free_and_in_reach(job, stand.place, lift) }
+    }
+
     return if is_any_free { :cut_off } else { :panels_in_the_way }
   }
 
@@ -76,6 +100,12 @@ pub fn find(job: Job, stands: [Stand], access: Access, lift: Size) -> Obstacle? 
 
   // No stand suits the lift, so any that could do it is cut off.
   cut_off_place_could = stands.any(stand => stand.can_lift(job, lift))
+  prove every stand in stands {
+    stand.can_lift(job, lift)
+      == (rules.is_cut_off(job, stand.place, lift)
+        and rules.could_carry(job, stand.place, lift, job.crane.load(panel)))
+  }
+
   :too_heavy(Shortfall { best_capacity: best, cut_off_place_could })
 }
 
@@ -102,7 +132,7 @@ pub proof fn the_best_capacity_can_be_relied_on(
   lift: Size,
   redesigned: Job,
 ) {
-  require lift < job.panels.size and job.lists_every_stand(stands)
+  require lift < job.panels.size and job.lists_every_stand(stands) and access.is_for(job)
   require differs_only_in_weights(job, redesigned)
 
   claim if find(job, stands, access, lift) is some(:too_heavy(shortfall)) {
@@ -113,6 +143,10 @@ pub proof fn the_best_capacity_can_be_relied_on(
   load = redesigned.panels[lift].weight + job.crane.rigging
   prove every place: Place {
     rules.can_lift(redesigned, place, lift) == rules.could_lift(job, place, lift, load)
+  } by {
+    rules.ways_ignore_weights(job, redesigned, place, lift + 1)
+    rules.ways_ignore_weights(redesigned, job, place, lift + 1)
+    prove rules.is_cut_off(job, place, lift) == rules.is_cut_off(redesigned, place, lift)
   }
 }
 

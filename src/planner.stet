@@ -47,6 +47,16 @@ pub spec fn maps_exactly(job: Job, stop: Stop) -> Bool {
   }
 }
 
+// With `driving`, the stop has a way, which is clear from before its first lift to after its last.
+pub spec fn has_its_way(job: Job, stop: Stop) -> Bool {
+  match stop.way {
+    none => job.crane.driving is none
+    some(way) => way.is_within(job.site) and every placed in stop.first..stop.end + 1 {
+      rules.is_way_to(job, way.places, stop.place, placed)
+    }
+  }
+}
+
 spec fn is_longest(job: Job, stop: Stop) -> Bool {
   every place: Place { not can_do(job, place, stop.first, stop.end + 1) }
 }
@@ -58,6 +68,11 @@ pub fn plan(job: Job) -> List<Stop> {
   claim if succeeds { do_lifts(job, result, job.panels.size) }
   claim if succeeds {
     every stop in result { maps_exactly(job, stop) and is_longest(job, stop) }
+  }
+
+  // The crane is never shut in.
+  claim if succeeds {
+    every stop in result { has_its_way(job, stop) }
   }
 
   // No safe plan has fewer stops.
@@ -121,7 +136,7 @@ proof fn stays_ahead(job: Job, stops: [Stop], rival: [Stop], i: Int) {
 }
 
 fn longest_stop(job: Job, stands: [Stand], access: Access, first: Size) -> Stop? {
-  proved require first < job.panels.size and job.lists_every_stand(stands)
+  proved require first < job.panels.size and job.lists_every_stand(stands) and access.is_for(job)
 
   claim if result is none {
     every place: Place { not rules.can_lift(job, place, first) }
@@ -133,6 +148,7 @@ fn longest_stop(job: Job, stands: [Stand], access: Access, first: Size) -> Stop?
       and can_do(job, stop.place, first, stop.end)
       and maps_exactly(job, stop)
       and is_longest(job, stop)
+      and has_its_way(job, stop)
   }
 
   var workable = stands.filter(stand => access.suits(job, stand, first)), end = first + 1
@@ -160,18 +176,10 @@ fn longest_stop(job: Job, stands: [Stand], access: Access, first: Size) -> Stop?
   best =
     workable.find_min_by(stand => drawbacks(job, stand, first, end)) else panic("a stand is left")
   place = workable[best].place
-  Stop {
-    first,
-    end,
-    place,
-    workable: workable.map(stand => stand.place),
-    way: way_to(access, place, end),
-  }
-}
-
-fn way_to(access: Access, place: Place, placed: Size) -> Way? {
-  tracks = try access.tracks
-  way.find(tracks, place, placed) else panic("the place isn't cut off")
+  prove rules.can_lift(job, place, end - 1)
+  way = access.way_to(job, place, end - 1)
+  proof if way is some(found) { rules.way_was_clear_before(job, found.places, place, end) }
+  Stop { first, end, place, workable: workable.map(stand => stand.place), way }
 }
 
 // Ranks the workable places. The best is off the ground where later panels go, then has the most

@@ -12,6 +12,7 @@ import ./way { Way }
 
 pub fn describe_plan(job: Job, stops: [Stop]) -> Text {
   proved require planner.do_lifts(job, stops, job.panels.size)
+  proved require every stop in stops { planner.has_its_way(job, stop) }
 
   claim terminates
 
@@ -20,6 +21,7 @@ pub fn describe_plan(job: Job, stops: [Stop]) -> Text {
   for index, stop in stops {
     text.add("\n{title(job, stop, index + 1)}\n")
     if stop.way is some(way) { text.add("{way_text(job, way)}\n") }
+
     text.add("\n{lift_table(job, stop)}")
     if first_in_the_way(job, stop) is some(lift) {
       text.add(
@@ -62,6 +64,8 @@ pub fn title(job: Job, stop: Stop, number: Int) -> Text {
 }
 
 fn way_text(job: Job, way: Way) -> Text {
+  proved require way.is_within(job.site)
+
   distance = metres_text(way.cells_driven() * job.site.cell_size)
   start = way.places[0]
   turns = way.turns().map(cell => coordinates(job.site.centre(cell)))
@@ -138,6 +142,8 @@ fn shortfall_text(load: Int, shortfall: Shortfall) -> Text {
 }
 
 fn lift_name(job: Job, lift: Int) -> Text {
+  require 0 <= lift < job.panels.size
+
   "lift {lift + 1} ({printf.replace_control_chars(job.panels[lift].name)})"
 }
 

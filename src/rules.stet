@@ -218,6 +218,7 @@ pub spec fn has_way_to(job: Job, end: Place, placed: Int) -> Bool {
 
 // No way ends here once this lift's panel and all earlier ones are placed.
 pub spec fn is_cut_off(job: Job, place: Place, lift: Int) -> Bool {
+  opaque
   job.crane.driving is not none and not has_way_to(job, place, lift + 1)
 }
 
@@ -268,8 +269,8 @@ pub spec fn is_in_reach(job: Job, place: Place, lift: Int) -> Bool {
     )
 }
 
-// This place could do the lift if its load, with the rigging, were `load`.
-pub spec fn could_lift(job: Job, place: Place, lift: Int, load: Int) -> Bool {
+// Once the crane was here, it could do the lift if its load, with the rigging, were `load`.
+pub spec fn could_carry(job: Job, place: Place, lift: Int, load: Int) -> Bool {
   opaque
   0 <= lift < job.panels.size
     and is_free(job, place, lift)
@@ -279,6 +280,11 @@ pub spec fn could_lift(job: Job, place: Place, lift: Int, load: Int) -> Bool {
       squared_reach(job, place, job.panels[lift].placed.centre),
       load,
     )
+}
+
+// This place could do the lift if its load, with the rigging, were `load`.
+pub spec fn could_lift(job: Job, place: Place, lift: Int, load: Int) -> Bool {
+  could_carry(job, place, lift, load) and not is_cut_off(job, place, lift)
 }
 
 // The whole rule for one lift.

@@ -34,24 +34,37 @@ pub type Tracks {
   steps: List<Size>,   // By the place at the step's west or north end.
   turns: List<Size>,   // By cell.
 }
-  claim lists_the_starts(@job, @starts)
-  claim lists_the_steps(@job, @steps)
-  claim lists_the_turns(@job, @turns)
+  claim @starts.size == numbering.place_count(@job.site) and are_starts(@job, @starts)
+  claim @steps.size == numbering.place_count(@job.site) and are_steps(@job, @steps)
+  claim @turns.size == numbering.cell_count(@job.site) and are_turns(@job, @turns)
 
 // Returns none for a crane without `driving`.
 pub fn Tracks.of(job: Job) -> Tracks? {
+  claim never panics
+  claim terminates
   claim (result is none) == (job.crane.driving is none)
   claim if result is some(tracks) { tracks.job == job }
 
   driving = try job.crane.driving
   survey = Survey.new(job.site.with_firm_roads())
   room = room_by_place(job.site, survey, driving)
-  Tracks {
-    job,
-    starts: starts_by_place(job, driving, room),
-    steps: steps_by_place(job, driving, room),
-    turns: turns_by_cell(job, survey, driving),
+  var starts = List<Size>(), steps = List<Size>(), turns = List<Size>()
+  for number in 0..room.size {
+    invariant starts.size == number and are_starts(job, starts)
+    invariant steps.size == number and are_steps(job, steps)
+
+    place = numbering.nth_place(job.site, number)
+    starts.push(start(job, driving, room, place))
+    steps.push(step(job, driving, room, place))
   }
+
+  for number in 0..numbering.cell_count(job.site) {
+    invariant turns.size == number and are_turns(job, turns)
+
+    turns.push(turn(job, survey, driving, numbering.nth_cell(job.site, number)))
+  }
+
+  Tracks { job, starts, steps, turns }
 }
 
 fn room_by_place(site: Site, survey: Survey, driving: Driving) -> List<Bool> {
@@ -59,29 +72,18 @@ fn room_by_place(site: Site, survey: Survey, driving: Driving) -> List<Bool> {
 
   claim lists_the_room(site, driving, result)
 
-  List.filled_by(numbering.place_count(site), number => {
-    has_room(site, survey, driving, numbering.nth_place(site, number))
-  })
-}
+  var room = List<Bool>()
+  for number in 0..numbering.place_count(site) {
+    invariant room.size == number and every done in 0..number {
+      room[done] == rules.has_room(site, driving, numbering.nth_place(site, done))
+    }
 
-fn has_room(site: Site, survey: Survey, driving: Driving, place: Place) -> Bool {
-  proved require survey.site.is_with_firm_roads(site) and site.has(place.cell)
+    place = numbering.nth_place(site, number)
+    proof rules.has_room_is_exact(site, survey.site, driving, place)
+    room.push(survey.bears(place.cell, body(site, driving, place)))
+  }
 
-  claim result == rules.has_room(site, driving, place)
-
-  proof rules.has_room_is_exact(site, survey.site, driving, place)
-  survey.bears(place.cell, body(site, driving, place))
-}
-
-fn starts_by_place(job: Job, driving: Driving, room: [Bool]) -> List<Size> {
-  proved require job.crane.driving == driving and lists_the_room(job.site, driving, room)
-
-  claim lists_the_starts(job, result)
-
-  List.filled_by(
-    numbering.place_count(job.site),
-    number => start(job, driving, room, numbering.nth_place(job.site, number)),
-  )
+  room
 }
 
 fn start(job: Job, driving: Driving, room: [Bool], place: Place) -> Size {
@@ -99,17 +101,6 @@ fn start(job: Job, driving: Driving, room: [Bool], place: Place) -> Size {
   is_road = job.site.rows[place.cell.row][place.cell.column] == :road
   if not (is_road and room[numbering.of_place(job.site, place)]) { return 0 }
   closed_by_panels(job, body(job.site, driving, place))
-}
-
-fn steps_by_place(job: Job, driving: Driving, room: [Bool]) -> List<Size> {
-  proved require job.crane.driving == driving and lists_the_room(job.site, driving, room)
-
-  claim lists_the_steps(job, result)
-
-  List.filled_by(
-    numbering.place_count(job.site),
-    number => step(job, driving, room, numbering.nth_place(job.site, number)),
-  )
 }
 
 // The ground allows a step if it allows both ends, but a thin panel can lie between them.
@@ -137,17 +128,6 @@ fn step(job: Job, driving: Driving, room: [Bool], from: Place) -> Size {
   }
 
   closes_at
-}
-
-fn turns_by_cell(job: Job, survey: Survey, driving: Driving) -> List<Size> {
-  proved require job.crane.driving == driving and survey.site.is_with_firm_roads(job.site)
-
-  claim lists_the_turns(job, result)
-
-  List.filled_by(
-    numbering.cell_count(job.site),
-    number => turn(job, survey, driving, numbering.nth_cell(job.site, number)),
-  )
 }
 
 fn turn(job: Job, survey: Survey, driving: Driving, cell: Cell) -> Size {

@@ -7,13 +7,24 @@ part proofs/way
 import ./numbering
 import ./rules
 import ./job { Place }
-import ./site { Cell }
+import ./site { Cell, Site }
 import ./tracks { Tracks }
 
 // The places that the crane passes through, from the road on. Each is one move from the last.
 pub data Way { places: List<Place> }
 
+// It's on the plan, and no longer than if it passed through every place.
+pub spec fn Way.is_within(self, site: Site) -> Bool {
+  0 < @places.size <= numbering.place_count(site) + 1
+    and every place in @places { site.has(place.cell) }
+}
+
 pub fn Way.turns(self) -> List<Cell> {
+  claim result.size <= @places.size
+  claim every cell in result {
+    any place in @places { place.cell == cell }
+  }
+
   var cells = List<Cell>()
   for i in 1..@places.size {
     if @places[i].cell == @places[i - 1].cell { cells.push(@places[i].cell) }
@@ -56,7 +67,10 @@ type Goal { tracks: read Tracks, end: Place, placed: Size }
 pub fn find(tracks: Tracks, end: Place, placed: Size) -> Way? {
   require tracks.job.site.has(end.cell) and placed <= tracks.job.panels.size
 
-  claim if result is some(way) { rules.is_way_to(tracks.job, way.places, end, placed) }
+  claim if result is some(way) {
+    way.is_within(tracks.job.site) and rules.is_way_to(tracks.job, way.places, end, placed)
+  }
+
   claim if result is none { not rules.has_way_to(tracks.job, end, placed) }
   claim terminates
 
@@ -69,6 +83,7 @@ pub fn find(tracks: Tracks, end: Place, placed: Size) -> Way? {
   while not leads.is_empty() {
     // Each visit and lead goes on to the end, and no move from a place that's seen is overlooked.
     invariant seen.size == numbering.place_count(site)
+      and visits.size == seen.count(is_done => is_done)
     invariant goal.links(visits) and goal.links_leads(leads.items(), visits)
     invariant goal.has_in_hand(seen, leads.items(), end)
     invariant every place: Place {
@@ -132,17 +147,21 @@ fn Goal.follow(self, visits: [Visit], start: Visit) -> Way {
   proved require rules.can_start(@tracks.job, start.place, @placed)
 
   claim rules.is_way_to(@tracks.job, result.places, @end, @placed)
+  claim result.places.size <= visits.size + 1
+    and every place in result.places { @tracks.job.site.has(place.cell) }
   claim terminates
 
   var places: List<Place> = [start.place], visit = start
   while visit.next is some(next) {
     invariant rules.is_way_to(@tracks.job, places, visit.place, @placed)
     invariant @links_to(visit, visits, visits.size)
+    invariant places.size + (visit.next else -1) <= visits.size
     decreases (visit.next else -1) + 1
 
     visit = visits[next]
     places.push(visit.place)
   }
 
+  proof rules.way_is_on_the_plan(@tracks.job, places, @end, @placed)
   Way { places }
 }

@@ -261,3 +261,47 @@ pub proof fn way_goes_on(job: Job, from: Place, to: Place, placed: Int) {
     way_is_one(job, Route { places: route.places + [to] }, to, placed)
   }
 }
+
+pub proof fn way_was_clear_before(job: Job, places: [Place], end: Place, placed: Int) {
+  require is_way_to(job, places, end, placed)
+
+  claim every fewer in 0..placed + 1 { is_way_to(job, places, end, fewer) } by {
+    prove every i in 1..places.size { can_move(job, places[i - 1], places[i], fewer) } by {
+      move_was_clear_before(job, places[i - 1], places[i], placed, fewer)
+    }
+  }
+}
+
+proof fn move_was_clear_before(job: Job, from: Place, to: Place, placed: Int, fewer: Int) {
+  claim if fewer <= placed and can_move(job, from, to, placed) { can_move(job, from, to, fewer) }
+}
+
+pub proof fn way_is_on_the_plan(job: Job, places: [Place], end: Place, placed: Int) {
+  require is_way_to(job, places, end, placed)
+
+  claim every i in 0..places.size { job.site.has(places[i].cell) } by {
+    if i > 0 {
+      moves_stay_on_the_plan(job, places[i - 1], places[i], placed)
+    }
+  }
+}
+
+pub proof fn ways_ignore_weights(a: Job, b: Job, end: Place, placed: Int) {
+  require a.site == b.site and a.crane == b.crane and a.panels.size == b.panels.size
+  require every i in 0..a.panels.size { a.panels[i].placed == b.panels[i].placed }
+
+  claim if has_way_to(a, end, placed) { has_way_to(b, end, placed) }
+
+  prove every place: Place { can_start(a, place, placed) == can_start(b, place, placed) }
+  prove every from: Place {
+    every to: Place {
+      can_move(a, from, to, placed) == can_move(b, from, to, placed)
+    }
+  }
+
+  prove every route: Route {
+    if is_way_to(a, route.places, end, placed) { has_way_to(b, end, placed) }
+  } by {
+    way_is_one(b, route, end, placed)
+  }
+}

@@ -183,9 +183,9 @@ pub proof fn is_in_reach_is_exact(job: Job, place: Place, lift: Int) {
   }
 }
 
-pub proof fn could_lift_is_exact(job: Job, place: Place, lift: Int, load: Int) {
-  about could_lift
-  claim could_lift(job, place, lift, load)
+pub proof fn could_carry_is_exact(job: Job, place: Place, lift: Int, load: Int) {
+  about could_carry
+  claim could_carry(job, place, lift, load)
     == (job.is_free(place, lift)
       and job.crane.chart.capacity(job.panels[lift].span_from(job.footprint(place).centre))
         is some(capacity)
@@ -206,5 +206,6 @@ pub proof fn could_lift_is_exact(job: Job, place: Place, lift: Int, load: Int) {
 
 pub proof fn can_lift_is_exact(job: Job, place: Place, lift: Int) {
   about can_lift
-  claim can_lift(job, place, lift) == job.can_lift(place, lift)
+  claim can_lift(job, place, lift)
+    == (job.can_lift(place, lift) and not is_cut_off(job, place, lift))
 }

@@ -7,9 +7,8 @@ spec fn lists_the_room(site: Site, driving: Driving, room: [Bool]) -> Bool {
   }
 }
 
-spec fn lists_the_starts(job: Job, starts: [Size]) -> Bool {
-  opaque
-  starts.size == numbering.place_count(job.site) and every number in 0..starts.size {
+spec fn are_starts(job: Job, starts: [Size]) -> Bool {
+  starts.size <= numbering.place_count(job.site) and every number in 0..starts.size {
     start_closes(job, numbering.nth_place(job.site, number), starts[number])
   }
 }
@@ -20,9 +19,8 @@ spec fn step_closes(job: Job, from: Place, closes_at: Int) -> Bool {
   }
 }
 
-spec fn lists_the_steps(job: Job, steps: [Size]) -> Bool {
-  opaque
-  steps.size == numbering.place_count(job.site) and every number in 0..steps.size {
+spec fn are_steps(job: Job, steps: [Size]) -> Bool {
+  steps.size <= numbering.place_count(job.site) and every number in 0..steps.size {
     step_closes(job, numbering.nth_place(job.site, number), steps[number])
   }
 }
@@ -36,9 +34,8 @@ spec fn turn_closes(job: Job, cell: Cell, closes_at: Int) -> Bool {
   )
 }
 
-spec fn lists_the_turns(job: Job, turns: [Size]) -> Bool {
-  opaque
-  turns.size == numbering.cell_count(job.site) and every number in 0..turns.size {
+spec fn are_turns(job: Job, turns: [Size]) -> Bool {
+  turns.size <= numbering.cell_count(job.site) and every number in 0..turns.size {
     turn_closes(job, numbering.nth_cell(job.site, number), turns[number])
   }
 }
