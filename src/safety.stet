@@ -4,6 +4,7 @@ import ./chart
 import ./rules
 import ./geometry { Length, Point, Rect }
 import ./job { Job, Place }
+import ./planner { Stop }
 import ./site { Cell, Ground, Site }
 
 spec fn is_inside(point: Point, centre: Point, width: Int, depth: Int) -> Bool {
@@ -104,3 +105,90 @@ pub proof fn the_crane_is_never_overloaded(job: Job, place: Place, lift: Size, h
 }
 
 spec fn is_between(value: Int, a: Int, b: Int) -> Bool { a <= value <= b or b <= value <= a }
+
+// The point is under the crane when its middle is at `middle`, on its way between the two places.
+spec fn is_driven_over(job: Job, from: Place, to: Place, middle: Point, point: Point) -> Bool {
+  job.crane.driving is some(driving)
+    and job.site.has(from.cell)
+    and job.site.has(to.cell)
+    and is_between(middle.x, job.site.centre(from.cell).x, job.site.centre(to.cell).x)
+    and is_between(middle.y, job.site.centre(from.cell).y, job.site.centre(to.cell).y)
+    and match to.heading {
+      :east_west => is_inside(point, middle, driving.length, driving.width)
+      :north_south => is_inside(point, middle, driving.width, driving.length)
+    }
+}
+
+// This holds at every millimetre of a way, so the crane can't slip through a thin wall.
+pub proof fn the_crane_drives_over_nothing(
+  job: Job,
+  from: Place,
+  to: Place,
+  placed: Size,
+  middle: Point,
+  point: Point,
+) {
+  require placed <= job.panels.size and rules.can_move(job, from, to, placed)
+  require is_driven_over(job, from, to, middle, point)
+
+  claim lies_on(job.site, point, :firm) or lies_on(job.site, point, :road)
+  claim every panel in job.panels[..placed] {
+    not is_inside(point, panel.placed.centre, panel.placed.width, panel.placed.depth)
+  }
+
+  prove rules.is_swept(job, from, to, speck_at(point))
+
+  cell = job.site.cell_at(point) else Cell { column: 0, row: 0 }
+  rules.swept_part_is_clear(job, from, to, placed, speck_at(point), cell)
+}
+
+spec fn speck_at(point: Point) -> Rect { Rect { centre: point, width: 1, depth: 1 } }
+
+pub proof fn the_crane_drives_near_no_trench(
+  job: Job,
+  from: Place,
+  to: Place,
+  placed: Size,
+  middle: Point,
+  point: Point,
+  dug: Point,
+) {
+  require rules.can_move(job, from, to, placed) and is_driven_over(job, from, to, middle, point)
+  require lies_on(job.site, dug, :trench)
+
+  claim distance_squared(point, dug) >= job.site.trench_clearance * job.site.trench_clearance
+
+  prove rules.is_swept(job, from, to, speck_at(point))
+
+  if job.site.cell_at(dug) is some(cell) {
+    rules.swept_part_is_clear(job, from, to, placed, speck_at(point), cell)
+    clear_at_every_point(
+      speck_at(point),
+      job.site.square(cell),
+      job.site.trench_clearance,
+      point,
+      dug,
+    )
+  }
+}
+
+// Once a position's last panel is down, the crane can retrace its way from there to a road.
+pub proof fn the_crane_can_leave(job: Job, stop: Stop) {
+  require job.crane.driving is not none and stop.is_safe(job) and planner.has_its_way(job, stop)
+
+  claim stop.way is some(way)
+    and way.places.last() == stop.place
+    and (every i in 1..way.places.size {
+      rules.can_move(job, way.places[i], way.places[i - 1], stop.end)
+    })
+    and job.site.rows[way.places[0].cell.row][way.places[0].cell.column] == :road
+
+  if stop.way is some(way) {
+    prove rules.is_way_to(job, way.places, stop.place, stop.end)
+    prove every i in 1..way.places.size {
+      rules.can_move(job, way.places[i], way.places[i - 1], stop.end)
+    } by {
+      rules.moves_are_reversible(job, way.places[i - 1], way.places[i], stop.end)
+    }
+  }
+}

@@ -305,3 +305,53 @@ pub proof fn ways_ignore_weights(a: Job, b: Job, end: Place, placed: Int) {
     way_is_one(b, route, end, placed)
   }
 }
+
+// Some part of what the crane covers between these two places.
+pub spec fn is_swept(job: Job, from: Place, to: Place, piece: Rect) -> Bool {
+  job.crane.driving is some(driving)
+    and holds(
+      spanning(driving_area(job.site, driving, from), driving_area(job.site, driving, to)),
+      area_of(piece),
+    )
+}
+
+spec fn holds(outer: Area, inner: Area) -> Bool {
+  outer.west <= inner.west
+    and inner.east <= outer.east
+    and outer.north <= inner.north
+    and inner.south <= outer.south
+}
+
+proof fn part_is_clear(job: Job, whole: Area, piece: Area, placed: Int) {
+  require is_clear(job, whole, placed) and holds(whole, piece)
+
+  claim is_clear(job, piece, placed)
+}
+
+pub proof fn swept_part_is_clear(
+  job: Job,
+  from: Place,
+  to: Place,
+  placed: Int,
+  piece: Rect,
+  cell: Cell,
+) {
+  require can_move(job, from, to, placed) and is_swept(job, from, to, piece)
+  require piece.width > 0 and piece.depth > 0
+
+  claim misses_panels(job, piece, placed)
+  claim 0 < piece.centre.x < job.site.width() and 0 < piece.centre.y < job.site.depth()
+  claim if job.site.has(cell) and job.site.rows[cell.row][cell.column] != :road {
+    job.site.cell_allows(cell, piece)
+  }
+
+  if job.crane.driving is some(driving) {
+    swept = spanning(driving_area(job.site, driving, from), driving_area(job.site, driving, to))
+    whole = if is_a_turn(from, to) { turning_area(job.site, driving, from) } else { swept }
+    part_is_clear(job, whole, area_of(piece), placed)
+  }
+
+  clear_is_exact(job, piece, placed)
+  corners_decide(area_of(piece), plan_area(job.site))
+  if job.site.has(cell) { cell_allows_is_exact(job.site, cell, piece) }
+}
