@@ -91,7 +91,6 @@ fn flood(tracks: Tracks) -> List<Size> {
   job = tracks.job
   var best: List<Size> = List.filled(numbering.place_count(job.site), 0), leads = Heap<Lead>()
   for number in 0..best.size {
-    invariant is_sound(job, best, leads.items())
     invariant every place: Place {
       if job.site.has(place.cell) {
         is_in_hand(job, best, leads.items(), place)
@@ -141,7 +140,6 @@ fn follow_a_lead(tracks: Tracks, edit best: List<Size>, edit leads: Heap<Lead>) 
   lead = leads.pop(lasts_longer) else panic("a lead is left")
   moves = tracks.moves(lead.place)
   for done, move in moves {
-    invariant is_sound(job, best, leads.items()) and has_grown(job, old best, best)
     invariant every place: Place {
       if job.site.has(place.cell) {
         is_in_hand(job, best, leads.items(), place)
@@ -152,9 +150,6 @@ fn follow_a_lead(tracks: Tracks, edit best: List<Size>, edit leads: Heap<Lead>) 
     invariant every tried in moves[..done] {
       at(job, best, tried.to) >= min(lead.closes_at, tried.closes_at)
     }
-
-    invariant slack(job, best) < slack(job, old best)
-      or (best == old best and leads.size < old leads.size)
 
     onward = Lead { place: move.to, closes_at: min(lead.closes_at, move.closes_at) }
     proof move_is_a_way(job, lead, move)

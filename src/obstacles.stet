@@ -117,6 +117,7 @@ fn fits_somewhere(job: Job) -> Bool {
   prove every place: Place {
     rules.fits_on_firm_ground(job, place) == rules.can_stand(relaxed, place)
   } by {
+    // With no clearance, a trench is like any other forbidden ground.
     rules.fitting_is_standing_with_no_clearance(job, relaxed, place)
   }
 

@@ -136,8 +136,6 @@ pub proof fn the_crane_drives_over_nothing(
     not is_inside(point, panel.placed.centre, panel.placed.width, panel.placed.depth)
   }
 
-  prove rules.is_swept(job, from, to, speck_at(point))
-
   cell = job.site.cell_at(point) else Cell { column: 0, row: 0 }
   rules.swept_part_is_clear(job, from, to, placed, speck_at(point), cell)
 }
@@ -157,8 +155,6 @@ pub proof fn the_crane_drives_near_no_trench(
   require lies_on(job.site, dug, :trench)
 
   claim distance_squared(point, dug) >= job.site.trench_clearance * job.site.trench_clearance
-
-  prove rules.is_swept(job, from, to, speck_at(point))
 
   if job.site.cell_at(dug) is some(cell) {
     rules.swept_part_is_clear(job, from, to, placed, speck_at(point), cell)
@@ -187,8 +183,6 @@ pub proof fn the_crane_can_leave(job: Job, stop: Stop) {
     prove rules.is_way_to(job, way.places, stop.place, stop.end)
     prove every i in 1..way.places.size {
       rules.can_move(job, way.places[i], way.places[i - 1], stop.end)
-    } by {
-      rules.moves_are_reversible(job, way.places[i - 1], way.places[i], stop.end)
     }
   }
 }

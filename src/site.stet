@@ -236,6 +236,8 @@ fn Survey.row_allows(self, row: Size, middle: Cell, footprint: Rect) -> Bool {
     == every column in 0..@site.columns { @site.cell_allows(Cell { column, row }, footprint) }
 
   proof nearest_decide(@site, @trenches[row], :trench, row, middle, footprint)
+
+  // The same goes for boundaries and roads.
   proof nearest_decide(@site, @bounds[row], :out_of_bounds, row, middle, footprint)
   @site.nearest_allow(@trenches[row], row, middle.column, footprint)
     and @site.nearest_allow(@bounds[row], row, middle.column, footprint)

@@ -59,8 +59,6 @@ pub fn Tracks.of(job: Job) -> Tracks? {
   }
 
   for number in 0..numbering.cell_count(job.site) {
-    invariant turns.size == number and are_turns(job, turns)
-
     turns.push(turn(job, survey, driving, numbering.nth_cell(job.site, number)))
   }
 
@@ -183,6 +181,7 @@ pub fn Tracks.moves(self, from: Place) -> List<Move> {
   }
 
   if behind(from) is some(to) {
+    // A step back covers the same ground as the step that came here.
     proof closing_is_reversible(@job, to, from, @steps[numbering.of_place(site, to)])
     moves.push(Move { to, closes_at: @steps[numbering.of_place(site, to)] })
   }

@@ -94,7 +94,6 @@ pub fn find(tracks: Tracks, end: Place, placed: Size) -> Way? {
 
     spec (was_seen, waiting) = (seen, leads.items())
     lead = leads.pop(is_better) else panic("a lead is left")
-    prove waiting.has(lead)
     if placed < tracks.start_closes_at(lead.visit.place) { return goal.follow(visits, lead.visit) }
 
     number = numbering.of_place(site, lead.visit.place)

@@ -47,8 +47,6 @@ pub proof fn has_room_is_exact(site: Site, paved: Site, driving: Driving, place:
 
   claim has_room(site, driving, place) == paved.bears(tracks.body(site, driving, place))
 
-  prove driving_area(site, driving, place) == area_of(tracks.body(site, driving, place))
-
   drivable_is_exact(site, paved, tracks.body(site, driving, place))
 }
 
@@ -59,8 +57,6 @@ pub proof fn start_is_exact(job: Job, driving: Driving, place: Place, placed: In
     == (job.site.rows[place.cell.row][place.cell.column] == :road
       and has_room(job.site, driving, place)
       and misses_panels(job, tracks.body(job.site, driving, place), placed))
-
-  prove driving_area(job.site, driving, place) == area_of(tracks.body(job.site, driving, place))
 
   clear_is_exact(job, tracks.body(job.site, driving, place), placed)
 }
@@ -81,15 +77,10 @@ pub proof fn turn_is_exact(
       and misses_panels(job, tracks.turning_square(job.site, driving, from.cell), placed))
 
   square = tracks.turning_square(job.site, driving, from.cell)
-  prove turning_area(job.site, driving, from) == area_of(square)
   drivable_is_exact(job.site, paved, square)
-  clear_is_exact(job, square, placed)
 }
 
-spec fn has_ground(area: Area) -> Bool { area.west < area.east and area.north < area.south }
-
 proof fn edges_decide(a: Area, b: Area) {
-  require has_ground(a) and has_ground(b)
   require a.west + 1 < a.east
     and a.north + 1 < a.south
     and b.west + 1 < b.east
@@ -146,11 +137,7 @@ proof fn nearer_end_decides(
     (b, a)
   }
 
-  prove gap_x(swept, cell) == gap_x(near, cell) and gap_y(swept, cell) == gap_y(near, cell)
   prove share_ground(swept, cell) == share_ground(near, cell)
-  prove are_apart_by(swept, cell, site.trench_clearance)
-    == are_apart_by(near, cell, site.trench_clearance)
-  prove if share_ground(far, cell) { share_ground(swept, cell) }
   prove if are_apart_by(swept, cell, site.trench_clearance) {
     are_apart_by(far, cell, site.trench_clearance)
   }
@@ -205,8 +192,6 @@ pub proof fn step_is_exact(job: Job, driving: Driving, from: Place, to: Place, p
     == misses_panels(job, tracks.sweep(job.site, driving, from), placed)
 
   ends_decide(job.site, driving, from, to)
-  prove spanning(driving_area(job.site, driving, from), driving_area(job.site, driving, to))
-    == area_of(tracks.sweep(job.site, driving, from))
   clear_is_exact(job, tracks.sweep(job.site, driving, from), placed)
 }
 
@@ -214,28 +199,9 @@ pub proof fn moves_are_reversible(job: Job, from: Place, to: Place, placed: Int)
   claim can_move(job, from, to, placed) == can_move(job, to, from, placed)
 }
 
-proof fn middle_is_on_the_plan(site: Site, place: Place, area: Area) {
-  require area.has(middle_of(site, place.cell.column, place.cell.row))
-
-  claim if is_drivable(site, area) { site.has(place.cell) }
-
-  prove if is_drivable(site, area) {
-    plan_area(site).has(middle_of(site, place.cell.column, place.cell.row))
-  }
-}
-
 pub proof fn moves_stay_on_the_plan(job: Job, from: Place, to: Place, placed: Int) {
   claim if can_move(job, from, to, placed) {
     job.site.has(to.cell) and (is_a_turn(from, to) or is_a_step(from, to))
-  }
-
-  if job.crane.driving is some(driving) {
-    if is_a_turn(from, to) {
-      middle_is_on_the_plan(job.site, to, turning_area(job.site, driving, from))
-    } else {
-      swept = spanning(driving_area(job.site, driving, from), driving_area(job.site, driving, to))
-      middle_is_on_the_plan(job.site, to, swept)
-    }
   }
 }
 
@@ -265,15 +231,7 @@ pub proof fn way_goes_on(job: Job, from: Place, to: Place, placed: Int) {
 pub proof fn way_was_clear_before(job: Job, places: [Place], end: Place, placed: Int) {
   require is_way_to(job, places, end, placed)
 
-  claim every fewer in 0..placed + 1 { is_way_to(job, places, end, fewer) } by {
-    prove every i in 1..places.size { can_move(job, places[i - 1], places[i], fewer) } by {
-      move_was_clear_before(job, places[i - 1], places[i], placed, fewer)
-    }
-  }
-}
-
-proof fn move_was_clear_before(job: Job, from: Place, to: Place, placed: Int, fewer: Int) {
-  claim if fewer <= placed and can_move(job, from, to, placed) { can_move(job, from, to, fewer) }
+  claim every fewer in 0..placed + 1 { is_way_to(job, places, end, fewer) }
 }
 
 pub proof fn way_is_on_the_plan(job: Job, places: [Place], end: Place, placed: Int) {
@@ -292,17 +250,10 @@ pub proof fn ways_ignore_weights(a: Job, b: Job, end: Place, placed: Int) {
 
   claim if has_way_to(a, end, placed) { has_way_to(b, end, placed) }
 
-  prove every place: Place { can_start(a, place, placed) == can_start(b, place, placed) }
   prove every from: Place {
     every to: Place {
       can_move(a, from, to, placed) == can_move(b, from, to, placed)
     }
-  }
-
-  prove every route: Route {
-    if is_way_to(a, route.places, end, placed) { has_way_to(b, end, placed) }
-  } by {
-    way_is_one(b, route, end, placed)
   }
 }
 

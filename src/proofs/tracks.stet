@@ -42,10 +42,4 @@ spec fn are_turns(job: Job, turns: [Size]) -> Bool {
 
 proof fn closing_is_reversible(job: Job, from: Place, to: Place, closes_at: Int) {
   claim move_closes(job, from, to, closes_at) == move_closes(job, to, from, closes_at)
-
-  prove every placed in 0..job.panels.size + 1 {
-    rules.can_move(job, from, to, placed) == rules.can_move(job, to, from, placed)
-  } by {
-    rules.moves_are_reversible(job, from, to, placed)
-  }
 }
