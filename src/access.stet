@@ -44,7 +44,7 @@ pub fn Access.cuts_off(self, place: Place, lift: Size) -> Bool {
 }
 
 // The whole rule for one lift.
-pub fn Access.suits(self, job: Job, stand: Stand, lift: Size) -> Bool {
+pub inline fn Access.suits(self, job: Job, stand: Stand, lift: Size) -> Bool {
   require lift < job.panels.size
 
   claim if @is_for(job) and stand.is_on(job) { result == rules.can_lift(job, stand.place, lift) }

@@ -104,7 +104,7 @@ pub fn Stand.is_free(self, job: Job, lift: Size) -> Bool {
   lift < @first_clash and not @footprint.covers(job.panels[lift].delivery)
 }
 
-pub fn Stand.can_lift(self, job: Job, lift: Size) -> Bool {
+pub inline fn Stand.can_lift(self, job: Job, lift: Size) -> Bool {
   require lift < job.panels.size
 
   claim if @is_on(job) { result == job.can_lift(@place, lift) }

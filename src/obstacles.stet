@@ -84,8 +84,10 @@ pub fn find(job: Job, stands: [Stand], access: Access, lift: Size) -> Obstacle? 
     chart.capacity(panel.span_from(stand.footprint.centre))
   })
 
+  // Without `driving` nothing is cut off, which saves another pass over the stands.
+  drives = job.crane.driving is not none
   best = capacities.max() else {
-    is_any_free = stands.any(stand => {
+    is_any_free = drives and stands.any(stand => {
       stand.is_free(job, lift) and chart.reaches(panel.span_from(stand.footprint.centre))
     })
 
@@ -99,7 +101,7 @@ pub fn find(job: Job, stands: [Stand], access: Access, lift: Size) -> Obstacle? 
   prove any stand in stands { rules.could_lift(job, stand.place, lift, best) }
 
   // No stand suits the lift, so any that could do it is cut off.
-  cut_off_place_could = stands.any(stand => stand.can_lift(job, lift))
+  cut_off_place_could = drives and stands.any(stand => stand.can_lift(job, lift))
   prove every stand in stands {
     stand.can_lift(job, lift)
       == (rules.is_cut_off(job, stand.place, lift)
