@@ -2,10 +2,11 @@
 
 Finds where a mobile crane can stand to lift every panel of a prefabricated house. It divides the
 fixed lifting order among as few crane positions as possible, and maps the workable places for each.
-If there's no plan, it says which lifts are impossible and why.
+Given the crane's driving size, it finds each position a way in from the road, and out again. If
+there's no plan, it says which lifts are impossible and why.
 
-It only knows what's in the job file. It doesn't check the route between positions, ground
-pressure, wind, hook height, tail swing or what the boom passes over.
+It only knows what's in the job file. It doesn't check ground pressure, wind, hook height, tail swing
+or what the boom passes over. Without `driving`, it doesn't check that the crane can get in or out.
 
 ## Running it
 
@@ -28,6 +29,44 @@ A map marks the chosen place with `@`. If that cell works the other way round to
 It exits with 0 for a plan, 1 if there's none, 2 for bad input and 3 if output was lost. If
 its reader goes away, as with `| head`, it ends quietly with 141. 102 means that memory ran out.
 
+## Getting in and out
+
+Draw the road as `R`, and a gate as a gap in the boundary beside it.
+[examples/gates.json](examples/gates.json) is the same bungalow, with two gates of 4 m on a road of 6 m.
+Its plan ends like this, with four more rows of road:
+
+    "#................T...............#",
+    "####....##################....####",
+    "RRRRRRRRRRRRRRRRRRRRRRRRRRRRRRRRRR",
+    "RRRRRRRRRRRRRRRRRRRRRRRRRRRRRRRRRR",
+
+Its `crane` has this too:
+
+    "driving": {"length": 8, "width": 2.5, "turning_room": 9}
+
+In [its report](examples/gates.txt), each position has a way that's still clear after its last lift:
+
+    Position 1: lifts 1 to 4, from (8.5, 13.5), lying north-south
+    Way in and out: 14 m from the road at (6.5, 25.5), lying north-south, turning at (6.5, 17.5), (8.5, 17.5).
+
+That's the distance driven, the start, the heading there, and each turn. It's the way with the fewest
+turns, and then the shortest. On a tie, the first start in reading order wins, and then the first turns.
+
+- With its outriggers in, the crane covers the driving length by the driving width, about its middle.
+- A way starts at the middle of any road cell, in either heading. Getting there is up to you, as is
+  going along the road between one position's way and the next.
+- It goes forwards or backwards along its heading, between the middles of cells, and never sideways.
+- At a cell's middle it may turn to the other heading, which takes a square of side `turning_room`.
+- All the ground that it covers, at the start, between cells and in a turn, has to be on the plan,
+  firm or road, off every placed panel, and the trench clearance from every trench. Touching, and
+  being exactly at the clearance, are allowed. Delivery points don't block it.
+
+A place is *cut off* for a lift if no way ends there, in its heading, once that panel and all earlier
+ones are placed. It then doesn't suit that lift, and isn't on the map.
+
+A driver may manage where these rules find no way, by steering round a curve, coming in at an angle
+or shunting to and fro. A finer grid may find one too.
+
 ## When there's no plan
 
 A place is *free* for a lift if the ground allows it, and its footprint is off every earlier panel
@@ -36,17 +75,23 @@ is allowed, and later panels don't count. Each impossible lift gets the first re
 
 1. No place that the ground allows has both ends within reach.
 2. None of those places is free.
-3. The load is more than the best of the free ones can carry:
+3. Every free one is cut off from the road.
+4. The load is more than the best of the rest can carry:
 
        No place suits lift 8 (Roof, west): the load is 3,150 kg, and the best place can carry 2,200 kg.
 
    Both figures include the rigging, so take that off to get the most that the panel may weigh.
+   The line goes on "A place that's cut off from the road could do it." if that's so.
 
 If the ground allows no place at all, one line stands in for those. It's the first of these if a
 trench clearance of 0 would allow a place, and the second if even that wouldn't:
 
     The crane's footprint fits on the firm ground, but nowhere that's 15 m clear of every trench.
     The crane's footprint fits nowhere on the firm ground.
+
+Otherwise, if the crane has `driving` and no way can start even with no panel placed, this one does:
+
+    The plan has no road with room for the crane, clear of the trenches.
 
 ## The job file
 
@@ -72,8 +117,8 @@ trench clearance of 0 would allow a place, and the second if even that wouldn't:
 }
 ```
 
-Every field is required. Lengths are in metres, with up to three decimals, and weights are in whole
-kilograms. A point is `[x, y]`, measured east and south from the plan's top left corner.
+Every field but `driving` is required. Lengths are in metres, with up to three decimals, and weights
+are in whole kilograms. A point is `[x, y]`, measured east and south from the plan's top left corner.
 
 The plan has to take in the house. If a panel's `position` is off the plan, the job is refused as bad
 input, and the first such panel is named. A position may be on the plan's edge or corner, and the
@@ -81,10 +126,11 @@ rest of the panel may overhang.
 
 | Field | Meaning |
 |-|-|
-| `plan` | A row of square cells on each line: `.` is firm, `T` is a trench, and `#` is out of bounds, which suits any other forbidden ground. All that's off the plan is out of bounds. |
-| `trench_clearance` | How far the footprint has to stay from every trench. |
+| `plan` | A row of square cells on each line: `.` is firm, `R` is a road, which the crane may drive on but its footprint may not overlap, `T` is a trench, and `#` is out of bounds, which suits any other forbidden ground. All that's off the plan is out of bounds. |
+| `trench_clearance` | How far the crane has to stay from every trench, standing or driving. |
 | `length`, `width` | The footprint, with the outriggers out. The crane turns about its middle, which is tried at the middle of every cell, lying east-west and north-south. |
 | `rigging` | The weight of the hook block and slings, which is added to every panel. |
+| `driving` | The `length` and `width` with the outriggers in, and the `turning_room`, which is at least as much as each. All three are needed, and above 0. |
 | `loads` | Capacity against reach, in rising order of reach. The first and last rows are the near and far limits. Between two rows, the smaller capacity counts. |
 | `panels` | In lifting order. `delivery` is where the hook picks the panel up, and may be off the plan. `position` is the middle of the panel once it's placed, and `size` is the ground that it then covers, east-west and north-south. |
 
@@ -92,6 +138,8 @@ rest of the panel may overhang.
 
 The example takes a moment. A million cells of 10 cm and 400 panels take about 7 seconds and 160 MB,
 for a plan of a few positions. These take more:
+- `driving`, which about doubles the time. That job then takes about 11 seconds and 200 MB, and the
+  example with gates takes 0.3 seconds in cells of 10 cm.
 - Finer cells. Halving their size takes about eight times as long, and a site of 34 by 24 m takes
   about 20 seconds in cells of 2 cm. A trench clearance of many cells is slow too.
 - Many positions. Each has a map of the whole site, and with a million cells takes about 7 MB.
@@ -112,9 +160,14 @@ For every job that has been read, the plan that the planner returns has these pr
   clearance.
 - The crane isn't on a panel that's already placed, on the one that it's setting down, or on that
   panel's delivery point.
+- With `driving`, each position has a way from a road to its place and heading. It keeps the rules
+  for driving, in both directions, from before the position's first lift until after its last. At no
+  millimetre of it is the crane on a placed panel, on ground that's neither firm nor road, or too
+  near a trench. Without `driving`, no position has a way.
 - No plan that keeps these rules, from the middles of cells and those two headings, has fewer
   positions. The planner only gives up if some lift is impossible from all of those places. Touching,
-  and being exactly at a limit, count as keeping the rules.
+  and being exactly at a limit, count as keeping the rules. A place is only ruled out as cut off if
+  the rules for driving allow no way to it, of any length.
 - Each position does as many lifts as it can.
 - Each position's list of workable places has just the places that can do all of its lifts.
 
@@ -124,9 +177,12 @@ worked out for the map's title, they offer every place that works, and no other.
 
 A reason is found for a lift just if it's impossible, and then:
 - It's true, and it's the first that applies. The footprint is only said to fit nowhere if it's on
-  firm ground at no cell's middle, in either heading, however near a trench.
+  firm ground at no cell's middle, in either heading, however near a trench. Places are only said
+  to be cut off if the rules allow no way to them.
+- A cut-off place is said to be able to do a lift that's too heavy just if one could.
 - If the best place can carry C kg, some place can do that lift with a load of C kg, and none can
   with more. So with another weight for the panel, the lift is possible just if its load is within C.
+  A place that's cut off can't do a lift.
 
 Of the command as a whole:
 - Given a job file, it exits with 0 only after printing the whole report on the planner's plan, and
@@ -148,10 +204,13 @@ The proofs begin at the job as it was read, and stop before anything is put into
 - Drawing the marks as a map, its title, labels and key, and the marks for ground, panels and
   delivery points.
 - Which of the workable places is chosen.
+- That a way has the fewest turns, is then the shortest and wins its ties, and the line that gives
+  its distance, start and turns.
 
 For these, the whole output and the exit code are compared with those of a slow model that shares
 none of the program's rules. Its random jobs have up to 9 panels, on sites of up to 14 by 7 cells
-either way round, with cells of 2 mm to 6 km. The printed maps and titles are also read back, and
-compared with the places that work in the model. Random names are checked for control characters
-that reach the output, and damaged files for panics. Larger jobs, and the messages for bad files
-other than a position off the plan, have only fixed examples.
+either way round, with cells of 2 mm to 6 km, and with or without `driving`. The printed maps and
+titles are also read back, and compared with the places that work in the model. The way to every place
+is compared too, on those sites and in mazes of 9 by 9 cells. Random names are checked for control
+characters that reach the output, and damaged files for panics. Larger jobs, and the messages for bad
+files other than a position off the plan, have only fixed examples.
