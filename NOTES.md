@@ -6,6 +6,7 @@ None.
 ## Rules that must always hold
 1. Both ends of every lift are within the crane's reach, to the millimetre.
 2. The crane never lifts more than its table allows. Between two rows, the smaller capacity counts.
+   With `max_used`, it never lifts more than that percentage of it, so no "Used" is above `max_used`.
 3. The crane never stands on forbidden ground or a road, over the edge of the plan or too near a
    trench. It may drive on a road.
 4. The crane never stands on a panel that's already placed, or sets one down on itself.
@@ -13,7 +14,8 @@ None.
 6. I never pay for more crane positions than I need, and I'm only told "no plan" if there is none.
 7. A position's map, with its title, shows every place that works, and no other.
 8. If I'm told that the best place can carry C kg, some place can do that lift with a load of C kg,
-   and none can with more. A place that's cut off from the road doesn't count.
+   and none can with more. A place that's cut off from the road doesn't count. With `max_used`, C is
+   therefore what the margin allows, rounded down, and not the table's own figure.
 9. Every reason that I'm given for having no plan is true.
 10. I never get a plan that sets a panel's middle down off the site plan.
 11. With `driving`, the crane is never shut in: each way that I'm given can be driven, both before
@@ -24,6 +26,8 @@ None.
 - Without `driving`, no way is checked, even if the plan has a road. A plan may then use an island of
   firm ground, or a yard that the walls close in.
 - `driving` may be left out, but `"driving": null` is refused, so that the check isn't lost by accident.
+- `"max_used": null` is refused too, so that the margin isn't lost by accident.
+- With `max_used`, a cut-off place is only said to be able to do a lift if it could within the margin.
 - The driving length and width needn't be within the working footprint's. Both have to fit at a place.
 - Any road cell with room for the crane is a start, even one that no other road joins. So two
   positions may have their ways from different roads.
@@ -35,7 +39,7 @@ None.
 - A place is the middle of a grid cell, with the crane lying east-west or north-south. "As few
   positions as possible" and "the best place" are among those, so a finer grid may do better.
 - A footprint may touch a boundary, a panel or the edge of the plan, and be exactly at a trench's
-  clearance. A reach may be exactly at a limit, and a load exactly at capacity.
+  clearance. A reach may be exactly at a limit, and a load exactly at capacity, or at `max_used`.
 - The crane may stand where a later panel goes. The report then names the lift that it must leave by.
 - Each position does as many lifts as it can before the crane moves.
 - Of the workable places, the chosen one is off the ground of later panels if it can be. Then it has
