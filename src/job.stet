@@ -7,15 +7,18 @@ import ./site { Cell, Site, Survey }
 pub data Driving { length: Length, width: Length, turning_room: Length }
   where 0 < length <= turning_room and 0 < width <= turning_room
 
+pub type Percent = Int where 1 <= it <= 100
+
 // The length and width are those of the footprint, with the outriggers out. `rigging` is the weight
 // of the hook block and slings, which counts toward every load. Without `driving`, no way from the
-// road is needed.
+// road is needed. Without `max_used`, a lift may use all of the table's capacity.
 pub data Crane {
   length: Length,
   width: Length,
   rigging: Kilograms,
   chart: Chart,
   driving: Driving? = none,
+  max_used: Percent? = none,
 } where length > 0 and width > 0
 
 // `placed` is the ground that the panel covers once it's set down. The hook is then over its
@@ -51,12 +54,20 @@ pub fn Panel.span_from(self, crane: Point) -> Span {
   Span.of_lift(crane, @delivery, @placed.centre)
 }
 
-// Returns true if the panel is within reach and capacity all the way.
-pub fn Crane.can_carry(self, panel: Panel, centre: Point) -> Bool {
-  @chart.capacity(panel.span_from(centre)) is some(capacity) and @load(panel) <= capacity
+// Returns the heaviest load that keeps the margin, where the table gives this capacity.
+pub fn Crane.allowed_load(self, capacity: Kilograms) -> Kilograms {
+  percent = @max_used else return capacity
+  capacity * percent / 100
 }
 
-// How hard one lift works the crane. `percent` is the load's share of the capacity, rounded up.
+// Returns true if the panel is within reach, capacity and the margin all the way.
+pub fn Crane.can_carry(self, panel: Panel, centre: Point) -> Bool {
+  @chart.capacity(panel.span_from(centre)) is some(capacity)
+    and @load(panel) <= @allowed_load(capacity)
+}
+
+// How hard one lift works the crane. `capacity` is the table's own figure, with no margin taken
+// off, and `percent` is the load's share of it, rounded up.
 pub data Effort { span: Span, capacity: Kilograms, percent: Int }
 
 pub fn Crane.effort(self, panel: Panel, centre: Point) -> Effort {

@@ -43,3 +43,14 @@ test "the crane doesn't set a panel down on itself, or stand on its delivery poi
   job.crane.length = 2002
   expect columns_for(job, 0) == []
 }
+
+test "a load may be exactly at the margin, with the rigging, and nothing is rounded in its favour" {
+  (capacity, heaviest) = each((2000, 1700), (2010, 1708))
+  var job = job_of([".........."], [panel((4, 0), (6, 0), weight: heaviest - 100)])
+  job.crane.chart.rows[0].capacity = capacity
+  job.crane.max_used = 85
+  job.crane.rigging = 100
+  expect columns_for(job, 0) == [5]
+  job.crane.rigging = 101
+  expect columns_for(job, 0) == []
+}

@@ -6,7 +6,9 @@ import ./report
 import ./chart { Chart, Row }
 import ./job { Crane, Heading, Job, Panel, Place }
 import ./planner { NoPlace, Stop }
-import ./random_jobs { Kind, driven_job, hard_job, random_job, trenched_job, with_driving }
+import ./random_jobs {
+  Kind, driven_job, hard_job, random_job, trenched_job, with_driving, with_margin,
+}
 import ./site { Cell, Ground, Site }
 import ./way { Way }
 
@@ -105,10 +107,26 @@ pub fn capacity_for(job: Job, place: Place, lift: Int) -> Int? {
   least
 }
 
+// The load is at most `max_used` percent of the capacity.
+fn is_within_margin(job: Job, load: Int, capacity: Int) -> Bool {
+  100 * load <= (job.crane.max_used else 100) * capacity
+}
+
+// Searches for the heaviest load that's within the margin.
+fn heaviest_load(job: Job, capacity: Int) -> Int {
+  var allowed = 0, too_heavy = capacity + 1
+  while too_heavy - allowed > 1 {
+    between = (allowed + too_heavy) / 2
+    if is_within_margin(job, between, capacity) { allowed = between } else { too_heavy = between }
+  }
+
+  allowed
+}
+
 fn is_safe(job: Job, place: Place, lift: Int) -> Bool {
   is_off_panels(job, place, lift)
     and capacity_for(job, place, lift) is some(capacity)
-    and job.panels[lift].weight + job.crane.rigging <= capacity
+    and is_within_margin(job, job.panels[lift].weight + job.crane.rigging, capacity)
     and ground_is_good(job.site, crane_sides(job, place))
 }
 
@@ -126,7 +144,10 @@ fn reason_for(job: Job, allowed: [Place], lift: Int) -> Text? {
 
   reachable = model_driving.reachable(job, lift + 1)
   open = free.filter(place => reachable.has(place))
-  best = open.filter_map(place => capacity_for(job, place, lift)).max()
+  best = open
+      .filter_map(place => capacity_for(job, place, lift))
+      .map(capacity => heaviest_load(job, capacity))
+      .max()
     else return "every free place that has both ends within reach is cut off from the road"
 
   load = job.panels[lift].weight + job.crane.rigging
@@ -342,5 +363,29 @@ test "the hard jobs with driving include every reason" {
   for words in old_reasons { expect told.count(reasons => reasons.contains(words)) >= 5 }
   for words in ["no road with room", "every free place", "could do it"] {
     expect told.count(reasons => reasons.contains(words)) >= 5
+  }
+}
+
+test "the planner agrees with the model when there's a margin" (seed: u32, kind: Kind) {
+  for job in [random_job(seed, kind), driven_job(seed, kind)] {
+    _ = compare_with_model(with_margin(job, seed))
+  }
+}
+
+test "the margins include ones that cost nothing, cost a position and leave no plan" {
+  kind = each(Kind.all)
+  outcomes = List.filled_by(400, seed => {
+    job = random_job(u32(seed), kind)
+    (compare_with_model(job), compare_with_model(with_margin(job, u32(seed))))
+  })
+
+  expect outcomes.count(((before, after)) => before is not none and after == before) >= 5
+  expect outcomes.count(((before, after)) => before is some(a) and after is some(b) and b > a) >= 2
+  expect outcomes.count(((before, after)) => before is not none and after is none) >= 5
+}
+
+test "the reasons agree with the model when there's a margin" (seed: u32, kind: Kind) {
+  for job in [hard_job(seed, kind), trenched_job(seed, kind), driven_job(seed, kind)] {
+    _ = compare_reasons_with_model(with_margin(job, seed))
   }
 }

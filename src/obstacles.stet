@@ -13,7 +13,8 @@ pub type Obstacle =
   | cut_off            // No way leads to any free stand that's in reach.
   | too_heavy(Shortfall)
 
-// `best_capacity` is the most that any free stand can carry, of those that aren't cut off.
+// `best_capacity` is the most that any free stand can carry within the margin, of those that aren't
+// cut off.
 pub data Shortfall { best_capacity: Int, cut_off_place_could: Bool }
 
 // Each reason is true, and no earlier one applies.
@@ -86,7 +87,7 @@ pub fn find(job: Job, stands: [Stand], access: Access, lift: Size) -> Obstacle? 
 
   // Without `driving` nothing is cut off, which saves another pass over the stands.
   drives = job.crane.driving is not none
-  best = capacities.max() else {
+  best_in_table = capacities.max() else {
     is_any_free = drives and stands.any(stand => {
       stand.is_free(job, lift) and chart.reaches(panel.span_from(stand.footprint.centre))
     })
@@ -98,6 +99,7 @@ pub fn find(job: Job, stands: [Stand], access: Access, lift: Size) -> Obstacle? 
     return if is_any_free { :cut_off } else { :panels_in_the_way }
   }
 
+  best = job.crane.allowed_load(best_in_table)
   prove any stand in stands { rules.could_lift(job, stand.place, lift, best) }
 
   // No stand suits the lift, so any that could do it is cut off.

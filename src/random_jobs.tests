@@ -176,6 +176,19 @@ pub fn with_driving(take job: Job, seed: u32) -> Job {
 
 pub fn driven_job(seed: u32, kind: Kind) -> Job { with_driving(random_job(seed, kind), seed) }
 
+// The same job with a `max_used`. Most are high enough to leave a plan, and the round ones often
+// put a load exactly at the limit.
+pub fn with_margin(take job: Job, seed: u32) -> Job {
+  var rng = random.new(seed +% 4)
+  job.crane.max_used = match rng.below(4) {
+    0 => 1 + rng.below(100)
+    1 => [1, 50, 60, 75, 80, 100][rng.below(6)]
+    else => 60 + rng.below(41)
+  }
+
+  job
+}
+
 // A crane of one cell, on a site with scattered posts and bits of road. Its ways wind, and often
 // tie.
 pub fn maze_job(seed: u32) -> Job {

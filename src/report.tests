@@ -1,5 +1,5 @@
 import ./planner
-import ./samples { job_of, panel }
+import ./samples { driven, job_of, panel }
 
 test "a reach is rounded up, and only if it has to be" {
   expect [0, 24_999_999, 25_000_000, 25_000_001].map(reach_text)
@@ -71,4 +71,16 @@ test "a crane that fits nowhere is reported once" {
   job = job_of(["#T#"], [panel((0, 0), (2, 0)), panel((0, 0), (2, 0))])
   expect describe_no_plan(job)
     == "There's no plan.\nThe crane's footprint fits nowhere on the firm ground.\n"
+}
+
+test "a cut-off place is only said to be able to do a lift if it could keep the margin" {
+  var job = driven(job_of(["R.##.#"], [panel((3, 0), (3, 0), weight: 450)]))
+  job.crane.chart.rows[1].capacity = 500
+  job.crane.max_used = 45
+  expect describe_no_plan(job).ends_with(
+    "the best place can carry 225 kg. A place that's cut off from the road could do it.\n"
+  )
+
+  job.crane.max_used = 44
+  expect describe_no_plan(job).ends_with("the best place can carry 220 kg.\n")
 }
