@@ -287,7 +287,7 @@ pub fn refusal_for(job: Job) -> Text? {
     reasons = "The plan has no road with room for the crane, clear of the trenches.\n"
   }
 
-  "There's no plan.\n{reasons}"
+  "There's no plan.\n{model_report.margin_line(job)}{reasons}"
 }
 
 // The ground allows no place at all.

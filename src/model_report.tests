@@ -5,7 +5,7 @@ import ./model_driving
 import ./report
 import ./job { Job, Place }
 import ./planner { Stop }
-import ./random_jobs { Kind, driven_job, random_job }
+import ./random_jobs { Kind, driven_job, random_job, with_margin }
 import ./site { Cell }
 
 fn three_decimals(millimetres: Int) -> Text {
@@ -90,8 +90,16 @@ fn lift_table(job: Job, stop: Stop) -> Text {
   text
 }
 
+pub fn margin_line(job: Job) -> Text {
+  match job.crane.max_used {
+    none => ""
+    some(percent) => "No lift may use more than {percent}% of the load table.\n"
+  }
+}
+
 fn tables(job: Job, stops: [Stop]) -> Text {
   var text = "{counted(job.panels.size, "lift")} from {counted(stops.size, "crane position")}.\n"
+  text.add(margin_line(job))
   for index, stop in stops {
     text.add("\n{title(job, stop, index + 1)}\n{way_line(job, stop)}\n{lift_table(job, stop)}")
     lift = model.first_landing_on(job, stop.place) else continue
@@ -224,4 +232,32 @@ test "the reports include ways with no turns, one turn and several" {
   for words in ["with no turns.", "turning at", "), ("] {
     expect reports.count(text => text.contains(words)) >= 5
   }
+}
+
+// Reads the "Used" column back from a report's tables.
+fn printed_shares(text: Str) -> List<Int> {
+  text.lines().filter(line => line.ends_with("%")).map(line => {
+    line.trim_suffix("%").words().last()?.to_int() else panic("a row ends with its share")
+  })
+}
+
+test "with a margin, the report agrees with the model, and no Used is above it" (
+  seed: u32,
+  kind: Kind,
+) {
+  job = with_margin(each(random_job(seed, kind), driven_job(seed, kind)), seed)
+  max_used = job.crane.max_used else panic("the job has a margin")
+  expect printed_shares(compare_report_with_model(job)).all(share => share <= max_used)
+}
+
+test "the reports include lifts that use just what the margin allows" {
+  kind = each(Kind.all)
+  jobs = List.filled_by(400, seed => with_margin(random_job(u32(seed), kind), u32(seed)))
+  at_the_limit = jobs.count(job => {
+    job.crane.max_used is some(max_used)
+      and max_used < 100
+      and printed_shares(compare_report_with_model(job)).has(max_used)
+  })
+
+  expect at_the_limit >= 5
 }

@@ -17,7 +17,7 @@ pub fn describe_plan(job: Job, stops: [Stop]) -> Text {
   claim terminates
 
   positions = stops.size.with_noun("crane position", "crane positions")
-  var text = "{job.panels.size.with_noun("lift", "lifts")} from {positions}.\n"
+  var text = "{job.panels.size.with_noun("lift", "lifts")} from {positions}.\n{margin_line(job)}"
   for index, stop in stops {
     text.add("\n{title(job, stop, index + 1)}\n")
     if stop.way is some(way) { text.add("{way_text(job, way)}\n") }
@@ -31,6 +31,12 @@ pub fn describe_plan(job: Job, stops: [Stop]) -> Text {
   }
 
   text
+}
+
+// It's empty without `max_used`.
+fn margin_line(job: Job) -> Text {
+  percent = job.crane.max_used else return ""
+  "No lift may use more than {percent}% of the load table.\n"
 }
 
 pub fn describe_maps(job: Job, stops: [Stop]) -> Text {
@@ -110,7 +116,7 @@ pub fn describe_no_plan(job: Job) -> Text {
 
   stands = job.stands()
   access = Access.new(job)
-  var text = "There's no plan.\n"
+  var text = "There's no plan.\n{margin_line(job)}"
   for lift, panel in job.panels {
     obstacle = obstacles.find(job, stands, access, lift) else continue
     reason: Text = match obstacle {
