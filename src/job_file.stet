@@ -4,7 +4,7 @@ import json { Json }
 import ./rules
 import ./chart { Chart, Kilograms, Row, max_kilograms }
 import ./geometry { Metres, Point, Rect, max_length }
-import ./job { Crane, Driving, Job, Panel }
+import ./job { Crane, Driving, Job, Panel, Percent }
 import ./site { Ground, Site }
 
 type Offset = Metres where -100_000 <= it <= 100_000, "must be within 100 km"
@@ -23,9 +23,10 @@ data CraneEntry {
   rigging: Kilograms,
   loads: List<RowEntry>,
   driving: DrivingEntry?,
+  max_used: Percent?,
 }
 
-// A null is refused, since it would turn the check of the ways off without a word.
+// A null is refused, since it would turn the check of the ways or the margin off without a word.
 CraneEntry is Json { null_is_none = false }
 
 data PanelEntry is Json {
@@ -121,6 +122,7 @@ fn CraneEntry.crane(self) -> Crane {
     rigging: @rigging,
     chart: Chart { rows },
     driving: @driving.map(entry => entry.driving()),
+    max_used: @max_used,
   }
 }
 

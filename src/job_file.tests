@@ -1,5 +1,5 @@
 import ./job_writer
-import ./random_jobs { Kind, driven_job, random_job }
+import ./random_jobs { Kind, driven_job, random_job, with_margin }
 
 const sample = """
   \{
@@ -36,7 +36,11 @@ test "every number is read exactly, in millimetres and kilograms" {
 }
 
 test "a job reads back as it was written" (seed: u32, kind: Kind) {
-  job = each(random_job(seed, kind), driven_job(seed, kind))
+  job = each(
+    random_job(seed, kind),
+    driven_job(seed, kind),
+    with_margin(random_job(seed, kind), seed),
+  )
   if job.panels.is_empty() {
     expect read(job_writer.write(job)) fails InvalidJob(_)
   } else {
@@ -128,6 +132,28 @@ test "driving needs all three fields, each above 0" {
 
 test "a null doesn't turn the check of the ways off" {
   expect driving_complaint("null") == `"crane.driving": is null`
+}
+
+fn margin_complaint(value: Str) -> Text {
+  complaint(`"rigging": 150,`, "\"rigging\": 150, \"max_used\": {value},")
+}
+
+test "max_used is a whole number from 1 to 100" {
+  expect ["1", "85", "100"].all(value => margin_complaint(value) == "accepted")
+  for value in ["0", "101", "-85"] {
+    expect margin_complaint(value) == `"crane.max_used": must be 1 to 100`
+  }
+
+  for value in ["0.85", "85.5", `"85"`, `"85%"`, "true", "[85]"] {
+    expect margin_complaint(value) == `"crane.max_used": must be a whole number`
+  }
+
+  expect margin_complaint("85.0") == `"crane.max_used": must be a whole number, without a point`
+  expect margin_complaint(`85, "max_used": 100`) == `"crane.max_used": appears twice`
+}
+
+test "a null doesn't turn the margin off" {
+  expect margin_complaint("null") == `"crane.max_used": is null`
 }
 
 test "no field has a default" {

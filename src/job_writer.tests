@@ -34,6 +34,11 @@ fn driving_entry(crane: Crane) -> Text {
     """
 }
 
+fn margin_entry(crane: Crane) -> Text {
+  percent = crane.max_used else return ""
+  "\"max_used\": {percent},"
+}
+
 pub fn write(job: Job) -> Text {
   plan = job.site.rows.map(row => "\"{row.map(symbol).join("")}\"")
   loads = job.crane.chart.rows.map(
@@ -48,7 +53,7 @@ pub fn write(job: Job) -> Text {
       },
       "crane": \{
         "length": {metres(job.crane.length)}, "width": {metres(job.crane.width)},
-        {driving_entry(job.crane)}
+        {driving_entry(job.crane)} {margin_entry(job.crane)}
         "rigging": {job.crane.rigging}, "loads": [{loads.join(", ")}]
       },
       "panels": [{job.panels.map(panel_entry).join(", ")}]

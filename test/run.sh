@@ -26,6 +26,9 @@ diff "$examples/bungalow.txt" out
 expect_exit 0 "$PROGRAM" "$examples/gates.json"
 diff "$examples/gates.txt" out
 
+expect_exit 0 "$PROGRAM" "$examples/margin.json"
+diff "$examples/margin.txt" out
+
 sed 's/"weight": 600/"weight": 60000/' "$examples/bungalow.json" > heavy.json
 expect_exit 1 "$PROGRAM" heavy.json
 expect_text out "There's no plan."
