@@ -60,10 +60,15 @@ pub fn Crane.allowed_load(self, capacity: Kilograms) -> Kilograms {
   capacity * percent / 100
 }
 
+// Returns the least capacity in the table that carries the panel within the margin.
+fn Crane.capacity_needed(self, panel: Panel) -> Int {
+  percent = @max_used else return @load(panel)
+  (100 * @load(panel)).ceil_div(percent)
+}
+
 // Returns true if the panel is within reach, capacity and the margin all the way.
 pub fn Crane.can_carry(self, panel: Panel, centre: Point) -> Bool {
-  @chart.capacity(panel.span_from(centre)) is some(capacity)
-    and @load(panel) <= @allowed_load(capacity)
+  @chart.capacity(panel.span_from(centre)) is some(capacity) and @capacity_needed(panel) <= capacity
 }
 
 // How hard one lift works the crane. `capacity` is the table's own figure, with no margin taken
