@@ -78,6 +78,12 @@ pub data Effort { span: Span, capacity: Kilograms, percent: Int }
 pub fn Crane.effort(self, panel: Panel, centre: Point) -> Effort {
   proved require @can_carry(panel, centre)
 
+  // Whatever the margin, the figures can be checked against the crane's own chart.
+  claim @chart.capacity(panel.span_from(centre)) == result.capacity
+  claim (result.percent - 1) * result.capacity
+    < 100 * (panel.weight + @rigging)
+    <= result.percent * result.capacity
+
   span = panel.span_from(centre)
   capacity = @chart.capacity(span) else panic("the lift is within reach")
   Effort { span, capacity, percent: (100 * @load(panel)).ceil_div(capacity) }

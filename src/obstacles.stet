@@ -102,6 +102,9 @@ pub fn find(job: Job, stands: [Stand], access: Access, lift: Size) -> Obstacle? 
   best = job.crane.allowed_load(best_in_table)
   prove any stand in stands { rules.could_lift(job, stand.place, lift, best) }
 
+  // The best place in the table is still the best with the margin.
+  prove every capacity in capacities { job.crane.allowed_load(capacity) <= best }
+
   // No stand suits the lift, so any that could do it is cut off.
   cut_off_place_could = drives and stands.any(stand => stand.can_lift(job, lift))
   prove every stand in stands {

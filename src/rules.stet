@@ -239,22 +239,27 @@ spec fn is_within_limits(rows: [Row], hook: Int) -> Bool {
       <= rows[rows.size - 1].reach * rows[rows.size - 1].reach
 }
 
+// The load is at most `percent` of the row's capacity. Nothing is rounded.
+spec fn row_allows(row: Row, load: Int, percent: Int) -> Bool {
+  100 * load <= percent * row.capacity
+}
+
 // `hook` is a squared reach. It's within the table, and a row at it, or else the rows on both
-// sides, allow the load.
-pub spec fn table_allows(rows: [Row], hook: Int, load: Int) -> Bool {
+// sides, allow the load within `percent` of their capacity.
+pub spec fn table_allows(rows: [Row], hook: Int, load: Int, percent: Int) -> Bool {
   is_within_limits(rows, hook)
     and (every row in rows {
-      if row.reach * row.reach == hook { load <= row.capacity }
+      if row.reach * row.reach == hook { row_allows(row, load, percent) }
     })
     and every i in 1..rows.size {
       if rows[i - 1].reach * rows[i - 1].reach < hook < rows[i].reach * rows[i].reach {
-        load <= rows[i - 1].capacity and load <= rows[i].capacity
+        row_allows(rows[i - 1], load, percent) and row_allows(rows[i], load, percent)
       }
     }
 }
 
-spec fn table_allows_between(rows: [Row], from: Int, to: Int, load: Int) -> Bool {
-  every hook in min(from, to)..max(from, to) + 1 { table_allows(rows, hook, load) }
+spec fn table_allows_between(rows: [Row], from: Int, to: Int, load: Int, percent: Int) -> Bool {
+  every hook in min(from, to)..max(from, to) + 1 { table_allows(rows, hook, load, percent) }
 }
 
 // It can stand here, and both ends of the lift are between the near and far limits.
@@ -279,6 +284,7 @@ pub spec fn could_carry(job: Job, place: Place, lift: Int, load: Int) -> Bool {
       squared_reach(job, place, job.panels[lift].delivery),
       squared_reach(job, place, job.panels[lift].placed.centre),
       load,
+      job.crane.max_used else 100,
     )
 }
 

@@ -95,13 +95,27 @@ pub proof fn the_crane_is_never_overloaded(job: Job, place: Place, lift: Size, h
     distance_squared(job.site.centre(place.cell), job.panels[lift].placed.centre),
   )
 
-  claim rules.table_allows(job.crane.chart.rows, hook, job.panels[lift].weight + job.crane.rigging)
+  spec load = job.panels[lift].weight + job.crane.rigging
+  claim rules.table_allows(job.crane.chart.rows, hook, load, 100)
+  claim if job.crane.max_used is some(max_used) {
+    rules.table_allows(job.crane.chart.rows, hook, load, max_used)
+  }
 
   chart.never_overloaded(
     job.crane.chart,
     job.panels[lift].span_from(job.site.centre(place.cell)),
     hook,
   )
+}
+
+// `Effort.percent` is the figure that the report prints as "Used".
+pub proof fn no_used_is_above_max_used(job: Job, stop: Stop, lift: Size) {
+  require stop.is_safe(job) and stop.first <= lift < stop.end
+
+  claim job.crane.effort(job.panels[lift], job.site.centre(stop.place.cell)).percent
+    <= (job.crane.max_used else 100)
+
+  prove rules.can_lift(job, stop.place, lift)
 }
 
 spec fn is_between(value: Int, a: Int, b: Int) -> Bool { a <= value <= b or b <= value <= a }

@@ -3,6 +3,7 @@ part of rules
 
 import ../chart { Chart, Span }
 import ../geometry { Length }
+import ../job { Percent }
 import ../site { Cell }
 
 proof fn overlaps_is_exact(a: Rect, b: Rect) {
@@ -137,31 +138,31 @@ proof fn squared_distance_is_exact(job: Job, place: Place, end: Point) {
 }
 
 // A row that limits the lift does so where the hook comes nearest to that row's reach.
-proof fn limiting_row_is_met(load_table: Chart, span: Span, i: Int, load: Int) {
+proof fn limiting_row_is_met(load_table: Chart, span: Span, i: Int, load: Int, percent: Percent) {
   require load_table.reaches(span) and load_table.row_limits(i, span)
-  require table_allows_between(load_table.rows, span.near_squared, span.far_squared, load)
+  require table_allows_between(load_table.rows, span.near_squared, span.far_squared, load, percent)
 
-  claim load <= load_table.rows[i].capacity
+  claim row_allows(load_table.rows[i], load, percent)
 
   hook = min(max(load_table.rows[i].reach_squared(), span.near_squared), span.far_squared)
-  prove table_allows(load_table.rows, hook, load)
+  prove table_allows(load_table.rows, hook, load, percent)
 }
 
-proof fn capacity_is_exact(load_table: Chart, span: Span, load: Int) {
-  claim (load_table.capacity(span) is some(capacity) and load <= capacity)
-    == table_allows_between(load_table.rows, span.near_squared, span.far_squared, load)
+proof fn capacity_is_exact(load_table: Chart, span: Span, load: Int, percent: Percent) {
+  claim (load_table.capacity(span) is some(capacity) and 100 * load <= percent * capacity)
+    == table_allows_between(load_table.rows, span.near_squared, span.far_squared, load, percent)
 
-  if table_allows_between(load_table.rows, span.near_squared, span.far_squared, load) {
+  if table_allows_between(load_table.rows, span.near_squared, span.far_squared, load, percent) {
     prove every i in 0..load_table.rows.size {
-      if load_table.row_limits(i, span) { load <= load_table.rows[i].capacity }
+      if load_table.row_limits(i, span) { row_allows(load_table.rows[i], load, percent) }
     } by {
-      limiting_row_is_met(load_table, span, i, load)
+      limiting_row_is_met(load_table, span, i, load, percent)
     }
   }
 
-  if load_table.capacity(span) is some(capacity) and load <= capacity {
+  if load_table.capacity(span) is some(capacity) and 100 * load <= percent * capacity {
     prove every hook in span.near_squared..span.far_squared + 1 {
-      table_allows(load_table.rows, hook, load)
+      table_allows(load_table.rows, hook, load, percent)
     } by {
       chart.never_overloaded(load_table, span, hook)
     }
@@ -189,7 +190,7 @@ pub proof fn could_carry_is_exact(job: Job, place: Place, lift: Int, load: Int) 
     == (job.is_free(place, lift)
       and job.crane.chart.capacity(job.panels[lift].span_from(job.footprint(place).centre))
         is some(capacity)
-      and load <= capacity)
+      and load <= job.crane.allowed_load(capacity))
 
   if job.is_free(place, lift) {
     squared_distance_is_exact(job, place, job.panels[lift].delivery)
@@ -200,6 +201,7 @@ pub proof fn could_carry_is_exact(job: Job, place: Place, lift: Int, load: Int) 
       job.crane.chart,
       job.panels[lift].span_from(job.footprint(place).centre),
       load,
+      job.crane.max_used else 100,
     )
   }
 }
