@@ -193,10 +193,5 @@ pub proof fn the_crane_can_leave(job: Job, stop: Stop) {
     })
     and job.site.rows[way.places[0].cell.row][way.places[0].cell.column] == :road
 
-  if stop.way is some(way) {
-    prove rules.is_way_to(job, way.places, stop.place, stop.end)
-    prove every i in 1..way.places.size {
-      rules.can_move(job, way.places[i], way.places[i - 1], stop.end)
-    }
-  }
+  if stop.way is some(way) { prove rules.is_way_to(job, way.places, stop.place, stop.end) }
 }

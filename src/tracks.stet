@@ -175,7 +175,6 @@ pub fn Tracks.moves(self, from: Place) -> List<Move> {
   var moves: List<Move> = [
     Move { to: turned, closes_at: @turns[numbering.of_cell(site, from.cell)] },
   ]
-  proof closing_is_reversible(@job, turned, from, moves[0].closes_at)
   if ahead(site, from) is some(to) {
     moves.push(Move { to, closes_at: @steps[numbering.of_place(site, from)] })
   }

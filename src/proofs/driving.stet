@@ -137,7 +137,10 @@ proof fn nearer_end_decides(
     (b, a)
   }
 
+  // The sweep only meets the cell if its nearer end does.
   prove share_ground(swept, cell) == share_ground(near, cell)
+
+  // The farther end is part of the sweep, so it's clear if the sweep is.
   prove if are_apart_by(swept, cell, site.trench_clearance) {
     are_apart_by(far, cell, site.trench_clearance)
   }
