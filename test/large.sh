@@ -53,3 +53,18 @@ for drives in '' yes; do
   grep -q '^No place suits lift 400 (P399): the load is 50,150 kg' out
   [ "$(wc -l < out)" -eq 2 ]
 done
+
+# The hardest lifts are 1,650 kg where the table gives 4,615 kg, which is between 35% and 36%.
+with_margin() { sed "s/\"rigging\": 150,/& \"max_used\": $1,/" job.json > margin.json; }
+
+write_job 1500
+with_margin 36
+"$PROGRAM" margin.json > out
+[ "$(head -n 1 out)" = "400 lifts from 4 crane positions." ]
+[ "$(awk '/%$/ && $NF + 0 <= 36' out | wc -l)" -eq 400 ]
+
+with_margin 35
+code=0
+"$PROGRAM" margin.json > out || code=$?
+[ "$code" = 1 ]
+grep -q 'the load is 1,650 kg, and the best place can carry 1,615 kg.$' out
