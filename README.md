@@ -29,6 +29,26 @@ A map marks the chosen place with `@`. If that cell works the other way round to
 It exits with 0 for a plan, 1 if there's none, 2 for bad input and 3 if output was lost. If
 its reader goes away, as with `| head`, it ends quietly with 141. 102 means that memory ran out.
 
+## Keeping a margin
+
+To keep every lift within a percentage of the load table, add this to `crane`:
+
+    "max_used": 85
+
+A place then suits a lift only if the load, with the rigging, is at most that percentage of the table's
+capacity. Being exactly at the limit is allowed, and nothing is rounded in the load's favour: where the
+table gives 2,010 kg, 85% allows 1,708 kg and not 1,709.
+
+[examples/margin.json](examples/margin.json) is the bungalow with gates and heavier panels. Without
+the margin it takes two positions, and lifts the east gable at 90%. With it,
+[the report](examples/margin.txt) begins:
+
+    10 lifts from 3 crane positions.
+    No lift may use more than 85% of the load table.
+
+That second line is there whenever the field is given, even as 100, and whether or not there's a plan.
+"Capacity kg" is still the table's own figure, and "Used" the load's share of it.
+
 ## Getting in and out
 
 Draw the road as `R`, and a gate as a gap in the boundary beside it.
@@ -82,6 +102,8 @@ is allowed, and later panels don't count. Each impossible lift gets the first re
 
    Both figures include the rigging, so take that off to get the most that the panel may weigh.
    The line goes on "A place that's cut off from the road could do it." if that's so.
+   With `max_used`, both of those keep the margin: at 85%, a place where the table gives 2,200 kg
+   "can carry 1,870 kg".
 
 If the ground allows no place at all, one line stands in for those. It's the first of these if a
 trench clearance of 0 would allow a place, and the second if even that wouldn't:
@@ -117,8 +139,9 @@ Otherwise, if the crane has `driving` and no way can start even with no panel pl
 }
 ```
 
-Every field but `driving` is required. Lengths are in metres, with up to three decimals, and weights
-are in whole kilograms. A point is `[x, y]`, measured east and south from the plan's top left corner.
+Every field but `driving` and `max_used` is required. Lengths are in metres, with up to three
+decimals, and weights are in whole kilograms. A point is `[x, y]`, measured east and south from the
+plan's top left corner.
 
 The plan has to take in the house. If a panel's `position` is off the plan, the job is refused as bad
 input, and the first such panel is named. A position may be on the plan's edge or corner, and the
@@ -131,6 +154,7 @@ rest of the panel may overhang.
 | `length`, `width` | The footprint, with the outriggers out. The crane turns about its middle, which is tried at the middle of every cell, lying east-west and north-south. |
 | `rigging` | The weight of the hook block and slings, which is added to every panel. |
 | `driving` | The `length` and `width` with the outriggers in, and the `turning_room`, which is at least as much as each. All three are needed, and above 0. |
+| `max_used` | The most that a lift may use of the table's capacity, as a percentage. It's a whole number from 1 to 100, with no decimal point. Without it, a lift may use all of the capacity. |
 | `loads` | Capacity against reach, in rising order of reach. The first and last rows are the near and far limits. Between two rows, the smaller capacity counts. |
 | `panels` | In lifting order. `delivery` is where the hook picks the panel up, and may be off the plan. `position` is the middle of the panel once it's placed, and `size` is the ground that it then covers, east-west and north-south. |
 
@@ -155,7 +179,9 @@ For every job that has been read, the plan that the planner returns has these pr
 - Every panel is lifted once, in the given order, and its middle is set down on the plan.
 - Both ends of every lift are between the near and far limits, by exact squared distances.
 - At both ends and every reach between, the load is within the table's row for that reach, or else
-  within the rows on both sides.
+  within the rows on both sides. With `max_used`, it's within that percentage of them, unrounded.
+- The "Used" that's worked out for a lift is the load's share of the table's own capacity, rounded up,
+  and is never above `max_used`.
 - The crane is wholly on the plan, only firm ground is under it, and no trench is nearer than the
   clearance.
 - The crane isn't on a panel that's already placed, on the one that it's setting down, or on that
@@ -182,7 +208,7 @@ A reason is found for a lift just if it's impossible, and then:
 - A cut-off place is said to be able to do a lift that's too heavy just if one could.
 - If the best place can carry C kg, some place can do that lift with a load of C kg, and none can
   with more. So with another weight for the panel, the lift is possible just if its load is within C.
-  A place that's cut off can't do a lift.
+  A place that's cut off can't do a lift, and nor can one that would go over `max_used`.
 
 Of the command as a whole:
 - Given a job file, it exits with 0 only after printing the whole report on the planner's plan, and
@@ -199,8 +225,9 @@ Of the command as a whole:
 The proofs begin at the job as it was read, and stop before anything is put into words.
 - That the job file is read correctly, that a good one is accepted, and that a bad one is refused
   with exit code 2 and the right message.
-- The text of the report: each position's coordinates, the tables of lifts, the warning to leave a
-  place, and the words and figures of each reason, with a line for every impossible lift.
+- The text of the report: the line that gives the margin, each position's coordinates, the tables of
+  lifts, the warning to leave a place, and the words and figures of each reason, with a line for every
+  impossible lift.
 - Drawing the marks as a map, its title, labels and key, and the marks for ground, panels and
   delivery points.
 - Which of the workable places is chosen.
@@ -209,8 +236,9 @@ The proofs begin at the job as it was read, and stop before anything is put into
 
 For these, the whole output and the exit code are compared with those of a slow model that shares
 none of the program's rules. Its random jobs have up to 9 panels, on sites of up to 14 by 7 cells
-either way round, with cells of 2 mm to 6 km, and with or without `driving`. The printed maps and
-titles are also read back, and compared with the places that work in the model. The way to every place
-is compared too, on those sites and in mazes of 9 by 9 cells. Random names are checked for control
-characters that reach the output, and damaged files for panics. Larger jobs, and the messages for bad
-files other than a position off the plan, have only fixed examples.
+either way round, with cells of 2 mm to 6 km, and with or without `driving` and `max_used`. The
+printed maps and titles are also read back, and compared with the places that work in the model, and
+each printed "Used" with `max_used`. The way to every place is compared too, on those sites and in
+mazes of 9 by 9 cells. Random names are checked for control characters that reach the output, and
+damaged files for panics. Larger jobs, and the messages for bad files other than a position off the
+plan, have only fixed examples.
