@@ -171,58 +171,61 @@ for a plan of a few positions. These take more:
 
 ## What's proved
 
-The claims are about the rules in [src/rules.stet](src/rules.stet), which go over the ground spot by
-spot and share no code with the planner. The planner is proved to allow just what they allow, so it
-can be neither too loose nor too strict. That file is the one to check against your own rules.
+The proofs begin at the job as it was read, and stop before anything is put into words. So they cover
+the figures, marks and reasons below, but printing those correctly is only tested.
 
-For every job that has been read, the plan that the planner returns has these properties:
-- Every panel is lifted once, in the given order, and its middle is set down on the plan.
+The rules for lifting and driving are in [src/rules.stet](src/rules.stet), which shares no code with
+the planner. The planner is proved to allow exactly what they allow, so that file is the one to check
+against your own rules. Touching, and being exactly at a limit, count as keeping them. A *place* is
+always the middle of a cell, with the crane lying east-west or north-south.
+
+In every plan:
+- Every panel is lifted once, in the given order, and its middle is set down on the site plan.
 - Both ends of every lift are between the near and far limits, by exact squared distances.
-- At both ends and every reach between, the load is within the table's row for that reach, or else
-  within the rows on both sides. With `max_used`, it's within that percentage of them, unrounded.
-- The "Used" that's worked out for a lift is the load's share of the table's own capacity, rounded up,
-  and is never above `max_used`.
-- The crane is wholly on the plan, only firm ground is under it, and no trench is nearer than the
-  clearance.
-- The crane isn't on a panel that's already placed, on the one that it's setting down, or on that
-  panel's delivery point.
-- With `driving`, each position has a way from a road to its place and heading. It keeps the rules
-  for driving, in both directions, from before the position's first lift until after its last. At no
-  millimetre of it is the crane on a placed panel, on ground that's neither firm nor road, or too
-  near a trench. Without `driving`, no position has a way.
-- No plan that keeps these rules, from the middles of cells and those two headings, has fewer
-  positions. The planner only gives up if some lift is impossible from all of those places. Touching,
-  and being exactly at a limit, count as keeping the rules. A place is only ruled out as cut off if
-  the rules for driving allow no way to it, of any length.
-- Each position does as many lifts as it can.
-- Each position's list of workable places has just the places that can do all of its lifts.
+- At both ends and every reach between, the load is within the table's capacity. Between two rows,
+  the smaller capacity counts. With `max_used`, the load is within that percentage of it, unrounded.
+- A lift's "Used" is the load's share of the table's own capacity, rounded up, and is never above
+  `max_used`.
+- The crane stands wholly on the site plan, only firm ground is under it, and no trench is nearer than
+  the clearance.
+- The crane doesn't stand on a panel that's already placed, on the ground where it's setting one down,
+  or on that panel's delivery point. Only the point is kept clear, so the crane may overlap a large
+  panel that's waiting there.
+- No plan that keeps the rules has fewer positions, and each position does as many lifts as it can.
+- A position's map shows every place that can do all of its lifts, and no other. `@` is on the chosen
+  cell alone, and the map's title names that cell's other heading if it works too.
 
-The marks that are worked out for a position's map have `@` on the chosen cell alone. On every other
-cell, `-`, `|` and `+` offer just the places in that list. With the chosen heading, and the one that's
-worked out for the map's title, they offer every place that works, and no other.
+With `driving`:
+- Each position has a way from a road cell to its place and heading. It can be driven in and out,
+  from before the position's first lift until after its last.
+- That way may start at any `R` cell, even one that a panel has cut off from the street. So the crane
+  is proved to get back to that cell, and no farther.
+- At every millimetre of a way, the crane is on firm ground or road, off every placed panel, and the
+  clearance from every trench. For a turn, that's proved of the `turning_room` square. Whether your
+  crane can turn within that square isn't checked.
+- A place only counts as cut off if the rules for driving allow no way to it, of any length.
 
-A reason is found for a lift just if it's impossible, and then:
-- It's true, and it's the first that applies. The footprint is only said to fit nowhere if it's on
-  firm ground at no cell's middle, in either heading, however near a trench. Places are only said
-  to be cut off if the rules allow no way to them.
-- A cut-off place is said to be able to do a lift that's too heavy just if one could.
-- If the best place can carry C kg, some place can do that lift with a load of C kg, and none can
-  with more. So with another weight for the panel, the lift is possible just if its load is within C.
-  A place that's cut off can't do a lift, and nor can one that would go over `max_used`.
+When there's no plan:
+- Some lift really is impossible from every place.
+- Every impossible lift has a reason, and no other lift has one. The reason is true, and it's the
+  first that applies.
+- The footprint is only said to fit nowhere if no place is on firm ground, even with no trench clearance.
+- If the best place can carry C kg, the lift would be possible with any load up to C kg, and with no
+  heavier one. That figure keeps within `max_used`, and leaves out places that are cut off.
+- If a lift is too heavy, a cut-off place is said to be able to do it if, and only if, one could.
 
 Of the command as a whole:
-- Given a job file, it exits with 0 only after printing the whole report on the planner's plan, and
-  with 1 only after the planner gave up and the reasons were printed.
+- Given a job file, it exits with 0 only after printing the whole report on the plan, and with 1 only
+  if there's no plan and the reasons were printed.
 - The job is read from the file's text, unchanged. Once it's accepted, it's planned and answered.
-- No job with a panel's position off the plan is accepted. The check for that picks the first such
-  panel, and none if they're all on the plan.
+- No job with a panel's position off the plan is accepted. That check picks the first such panel, and
+  refuses no other job.
 - If printing fails, even for the help, it exits with 3, unless a closed pipe has ended it with 141.
 - No input makes it panic, and reading the job, planning and writing the report all come to an end.
   That says nothing of how long they take, and a large enough job can still run out of memory.
 
 ## What's only tested
 
-The proofs begin at the job as it was read, and stop before anything is put into words.
 - That the job file is read correctly, that a good one is accepted, and that a bad one is refused
   with exit code 2 and the right message.
 - The text of the report: the line that gives the margin, each position's coordinates, the tables of
