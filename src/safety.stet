@@ -3,7 +3,7 @@
 import ./chart
 import ./rules
 import ./geometry { Length, Point, Rect }
-import ./job { Job, Place }
+import ./job { Job, Panel, Place }
 import ./planner { Stop }
 import ./site { Cell, Ground, Site }
 
@@ -77,10 +77,16 @@ proof fn square_grows(double_gap: Int, offset: Int) {
   claim double_gap * double_gap <= 4 * offset * offset
 }
 
+// The panel may cover this point before it's picked up, as it may arrive either way round.
+spec fn may_wait_on(panel: Panel, point: Point) -> Bool {
+  is_inside(point, panel.delivery, panel.placed.width, panel.placed.depth)
+    or is_inside(point, panel.delivery, panel.placed.depth, panel.placed.width)
+}
+
 pub proof fn no_panel_is_under_the_crane(job: Job, place: Place, lift: Size, point: Point) {
   require rules.can_lift(job, place, lift) and is_under_crane(job, place, point)
 
-  claim point != job.panels[lift].delivery
+  claim not may_wait_on(job.panels[lift], point)
   claim every panel in job.panels[..lift + 1] {
     not is_inside(point, panel.placed.centre, panel.placed.width, panel.placed.depth)
   }
