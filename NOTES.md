@@ -21,6 +21,7 @@ None.
 11. With `driving`, the crane is never shut in: each way that I'm given can be driven, both before
     that position's first lift and after its last.
 12. I'm only told that a place is cut off if the rules for driving allow no way to it.
+13. The crane's footprint is never where the panel that it's lifting waits.
 
 ## Other rules that a user would notice
 - Without `driving`, no way is checked, even if the plan has a road. A plan may then use an island of
@@ -33,8 +34,8 @@ None.
   positions may have their ways from different roads.
 - A panel that's placed on a road blocks it, like any other ground.
 - The message for an unknown symbol in the plan lists `R` too, whether or not the job has a road.
-- Each panel arrives when it's needed, so the crane keeps off a delivery point only while it does
-  that lift. A stack or a parked trailer has to be drawn as forbidden ground.
+- Each panel arrives when it's needed, so a stack or a parked trailer has to be drawn as forbidden
+  ground.
 - Every reach between a lift's two ends has to carry the load, even where the load table dips.
 - A place is the middle of a grid cell, with the crane lying east-west or north-south. "As few
   positions as possible" and "the best place" are among those, so a finer grid may do better.

@@ -79,7 +79,7 @@ turns, and then the shortest. On a tie, the first start in reading order wins, a
 - At a cell's middle it may turn to the other heading, which takes a square of side `turning_room`.
 - All the ground that it covers, at the start, between cells and in a turn, has to be on the plan,
   firm or road, off every placed panel, and the trench clearance from every trench. Touching, and
-  being exactly at the clearance, are allowed. Delivery points don't block it.
+  being exactly at the clearance, are allowed. A waiting panel doesn't block it.
 
 A place is *cut off* for a lift if no way ends there, in its heading, once that panel and all earlier
 ones are placed. It then doesn't suit that lift, and isn't on the map.
@@ -87,11 +87,22 @@ ones are placed. It then doesn't suit that lift, and isn't on the map.
 A driver may manage where these rules find no way, by steering round a curve, coming in at an angle
 or shunting to and fro. A finer grid may find one too.
 
+## Where a panel waits
+
+A panel may arrive either way round, so it *waits* on two rectangles about its delivery point: its
+`size`, and its `size` with the two figures swapped. The crane's footprint keeps off both, though it
+may touch them. A panel that's lying at a slant, or a lorry, may need more room than that.
+
+That ground counts for that panel's lift alone. It may be anywhere, and doesn't block a way. The maps
+mark only the delivery point, with `D`.
+
 ## When there's no plan
 
-A place is *free* for a lift if the ground allows it, and its footprint is off every earlier panel
-(even one whose lift is impossible), this panel's position and this panel's delivery point. Touching
-is allowed, and later panels don't count. Each impossible lift gets the first reason that applies:
+A place is *free* for a lift if the ground allows it, its footprint is off every earlier panel (even
+one whose lift is impossible) and this panel's position, and the crane is off the ground where this
+panel waits. Touching is allowed, and later panels don't count.
+
+Each impossible lift gets the first reason that applies:
 
 1. No place that the ground allows has both ends within reach.
 2. None of those places is free.
@@ -189,8 +200,7 @@ In every plan:
 - The crane stands wholly on the site plan, only firm ground is under it, and no trench is nearer than
   the clearance.
 - The crane doesn't stand on a panel that's already placed, on the ground where it's setting one down,
-  or on that panel's delivery point. Only the point is kept clear, so the crane may overlap a large
-  panel that's waiting there.
+  or on the ground where that panel waits, either way round.
 - No plan that keeps the rules has fewer positions, and each position does as many lifts as it can.
 - A position's map shows every place that can do all of its lifts, and no other. `@` is on the chosen
   cell alone, and the map's title names that cell's other heading if it works too.

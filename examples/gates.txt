@@ -38,9 +38,9 @@ Workable places for position 1
 12 # . . . . + + | | . . P P P P P P P # # # # # . . . . . . . . . . #
 13 # . . . . + + | @ . . . . . . . . T . . . . . . . . . . . . . . . #
 14 # . . . . + + + | . . . . . . . . T . . . . . . . . . . . . . . . #
-15 # . . . . . + + + - - . . . . . . T . . . . . . . . . . . . . . . #
-16 # . . . . . . . + + - . . . . . . T . . . . . . . . . . . . . . . #
-17 # . . . . . . . . . + . . . . . . T . . . . . . . . . . . . . . . #
+15 # . . . . . - - - - - . . . . . . T . . . . . . . . . . . . . . . #
+16 # . . . . . . . . . . . . . . . . T . . . . . . . . . . . . . . . #
+17 # . . . . . . . . . . . . . . . . T . . . . . . . . . . . . . . . #
 18 # . . . . . . . . . . . . . . . . T . . . . . . . . . . . . . . . #
 19 # . . . . . . . . . . . . . . . . T . . . . . . . . . . . . . . . #
 20 # . . . . . . . . . . . . . . . . T . . . . . . . . . . . . . . . #
@@ -73,8 +73,8 @@ Workable places for position 2
 12 # . . . . . . . . . . P P P P P P P P P P P P . . | | + + . . . . #
 13 # . . . . . . . . . . . . . . . . T . P P P P . . @ | + + . . . . #
 14 # . . . . . . . . . . . . . . . . T . P P P P . . | + + + . . . . #
-15 # . . . . . . . . . . . . . . . . T . . . . . . . | + + . . . . . #
-16 # . . . . . . . . . . . . . . . . T . . . . . . . | . . . . . . . #
+15 # . . . . . . . . . . . . . . . . T . . . . . . . . - - . . . . . #
+16 # . . . . . . . . . . . . . . . . T . . . . . . . . . . . . . . . #
 17 # . . . . . . . . . . . . . . . . T . . . . . . . . . . . . . . . #
 18 # . . . . . . . . . . . . . . . . T . . . . . . . . . . . . . . . #
 19 # . . . . . . . . . . . . . . . . T . . . . . . . . . . . . . . . #

@@ -46,9 +46,9 @@ Workable places for position 1
 12 # . . . . + + | | . . P P P P P P P # # # # # . . . . . . . . . . #
 13 # . . . . + + | | . . . . . . . . T . . . . . . . . . . . . . . . #
 14 # . . . . + + + | . . . . . . . . T . . . . . . . . . . . . . . . #
-15 # . . . . . + + + - @ . . . . . . T . . . . . . . . . . . . . . . #
-16 # . . . . . . . + + - . . . . . . T . . . . . . . . . . . . . . . #
-17 # . . . . . . . . . + . . . . . . T . . . . . . . . . . . . . . . #
+15 # . . . . . - - - - @ . . . . . . T . . . . . . . . . . . . . . . #
+16 # . . . . . . . . . . . . . . . . T . . . . . . . . . . . . . . . #
+17 # . . . . . . . . . . . . . . . . T . . . . . . . . . . . . . . . #
 18 # . . . . . . . . . . . . . . . . T . . . . . . . . . . . . . . . #
 19 # . . . . . . . . . . . . . . . . T . . . . . . . . . . . . . . . #
 20 # . . . . . . . . . . . . . . . . T . . . . . . . . . . . . . . . #
@@ -118,10 +118,10 @@ Workable places for position 3
 14 # . . . . . . . | . . . . . . . . T . P P P P . . | + + + . . . . #
 15 # . . . . . . + + - - . . . . . . T . . . . . . . | + + + . . . . #
 16 # . . . . . . + + + - . . . . . . T . . . . . . . | + + + . . . . #
-17 # . . . . . . + + + + . . . . . . T . . . . . . @ + + + + . . . . #
-18 # . . . . . + + + + + . . . . . . T . . . . . . + + + + + . . . . #
-19 # . . . . . + + + + + . . . . . . T . . . . . . . . . + + . . . . #
-20 # . . . . . | . . . . . . . . . . T . . . . . . . . . . | . . . . #
+17 # . . . . . . + + + + . . . . . . T . . . . . . @ - - - + . . . . #
+18 # . . . . . + + + + + . . . . . . T . . . . . . . . . . . . . . . #
+19 # . . . . . + + + + + . . . . . . T . . . . . . . . . . . . . . . #
+20 # . . . . . | . . . . . . . . . . T . . . . . . . . . . . . . . . #
 21 # . . . . . . . . . . . . . . . . T . . . . . . . . . . . . . . . #
 22 # . . . . . . . . . . . . . . . . T . . . . . . . D . . . . . . . #
 23 # . . . . . . . . . . . . . . . . T . . . . . . . . . . . . . . . #

@@ -46,11 +46,6 @@ pub fn Rect.overlaps(self, other: Rect) -> Bool {
   @double_gap_x(other) < 0 and @double_gap_y(other) < 0
 }
 
-// A point on the edge isn't covered.
-pub fn Rect.covers(self, point: Point) -> Bool {
-  @overlaps(Rect { centre: point, width: 0, depth: 0 })
-}
-
 // Returns true if the two don't overlap, and the shortest line between them is at least
 // `clearance`.
 pub fn Rect.keeps_clear_of(self, other: Rect, clearance: Length) -> Bool {

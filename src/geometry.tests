@@ -15,11 +15,6 @@ test "rectangles may touch, but half a millimetre more is an overlap" {
   expect square(0, 0, 1000).overlaps(square(0, 0, 10))
 }
 
-test "a rectangle covers the points inside it, and not those on its edge" {
-  expect square(0, 0, 1000).covers(Point { x: 499, y: -499 })
-  expect not square(0, 0, 1000).covers(Point { x: 500, y: 0 })
-}
-
 test "clearance is measured between the nearest sides or corners" {
   expect square(0, 0, 1000).keeps_clear_of(square(3000, 200, 1000), 2000)
   expect not square(0, 0, 1000).keeps_clear_of(square(3000, 200, 1000), 2001)

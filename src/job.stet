@@ -50,6 +50,13 @@ pub fn Job.footprint(self, place: Place) -> Rect {
 
 pub fn Crane.load(self, panel: Panel) -> Int { panel.weight + @rigging }
 
+// Returns true if the rectangle overlaps the ground where the panel waits. That's about its
+// delivery point, and both ways round, since it may arrive either way.
+pub fn Panel.waits_under(self, rect: Rect) -> Bool {
+  rect.overlaps(Rect { centre: @delivery, width: @placed.width, depth: @placed.depth })
+    or rect.overlaps(Rect { centre: @delivery, width: @placed.depth, depth: @placed.width })
+}
+
 pub fn Panel.span_from(self, crane: Point) -> Span {
   Span.of_lift(crane, @delivery, @placed.centre)
 }
@@ -97,7 +104,7 @@ pub spec fn Job.can_stand(self, place: Place) -> Bool {
 pub spec fn Job.is_free(self, place: Place, lift: Int) -> Bool {
   0 <= lift < @panels.size
     and @can_stand(place)
-    and not @footprint(place).covers(@panels[lift].delivery)
+    and not @panels[lift].waits_under(@footprint(place))
     and every placed in 0..lift + 1 { not @footprint(place).overlaps(@panels[placed].placed) }
 }
 
@@ -123,7 +130,7 @@ pub fn Stand.is_free(self, job: Job, lift: Size) -> Bool {
 
   claim if @is_on(job) { result == job.is_free(@place, lift) }
 
-  lift < @first_clash and not @footprint.covers(job.panels[lift].delivery)
+  lift < @first_clash and not job.panels[lift].waits_under(@footprint)
 }
 
 pub inline fn Stand.can_lift(self, job: Job, lift: Size) -> Bool {

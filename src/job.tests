@@ -44,6 +44,13 @@ test "the crane doesn't set a panel down on itself, or stand on its delivery poi
   expect columns_for(job, 0) == []
 }
 
+test "a panel waits both ways round, for its own lift alone" {
+  var job = job_of([".........."], [panel((4, 0), (6, 0)), panel((4, 0), (6, 0))])
+  job.panels[0].placed.depth = 1001
+  expect columns_for(job, 0) == [7]
+  expect columns_for(job, 1) == [3, 5, 7]
+}
+
 test "a load may be exactly at the margin, with the rigging, and nothing is rounded in its favour" {
   (capacity, heaviest) = each((2000, 1700), (2010, 1708))
   var job = job_of([".........."], [panel((4, 0), (6, 0), weight: heaviest - 100)])

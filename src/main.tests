@@ -290,9 +290,9 @@ test "a lift with no free place in reach is told so, whatever it weighs" with sc
     panels = [("Wall", 400, 0, 1), ("Gable", 400, 0, 2), ("Roof", 5000, 0, 2), ("Porch", 400, 0, 9)]
     expect run_job(strip_job("#.#", panels)) == off_the_plan(3)
     expect run_job(strip_job("#.########", panels)) == refused([
-      "No place suits lift 1 (Wall): every place that has both ends within reach is on a placed panel, or on its own delivery point or position.",
-      "No place suits lift 2 (Gable): every place that has both ends within reach is on a placed panel, or on its own delivery point or position.",
-      "No place suits lift 3 (Roof): every place that has both ends within reach is on a placed panel, or on its own delivery point or position.",
+      "No place suits lift 1 (Wall): every place that has both ends within reach is on a placed panel, or where this panel waits or is set down.",
+      "No place suits lift 2 (Gable): every place that has both ends within reach is on a placed panel, or where this panel waits or is set down.",
+      "No place suits lift 3 (Roof): every place that has both ends within reach is on a placed panel, or where this panel waits or is set down.",
       "No place suits lift 4 (Porch): the crane can't stand anywhere that has both ends within its reach.",
     ])
   })
@@ -457,17 +457,17 @@ test "a road is mapped, and no way is printed without `driving`" with scenarios 
       stdout: """
         1 lift from 1 crane position.
 
-        Position 1: lift 1, from (3.75, 3.75), lying east-west
+        Position 1: lift 1, from (3.75, 2.25), lying east-west
 
         Lift  Panel  Pick-up m  Set-down m  Load kg  Capacity kg  Used
-           1  Gable      2.250       3.650    1,600        2,000   80%
+           1  Gable      3.750       2.150    1,600        2,000   80%
 
         Workable places for position 1 (@ works lying north-south too)
 
             0
           0 # P P P #
-        1.5 # . + . #
-          3 # . @ . #
+        1.5 # . @ . #
+          3 # . . . #
         4.5 T . . . #
           6 T . D . #
         7.5 R R R R R
@@ -569,18 +569,18 @@ test "a crane with no room to turn keeps the heading that it came in with" with 
       stdout: """
         1 lift from 1 crane position.
 
-        Position 1: lift 1, from (3.75, 3.75), lying north-south
-        Way in and out: 4.5 m from the road at (3.75, 8.25), lying north-south, with no turns.
+        Position 1: lift 1, from (3.75, 2.25), lying north-south
+        Way in and out: 6 m from the road at (3.75, 8.25), lying north-south, with no turns.
 
         Lift  Panel  Pick-up m  Set-down m  Load kg  Capacity kg  Used
-           1  Gable      2.250       3.650    1,600        2,000   80%
+           1  Gable      3.750       2.150    1,600        2,000   80%
 
         Workable places for position 1
 
             0
           0 # P P P #
-        1.5 # . | . #
-          3 # . @ . #
+        1.5 # . @ . #
+          3 # . . . #
         4.5 T . . . #
           6 T . D . #
         7.5 R R R R R
@@ -625,21 +625,21 @@ test "the crane leaves the house before the last wall shuts it in" with scenario
       stdout: """
         4 lifts from 2 crane positions.
 
-        Position 1: lifts 1 to 3, from (12.5, 12.5), lying east-west
-        Way in and out: 16 m from the road at (12.5, 28.5), lying north-south, turning at (12.5, 12.5).
+        Position 1: lifts 1 to 3, from (12.5, 11.5), lying east-west
+        Way in and out: 17 m from the road at (12.5, 28.5), lying north-south, turning at (12.5, 11.5).
 
         Lift  Panel       Pick-up m  Set-down m  Load kg  Capacity kg  Used
-           1  North wall      7.517       6.520    3,150        3,900   81%
-           2  West wall       7.517       5.523    3,150        3,900   81%
-           3  East wall       7.517       6.520    3,150        3,900   81%
+           1  North wall      8.515       5.523    3,150        3,900   81%
+           2  West wall       8.515       5.523    3,150        3,900   81%
+           3  East wall       8.515       6.520    3,150        3,900   81%
 
-        Position 2: lift 4, from (10.5, 22.5), lying north-south
-        Way in and out: 6 m from the road at (10.5, 28.5), lying north-south, with no turns.
+        Position 2: lift 4, from (8.5, 23.5), lying east-west
+        Way in and out: 5 m from the road at (8.5, 28.5), lying north-south, turning at (8.5, 23.5).
 
         Lift  Panel       Pick-up m  Set-down m  Load kg  Capacity kg  Used
-           4  South wall      3.536       5.148    3,150        5,600   57%
+           4  South wall      5.701       7.107    3,150        3,900   81%
 
-        Workable places for position 1 (@ works lying north-south too)
+        Workable places for position 1
 
            0         5         10        15        20        25
          0 . . . . . . . . . . . . . . . . . . . . . . . . . .
@@ -653,10 +653,10 @@ test "the crane leaves the house before the last wall shuts it in" with scenario
          8 . . . . . . P P . . . . . . . . . . P P . . . . . .
          9 . . . . . . P P . . . . . . . . . . P P . . . . . .
         10 . . . . . . P P . . . . . . . . . . P P . . . . . .
-        11 . . . . . . P P . . | + + + + | . . P P . . . . . .
-        12 . . . . . . P P . . | + @ + + | . . P P . . . . . .
-        13 . . . . . . P P . . | + + + + | . . P P . . . . . .
-        14 . . . . . . P P . . | + + + + | . . P P . . . . . .
+        11 . . . . . . P P . . . - @ - - . . . P P . . . . . .
+        12 . . . . . . P P . . . . . . . . . . P P . . . . . .
+        13 . . . . . . P P . . . . . . . . . . P P . . . . . .
+        14 . . . . . . P P . . . . . . . . . . P P . . . . . .
         15 . . . . . . P P . . . . . . . . . . P P . . . . . .
         16 . . . . . . P P . . . . . . . . . . P P . . . . . .
         17 . . . . . . P P . . . . . . . . . . P P . . . . . .
@@ -702,10 +702,10 @@ test "the crane leaves the house before the last wall shuts it in" with scenario
         19 . . . . . . . . . . . . . . . . . . . . . . . . . .
         20 . . . . . . . . . . . . . D . . . . . . . . . . . .
         21 . . . . . . . . . . . . . . . . . . . . . . . . . .
-        22 . . . . . | | | | | @ . . . . | | | | | | . . . . .
-        23 . . . . . . + + + + + + + + + + + + + + . . . . . .
-        24 . . . . . . . + + + + + + + + + + + + . . . . . . .
-        25 . . . . . . . . - - - - - - - - - - . . . . . . . .
+        22 . . . . . . . . . . . . . . . . . . . . . . . . . .
+        23 . . . . . . - - @ . . . . . . . . - - - . . . . . .
+        24 . . . . . . . + + | . . . . . . | + + . . . . . . .
+        25 . . . . . . . . - . . . . . . . . - . . . . . . . .
         26 . . . . . . . . . . . . . . . . . . . . . . . . . .
         27 . . . . . . . . . . . . . . . . . . . . . . . . . .
         28 R R R R R R R R R R R R R R R R R R R R R R R R R R

@@ -74,10 +74,15 @@ pub fn first_stray(job: Job) -> Int? {
   })
 }
 
+// Returns the panel at its delivery point, as its size is given and with the two figures swapped.
+fn waiting_sides(panel: Panel) -> List<Sides> {
+  size = [panel.placed.width, panel.placed.depth]
+  [0, 1].map(first => sides(panel.delivery.x, panel.delivery.y, size[first], size[1 - first]))
+}
+
 fn is_off_panels(job: Job, place: Place, lift: Int) -> Bool {
   crane = crane_sides(job, place)
-  panel = job.panels[lift]
-  if crane.meets(sides(panel.delivery.x, panel.delivery.y, 0, 0)) { return false }
+  if waiting_sides(job.panels[lift]).any(waiting => crane.meets(waiting)) { return false }
   not job.panels[..lift + 1].any(earlier => crane.meets(panel_sides(earlier)))
 }
 
@@ -139,7 +144,7 @@ fn reason_for(job: Job, allowed: [Place], lift: Int) -> Text? {
 
   free = in_reach.filter(place => is_off_panels(job, place, lift))
   if free.is_empty() {
-    return "every place that has both ends within reach is on a placed panel, or on its own delivery point or position"
+    return "every place that has both ends within reach is on a placed panel, or where this panel waits or is set down"
   }
 
   reachable = model_driving.reachable(job, lift + 1)

@@ -9,7 +9,7 @@ pub type Obstacle =
   | too_near_trenches  // It fits, but only within a trench's clearance.
   | no_road            // No way can start, even with no panel placed.
   | out_of_reach       // No stand has both ends between the near and far limits.
-  | panels_in_the_way  // Each stand in reach is on a panel or the delivery point.
+  | panels_in_the_way  // Each stand in reach is on a placed panel, or on this one at either end.
   | cut_off            // No way leads to any free stand that's in reach.
   | too_heavy(Shortfall)
 

@@ -129,7 +129,7 @@ pub fn describe_no_plan(job: Job) -> Text {
       :no_road =>
         return text + "The plan has no road with room for the crane, clear of the trenches.\n"
       :out_of_reach => "the crane can't stand anywhere that has both ends within its reach"
-      :panels_in_the_way => "every place that has both ends within reach is on a placed panel, or on its own delivery point or position"
+      :panels_in_the_way => "every place that has both ends within reach is on a placed panel, or where this panel waits or is set down"
       :cut_off => "every free place that has both ends within reach is cut off from the road"
       :too_heavy(shortfall) => shortfall_text(job.crane.load(panel), shortfall)
     }

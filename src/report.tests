@@ -62,7 +62,7 @@ test "each impossible lift is given its reason" {
     No place suits lift 2 (P): the crane can't stand anywhere that has both ends within its reach.
     No place suits lift 3 (P): the load is 501 kg, and the best place can carry 500 kg.
     No place suits lift 5 (P): the crane can't stand anywhere that has both ends within its reach.
-    No place suits lift 6 (P): every place that has both ends within reach is on a placed panel, or on its own delivery point or position.
+    No place suits lift 6 (P): every place that has both ends within reach is on a placed panel, or where this panel waits or is set down.
 
     """
 }

@@ -5,7 +5,7 @@ part proofs/rules, proofs/driving
 
 import ./chart { Row }
 import ./geometry { Point, Rect }
-import ./job { Driving, Job, Place }
+import ./job { Driving, Job, Panel, Place }
 import ./site { Site }
 
 // In quarter millimetres. Every edge is on a half millimetre, so any overlap has a spot inside it.
@@ -115,12 +115,20 @@ pub spec fn can_stand(job: Job, place: Place) -> Bool {
   }
 }
 
-// It can stand here, off this lift's delivery point, and off this panel and every earlier one.
+// A panel waits about its delivery point, and may lie either way round.
+spec fn is_off_waiting_ground(area: Area, panel: Panel) -> Bool {
+  middle = spot_at(panel.delivery)
+  not share_ground(area, area_around(middle, panel.placed.width, panel.placed.depth))
+    and not share_ground(area, area_around(middle, panel.placed.depth, panel.placed.width))
+}
+
+// It can stand here, off the ground where this panel waits, and off this panel and every earlier
+// one once they're placed.
 pub spec fn is_free(job: Job, place: Place, lift: Int) -> Bool {
   opaque
   0 <= lift < job.panels.size
     and can_stand(job, place)
-    and not crane_area(job, place).has_inside(spot_at(job.panels[lift].delivery))
+    and is_off_waiting_ground(crane_area(job, place), job.panels[lift])
     and every placed in 0..lift + 1 {
       not share_ground(crane_area(job, place), area_of(job.panels[placed].placed))
     }

@@ -117,6 +117,16 @@ pub proof fn fitting_is_standing_with_no_clearance(job: Job, relaxed: Job, place
   claim fits_on_firm_ground(job, place) == can_stand(relaxed, place)
 }
 
+proof fn waits_under_is_exact(panel: Panel, rect: Rect) {
+  require rect.width > 0 and rect.depth > 0
+
+  claim panel.waits_under(rect) == not is_off_waiting_ground(area_of(rect), panel)
+
+  (width, depth) = (panel.placed.width, panel.placed.depth)
+  overlaps_is_exact(rect, Rect { centre: panel.delivery, width, depth })
+  overlaps_is_exact(rect, Rect { centre: panel.delivery, width: depth, depth: width })
+}
+
 pub proof fn is_free_is_exact(job: Job, place: Place, lift: Int) {
   about is_free
   claim is_free(job, place, lift) == job.is_free(place, lift)
@@ -128,6 +138,8 @@ pub proof fn is_free_is_exact(job: Job, place: Place, lift: Int) {
     } by {
       overlaps_is_exact(job.footprint(place), panel.placed)
     }
+
+    if 0 <= lift < job.panels.size { waits_under_is_exact(job.panels[lift], job.footprint(place)) }
   }
 }
 
