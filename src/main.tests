@@ -963,3 +963,57 @@ test "the crane may touch the ground where a wall waits, but not overlap it" wit
     ])
   })
 }
+
+test "the hook doesn't come down on the carrier, where it overhangs the footprint" with scenarios {
+  with_tool(() => {
+    post = `{"name": "Post", "weight": 400, "delivery": [8, 16], "position": [11.15, 9], "size": [0.2, 0.2]}`
+    expect run_job(with_only(gates, post)) == CommandResult {
+      stdout: """
+        1 lift from 1 crane position.
+
+        Position 1: lift 1, from (7.5, 11.5), lying north-south
+        Way in and out: 15 m from the road at (6.5, 25.5), lying north-south, turning at (6.5, 17.5), (7.5, 17.5).
+
+        Lift  Panel  Pick-up m  Set-down m  Load kg  Capacity kg  Used
+           1  Post       4.528       4.425      550        8,500    7%
+
+        Workable places for position 1
+
+           0         5         10        15        20        25        30
+         0 # # # # # # # # # # # # # # # # # # # # # # # # # # # # # # # # # #
+         1 # # # # # # # . . . . . . . . . . . . . . . . . . . . . . . . . . #
+         2 # # # # # . . . . . . . . . . . . . . . . . . . . . . . . . . . . #
+         3 # # # . . . . . . . . . . . . . . . . . . . . . . . . . . . . . . #
+         4 # . . . . . . . . . . . . . . . . . . . . . . . . . . . . . . . . #
+         5 # . . . . . . . | . . # # # # # # # # # # # # . . . . . . . . . . #
+         6 # . . . . . | | | . . # # # # # # # # # # # # . . . . . . . . . . #
+         7 # . . . . | | | | . . # # # # # # # # # # # # . . . . . . . . . . #
+         8 # . . . . + + | . . . P # # # # # # # # # # # . . . . . . . . . . #
+         9 # . . . . + + | . . . P # # # # # # # # # # # . . | . . . . . . . #
+        10 # . . . . + + | | . . # # # # # # # # # # # # . . | . . . . . . . #
+        11 # . . . . + + @ | . . # # # # # # # # # # # # . . | . . . . . . . #
+        12 # . . . . + + . . . . # # # # # # # # # # # # . . | | . . . . . . #
+        13 # . . . . + . . . . . . . . . . . T . . . . . . . | | . . . . . . #
+        14 # . . . . . . . . . . . . . . . . T . . . . . . . | + . . . . . . #
+        15 # . . . . . . . . . . . . . . . . T . . . . . . - + + . . . . . . #
+        16 # . . . . . . . D . . . . . . . . T . . . . . . + + + . . . . . . #
+        17 # . . . . . . . . . . . . . . . . T . . . . . . + + + . . . . . . #
+        18 # . . . . + . . . . + . . . . . . T . . . . . . + + + . . . . . . #
+        19 # . . . . + + - - + + . . . . . . T . . . . . . + + + . . . . . . #
+        20 # . . . . | | . . . . . . . . . . T . . . . . . . . . . . . . . . #
+        21 # . . . . . . . . . . . . . . . . T . . . . . . . . . . . . . . . #
+        22 # . . . . . . . . . . . . . . . . T . . . . . . . . . . . . . . . #
+        23 # . . . . . . . . . . . . . . . . T . . . . . . . . . . . . . . . #
+        24 # # # # . . . . # # # # # # # # # # # # # # # # # # . . . . # # # #
+        25 R R R R R R R R R R R R R R R R R R R R R R R R R R R R R R R R R R
+        26 R R R R R R R R R R R R R R R R R R R R R R R R R R R R R R R R R R
+        27 R R R R R R R R R R R R R R R R R R R R R R R R R R R R R R R R R R
+        28 R R R R R R R R R R R R R R R R R R R R R R R R R R R R R R R R R R
+        29 R R R R R R R R R R R R R R R R R R R R R R R R R R R R R R R R R R
+        30 R R R R R R R R R R R R R R R R R R R R R R R R R R R R R R R R R R
+
+        {model_report.key_with_road}
+        """,
+    }
+  })
+}
