@@ -92,6 +92,14 @@ pub proof fn no_panel_is_under_the_crane(job: Job, place: Place, lift: Size, poi
   }
 }
 
+// The carrier may stick out beyond the footprint, at its ends or its sides.
+pub proof fn no_panel_waits_under_the_carrier(job: Job, place: Place, lift: Size, point: Point) {
+  require rules.can_lift(job, place, lift) and job.site.has(place.cell)
+  require is_driven_over(job, place, place, job.site.centre(place.cell), point)
+
+  claim not may_wait_on(job.panels[lift], point)
+}
+
 // `hook` is the squared reach at either end of the lift, or anywhere between them.
 pub proof fn the_crane_is_never_overloaded(job: Job, place: Place, lift: Size, hook: Int) {
   require rules.can_lift(job, place, lift)
