@@ -21,7 +21,8 @@ None.
 11. With `driving`, the crane is never shut in: each way that I'm given can be driven, both before
     that position's first lift and after its last.
 12. I'm only told that a place is cut off if the rules for driving allow no way to it.
-13. The crane's footprint is never where the panel that it's lifting waits.
+13. Neither the crane's footprint nor, with `driving`, its carrier is ever where the panel that it's
+    lifting waits.
 
 ## Other rules that a user would notice
 - Without `driving`, no way is checked, even if the plan has a road. A plan may then use an island of

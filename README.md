@@ -90,8 +90,9 @@ or shunting to and fro. A finer grid may find one too.
 ## Where a panel waits
 
 A panel may arrive either way round, so it *waits* on two rectangles about its delivery point: its
-`size`, and its `size` with the two figures swapped. The crane's footprint keeps off both, though it
-may touch them. A panel that's lying at a slant, or a lorry, may need more room than that.
+`size`, and its `size` with the two figures swapped. The crane's footprint keeps off both. With
+`driving`, so does its *carrier*, which is the driving length by the driving width, in the same
+heading. Touching is allowed. A panel that's lying at a slant, or a lorry, may need more room.
 
 That ground counts for that panel's lift alone. It may be anywhere, and doesn't block a way. The maps
 mark only the delivery point, with `D`.
@@ -206,6 +207,7 @@ In every plan:
   cell alone, and the map's title names that cell's other heading if it works too.
 
 With `driving`:
+- During a lift, the carrier is off the ground where that panel waits too.
 - Each position has a way from a road cell to its place and heading. It can be driven in and out,
   from before the position's first lift until after its last.
 - That way may start at any `R` cell, even one that a panel has cut off from the street. So the crane

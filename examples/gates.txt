@@ -37,7 +37,7 @@ Workable places for position 1
 11 # . . . . . + | | . . P # # # # P P # # # # # . . . . . . . . . . #
 12 # . . . . + + | | . . P P P P P P P # # # # # . . . . . . . . . . #
 13 # . . . . + + | @ . . . . . . . . T . . . . . . . . . . . . . . . #
-14 # . . . . + + + | . . . . . . . . T . . . . . . . . . . . . . . . #
+14 # . . . . + + + . . . . . . . . . T . . . . . . . . . . . . . . . #
 15 # . . . . . - - - - - . . . . . . T . . . . . . . . . . . . . . . #
 16 # . . . . . . . . . . . . . . . . T . . . . . . . . . . . . . . . #
 17 # . . . . . . . . . . . . . . . . T . . . . . . . . . . . . . . . #
@@ -72,7 +72,7 @@ Workable places for position 2
 11 # . . . . . . . . . . P P P P P P P P P P P P . . | | + . . . . . #
 12 # . . . . . . . . . . P P P P P P P P P P P P . . | | + + . . . . #
 13 # . . . . . . . . . . . . . . . . T . P P P P . . @ | + + . . . . #
-14 # . . . . . . . . . . . . . . . . T . P P P P . . | + + + . . . . #
+14 # . . . . . . . . . . . . . . . . T . P P P P . . . - - - . . . . #
 15 # . . . . . . . . . . . . . . . . T . . . . . . . . - - . . . . . #
 16 # . . . . . . . . . . . . . . . . T . . . . . . . . . . . . . . . #
 17 # . . . . . . . . . . . . . . . . T . . . . . . . . . . . . . . . #

@@ -38,6 +38,14 @@ pub table Heading | label: Str {
 // The crane turns about the middle of this cell.
 pub data Place { cell: Cell, heading: Heading }
 
+// What the crane covers with its outriggers in.
+pub fn Driving.carrier(self, centre: Point, heading: Heading) -> Rect {
+  match heading {
+    :east_west => Rect { centre, width: @length, depth: @width }
+    :north_south => Rect { centre, width: @width, depth: @length }
+  }
+}
+
 pub fn Job.footprint(self, place: Place) -> Rect {
   require @site.has(place.cell)
 
@@ -55,6 +63,12 @@ pub fn Crane.load(self, panel: Panel) -> Int { panel.weight + @rigging }
 pub fn Panel.waits_under(self, rect: Rect) -> Bool {
   rect.overlaps(Rect { centre: @delivery, width: @placed.width, depth: @placed.depth })
     or rect.overlaps(Rect { centre: @delivery, width: @placed.depth, depth: @placed.width })
+}
+
+// Returns true if the panel waits under the footprint, or under the carrier that may overhang it.
+fn Crane.is_on_waiting(self, panel: Panel, footprint: Rect, heading: Heading) -> Bool {
+  panel.waits_under(footprint)
+    or (@driving is some(driving) and panel.waits_under(driving.carrier(footprint.centre, heading)))
 }
 
 pub fn Panel.span_from(self, crane: Point) -> Span {
@@ -104,7 +118,7 @@ pub spec fn Job.can_stand(self, place: Place) -> Bool {
 pub spec fn Job.is_free(self, place: Place, lift: Int) -> Bool {
   0 <= lift < @panels.size
     and @can_stand(place)
-    and not @panels[lift].waits_under(@footprint(place))
+    and not @crane.is_on_waiting(@panels[lift], @footprint(place), place.heading)
     and every placed in 0..lift + 1 { not @footprint(place).overlaps(@panels[placed].placed) }
 }
 
@@ -125,12 +139,19 @@ pub spec fn Stand.is_on(self, job: Job) -> Bool {
     and every lift in 0..@first_clash { not @footprint.overlaps(job.panels[lift].placed) }
 }
 
+// Most stands on a large site are out of reach, and this is quicker to test than `is_free`.
+pub fn Stand.reaches(self, job: Job, lift: Size) -> Bool {
+  require lift < job.panels.size
+
+  job.crane.chart.reaches(job.panels[lift].span_from(@footprint.centre))
+}
+
 pub fn Stand.is_free(self, job: Job, lift: Size) -> Bool {
   require lift < job.panels.size
 
   claim if @is_on(job) { result == job.is_free(@place, lift) }
 
-  lift < @first_clash and not job.panels[lift].waits_under(@footprint)
+  lift < @first_clash and not job.crane.is_on_waiting(job.panels[lift], @footprint, @place.heading)
 }
 
 pub inline fn Stand.can_lift(self, job: Job, lift: Size) -> Bool {
@@ -138,7 +159,9 @@ pub inline fn Stand.can_lift(self, job: Job, lift: Size) -> Bool {
 
   claim if @is_on(job) { result == job.can_lift(@place, lift) }
 
-  @is_free(job, lift) and job.crane.can_carry(job.panels[lift], @footprint.centre)
+  @reaches(job, lift)
+    and @is_free(job, lift)
+    and job.crane.can_carry(job.panels[lift], @footprint.centre)
 }
 
 spec fn Job.is_listed(self, place: Place, stands: [Stand]) -> Bool {

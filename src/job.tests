@@ -1,4 +1,4 @@
-import ./samples { job_of, panel }
+import ./samples { driven, job_of, panel }
 
 // Returns the columns from which the crane can do the lift, lying east-west.
 fn columns_for(job: Job, lift: Size) -> List<Int> {
@@ -49,6 +49,17 @@ test "a panel waits both ways round, for its own lift alone" {
   job.panels[0].placed.depth = 1001
   expect columns_for(job, 0) == [7]
   expect columns_for(job, 1) == [3, 5, 7]
+}
+
+test "the carrier may touch the ground where a panel waits, at its end or its side" {
+  job = job_of([".........."], [panel((4, 0), (6, 0))])
+  driving = Driving { length: 1000, width: 1000, turning_room: 2000 }
+  expect columns_for(driven(job, driving), 0) == [3, 5, 7]
+  expect columns_for(driven(job, Driving { ..driving, length: 1001 }), 0) == [7]
+
+  beside = job_of([".........."], [panel((4, 1), (6, 0))])
+  expect columns_for(driven(beside, driving), 0) == [3, 4, 5]
+  expect columns_for(driven(beside, Driving { ..driving, width: 1001 }), 0) == [3, 5]
 }
 
 test "a load may be exactly at the margin, with the rigging, and nothing is rounded in its favour" {

@@ -53,12 +53,16 @@ pub fn middle(job: Job, place: Place) -> (Int, Int) {
   (place.cell.column * size + size / 2, place.cell.row * size + size / 2)
 }
 
-fn crane_sides(job: Job, place: Place) -> Sides {
+fn lying_at(job: Job, place: Place, length: Int, width: Int) -> Sides {
   (x, y) = middle(job, place)
   match place.heading {
-    :east_west => sides(x, y, job.crane.length, job.crane.width)
-    :north_south => sides(x, y, job.crane.width, job.crane.length)
+    :east_west => sides(x, y, length, width)
+    :north_south => sides(x, y, width, length)
   }
+}
+
+fn crane_sides(job: Job, place: Place) -> Sides {
+  lying_at(job, place, job.crane.length, job.crane.width)
 }
 
 pub fn panel_sides(panel: Panel) -> Sides {
@@ -82,7 +86,11 @@ fn waiting_sides(panel: Panel) -> List<Sides> {
 
 fn is_off_panels(job: Job, place: Place, lift: Int) -> Bool {
   crane = crane_sides(job, place)
-  if waiting_sides(job.panels[lift]).any(waiting => crane.meets(waiting)) { return false }
+  carrier = job.crane.driving.map(driving => lying_at(job, place, driving.length, driving.width))
+  for waiting in waiting_sides(job.panels[lift]) {
+    if crane.meets(waiting) or carrier?.meets(waiting) == true { return false }
+  }
+
   not job.panels[..lift + 1].any(earlier => crane.meets(panel_sides(earlier)))
 }
 

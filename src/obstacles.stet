@@ -74,23 +74,20 @@ pub fn find(job: Job, stands: [Stand], access: Access, lift: Size) -> Obstacle? 
 
   if access.lacks_a_road() { return :no_road }
 
-  panel = job.panels[lift]
-  chart = job.crane.chart
-  if not stands.any(stand => chart.reaches(panel.span_from(stand.footprint.centre))) {
-    return :out_of_reach
-  }
+  if not stands.any(stand => stand.reaches(job, lift)) { return :out_of_reach }
 
+  panel = job.panels[lift]
   capacities = stands.filter_map(stand => {
+    if not stand.reaches(job, lift) { return none }
     if not stand.is_free(job, lift) or access.cuts_off(stand.place, lift) { return none }
-    chart.capacity(panel.span_from(stand.footprint.centre))
+    job.crane.chart.capacity(panel.span_from(stand.footprint.centre))
   })
 
   // Without `driving` nothing is cut off, which saves another pass over the stands.
   drives = job.crane.driving is not none
   best_in_table = capacities.max() else {
-    is_any_free = drives and stands.any(stand => {
-      stand.is_free(job, lift) and chart.reaches(panel.span_from(stand.footprint.centre))
-    })
+    is_any_free =
+      drives and stands.any(stand => stand.reaches(job, lift) and stand.is_free(job, lift))
 
     prove if is_any_free {
       any stand in stands { is_free_and_in_reach(job, stand.place, lift) }
@@ -111,6 +108,9 @@ pub fn find(job: Job, stands: [Stand], access: Access, lift: Size) -> Obstacle? 
     stand.can_lift(job, lift)
       == (rules.is_cut_off(job, stand.place, lift)
         and rules.could_carry(job, stand.place, lift, job.crane.load(panel)))
+  } by {
+    prove stand.can_lift(job, lift) == job.can_lift(stand.place, lift)
+    rules.could_carry_its_own_load(job, stand.place, lift)
   }
 
   :too_heavy(Shortfall { best_capacity: best, cut_off_place_could })

@@ -161,7 +161,16 @@ fn longest_stop(job: Job, stands: [Stand], access: Access, first: Size) -> Stop?
       if can_do(job, stand.place, first, end) { workable.has(stand) }
     }
 
+    prove every stand in workable {
+      access.suits(job, stand, end) == rules.can_lift(job, stand.place, end)
+    }
+
+    spec before = workable
     workable.retain(stand => access.suits(job, stand, end))
+    prove every stand in before {
+      if rules.can_lift(job, stand.place, end) { workable.has(stand) }
+    }
+
     end += 1
   }
 

@@ -122,13 +122,16 @@ spec fn is_off_waiting_ground(area: Area, panel: Panel) -> Bool {
     and not share_ground(area, area_around(middle, panel.placed.depth, panel.placed.width))
 }
 
-// It can stand here, off the ground where this panel waits, and off this panel and every earlier
-// one once they're placed.
+// It can stand here. Its footprint and any carrier are off the ground where this panel waits, and
+// its footprint is off this panel and every earlier one once they're placed.
 pub spec fn is_free(job: Job, place: Place, lift: Int) -> Bool {
   opaque
   0 <= lift < job.panels.size
     and can_stand(job, place)
     and is_off_waiting_ground(crane_area(job, place), job.panels[lift])
+    and (if job.crane.driving is some(driving) {
+      is_off_waiting_ground(driving_area(job.site, driving, place), job.panels[lift])
+    })
     and every placed in 0..lift + 1 {
       not share_ground(crane_area(job, place), area_of(job.panels[placed].placed))
     }

@@ -213,11 +213,7 @@ fn behind(place: Place) -> Place? {
 }
 
 pub fn body(site: Site, driving: Driving, place: Place) -> Rect {
-  centre = site.centre(place.cell)
-  match place.heading {
-    :east_west => Rect { centre, width: driving.length, depth: driving.width }
-    :north_south => Rect { centre, width: driving.width, depth: driving.length }
-  }
+  driving.carrier(site.centre(place.cell), place.heading)
 }
 
 // All that the crane covers in a step to the place ahead.

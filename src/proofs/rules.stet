@@ -139,7 +139,12 @@ pub proof fn is_free_is_exact(job: Job, place: Place, lift: Int) {
       overlaps_is_exact(job.footprint(place), panel.placed)
     }
 
-    if 0 <= lift < job.panels.size { waits_under_is_exact(job.panels[lift], job.footprint(place)) }
+    if 0 <= lift < job.panels.size {
+      waits_under_is_exact(job.panels[lift], job.footprint(place))
+      if job.crane.driving is some(driving) {
+        waits_under_is_exact(job.panels[lift], tracks.body(job.site, driving, place))
+      }
+    }
   }
 }
 
@@ -222,4 +227,10 @@ pub proof fn can_lift_is_exact(job: Job, place: Place, lift: Int) {
   about can_lift
   claim can_lift(job, place, lift)
     == (job.can_lift(place, lift) and not is_cut_off(job, place, lift))
+}
+
+pub proof fn could_carry_its_own_load(job: Job, place: Place, lift: Size) {
+  require lift < job.panels.size
+
+  claim could_carry(job, place, lift, job.crane.load(job.panels[lift])) == job.can_lift(place, lift)
 }
