@@ -174,6 +174,14 @@ fn off_the_plan(index: Int) -> CommandResult {
   CommandResult { exit_code: 2, stderr: "crane: \"panels[{index}].position\": is off the plan\n" }
 }
 
+fn on_the_road(index: Int) -> CommandResult {
+  advice = "Draw a driveway as firm ground, since every 'R' is taken to be open to the street"
+  CommandResult {
+    exit_code: 2,
+    stderr: "crane: \"panels[{index}]\": lands on the road. {advice}\n",
+  }
+}
+
 fn result_by_model(job: Job) -> CommandResult {
   if job.panels.is_empty() {
     return CommandResult { exit_code: 2, stderr: "crane: \"panels\": needs at least one panel\n" }
@@ -1015,5 +1023,29 @@ test "the hook doesn't come down on the carrier, where it overhangs the footprin
         {model_report.key_with_road}
         """,
     }
+  })
+}
+
+// The street runs down the west edge, and a wall goes across the driveway that leaves it.
+const driveway = """
+  \{
+    "site": \{"cell_size": 1, "trench_clearance": 0, "plan": ["R#####", "RRRR..", "R#####"]},
+    "crane": \{
+      "length": 1, "width": 1, "rigging": 0,
+      "driving": \{"length": 1, "width": 1, "turning_room": 1.5},
+      "loads": [\{"reach": 0, "capacity": 1000}, \{"reach": 4, "capacity": 1000}]
+    },
+    "panels": [
+      \{"name": "Wall", "weight": 500, "delivery": [7, 1.5], "position": [1.5, 1.5], "size": [0.2, 3]}
+    ]
+  }
+  """
+
+test "a wall across a driveway doesn't shut the crane in" with scenarios {
+  with_tool(() => {
+    expect run_job(driveway) == on_the_road(0)
+    expect run_job(driveway.replace("RRRR..", "R.....")) == refused([
+      "No place suits lift 1 (Wall): every free place that has both ends within reach is cut off from the road.",
+    ])
   })
 }
