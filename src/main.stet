@@ -47,6 +47,9 @@ fn run(options: Options) -> u8 {
     every lift in 0..job.panels.size { rules.lands_on_the_plan(job, lift) }
   }
 
+  // No panel can come between the start of a way and the street.
+  claim before planner.plan(job) { rules.leaves_the_roads_open(job) }
+
   // The job is read from the text of the file that was named, just as it is.
   claim before io.read_text(path) { path == options.job.path() }
   claim before job_file.read(source) {

@@ -93,6 +93,22 @@ pub spec fn lands_on_the_plan(job: Job, lift: Int) -> Bool {
   0 <= lift < job.panels.size and plan_area(job.site).has(spot_at(job.panels[lift].placed.centre))
 }
 
+// Once it's placed, the panel is on some road cell. Touching one doesn't count.
+pub spec fn lands_on_a_road(job: Job, lift: Int) -> Bool {
+  0 <= lift < job.panels.size and any row in 0..job.site.rows.size {
+    any column in 0..job.site.columns {
+      job.site.rows[row][column] == :road
+        and share_ground(area_of(job.panels[lift].placed), cell_area(job.site, column, row))
+    }
+  }
+}
+
+// If the crane needs a way, the roads are as open after the last lift as they were before the
+// first.
+pub spec fn leaves_the_roads_open(job: Job) -> Bool {
+  job.crane.driving is none or every lift in 0..job.panels.size { not lands_on_a_road(job, lift) }
+}
+
 // The crane is wholly on the plan, and only firm ground is under it. A trench may be right beside
 // it.
 pub spec fn fits_on_firm_ground(job: Job, place: Place) -> Bool {
