@@ -97,7 +97,17 @@ pub fn Site.cells_under(self, rect: Rect) -> List<Cell> {
   cells
 }
 
-fn Site.lines_around(self, middle: Coordinate, extent: Length, last_line: Int) -> (Int, Int) {
+// Returns the grid lines on either side of a stretch along one axis, kept between 0 and
+// `last_line`.
+pub fn Site.lines_around(self, middle: Coordinate, extent: Length, last_line: Int) -> (Int, Int) {
+  claim 0 <= result.0 and result.1 <= last_line
+
+  // The cells between the two lines are just those that the stretch overlaps.
+  claim every cell in 0..last_line {
+    (result.0 <= cell) == (2 * middle - extent < 2 * (cell + 1) * @cell_size)
+      and (cell < result.1) == (2 * cell * @cell_size < 2 * middle + extent)
+  }
+
   before = (2 * middle - extent).floor_div(2 * @cell_size)
   after = (2 * middle + extent).ceil_div(2 * @cell_size)
   (max(before, 0), min(after, last_line))
