@@ -23,6 +23,7 @@ None.
 12. I'm only told that a place is cut off if the rules for driving allow no way to it.
 13. Neither the crane's footprint nor, with `driving`, its carrier is ever where the panel that it's
     lifting waits.
+14. With `driving`, no plan puts a panel on a road.
 
 ## Other rules that a user would notice
 - Without `driving`, no way is checked, even if the plan has a road. A plan may then use an island of
@@ -33,7 +34,7 @@ None.
 - The driving length and width needn't be within the working footprint's. Both have to fit at a place.
 - Any road cell with room for the crane is a start, even one that no other road joins. So two
   positions may have their ways from different roads.
-- A panel that's placed on a road blocks it, like any other ground.
+- Without `driving`, a panel may be placed on a road.
 - The message for an unknown symbol in the plan lists `R` too, whether or not the job has a road.
 - Each panel arrives when it's needed, so a stack or a parked trailer has to be drawn as forbidden
   ground.
@@ -53,7 +54,8 @@ None.
   fall on one cell, the one that's higher in the key is shown.
 - A panel is a rectangle that's square to the grid. Give a slanted one the rectangle around it.
 - A panel's position may be on forbidden ground or on another panel.
-- A position that's off the plan is only reported once the rest of the file is in order.
+- A position that's off the plan is only reported once the rest of the file is in order. A panel on a
+  road is reported last of all.
 - A cell's size is an even number of millimetres, so that its middle is exact.
 - Lengths go up to 100 km and weights to a million tonnes, which keeps the arithmetic exact.
 - A job with no panels, an unknown or repeated field, or a load table that's out of order is refused.

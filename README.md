@@ -84,6 +84,10 @@ turns, and then the shortest. On a tie, the first start in reading order wins, a
 A place is *cut off* for a lift if no way ends there, in its heading, once that panel and all earlier
 ones are placed. It then doesn't suit that lift, and isn't on the map.
 
+Every `R` is taken to be open to the street, so draw a driveway as firm ground. With `driving`, a job
+is refused as bad input if a placed panel overlaps any road cell, and the first such panel is named.
+Touching is allowed.
+
 A driver may manage where these rules find no way, by steering round a curve, coming in at an angle
 or shunting to and fro. A finer grid may find one too.
 
@@ -210,8 +214,8 @@ With `driving`:
 - During a lift, the carrier is off the ground where that panel waits too.
 - Each position has a way from a road cell to its place and heading. It can be driven in and out,
   from before the position's first lift until after its last.
-- That way may start at any `R` cell, even one that a panel has cut off from the street. So the crane
-  is proved to get back to that cell, and no farther.
+- No panel lands on a road cell. The crane is proved to get back to the cell where its way started,
+  and you have to see that this is open to the street.
 - At every millimetre of a way, the crane is on firm ground or road, off every placed panel, and the
   clearance from every trench. For a turn, that's proved of the `turning_room` square. Whether your
   crane can turn within that square isn't checked.
@@ -231,7 +235,7 @@ Of the command as a whole:
   if there's no plan and the reasons were printed.
 - The job is read from the file's text, unchanged. Once it's accepted, it's planned and answered.
 - No job with a panel's position off the plan is accepted. That check picks the first such panel, and
-  refuses no other job.
+  refuses no other job. With `driving`, the same goes for a panel that lands on a road.
 - If printing fails, even for the help, it exits with 3, unless a closed pipe has ended it with 141.
 - No input makes it panic, and reading the job, planning and writing the report all come to an end.
   That says nothing of how long they take, and a large enough job can still run out of memory.
@@ -256,4 +260,4 @@ printed maps and titles are also read back, and compared with the places that wo
 each printed "Used" with `max_used`. The way to every place is compared too, on those sites and in
 mazes of 9 by 9 cells. Random names are checked for control characters that reach the output, and
 damaged files for panics. Larger jobs, and the messages for bad files other than a position off the
-plan, have only fixed examples.
+plan or a panel on a road, have only fixed examples.

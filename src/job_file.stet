@@ -5,6 +5,7 @@ import ./rules
 import ./chart { Chart, Kilograms, Row, max_kilograms }
 import ./geometry { Metres, Point, Rect, max_length }
 import ./job { Crane, Driving, Job, Panel, Percent }
+import ./roads { Roads }
 import ./site { Ground, Site }
 
 type Offset = Metres where -100_000 <= it <= 100_000, "must be within 100 km"
@@ -46,6 +47,8 @@ pub fn read(text: Str) -> Job {
     every lift in 0..result.panels.size { rules.lands_on_the_plan(result, lift) }
   }
 
+  claim if succeeds { rules.leaves_the_roads_open(result) }
+
   entry = json.decode_strict<JobEntry>(text) catch e { fail InvalidJob { message: "{e}" } }
   if entry.panels.is_empty() { fail invalid("panels", "needs at least one panel") }
   job = Job {
@@ -58,6 +61,11 @@ pub fn read(text: Str) -> Job {
     fail invalid("panels[{lift}].position", "is off the plan")
   }
 
+  if job.crane.driving is not none and first_on_a_road(job) is some(lift) {
+    advice = "Draw a driveway as firm ground, since every 'R' is taken to be open to the street"
+    fail invalid("panels[{lift}]", "lands on the road. {advice}")
+  }
+
   job
 }
 
@@ -68,6 +76,20 @@ fn first_off_the_plan(job: Job) -> Int? {
   }
 
   job.panels.find_where(panel => not job.site.takes_in(panel.placed.centre))
+}
+
+fn first_on_a_road(job: Job) -> Int? {
+  claim every lift in 0..(result else job.panels.size) { not rules.lands_on_a_road(job, lift) }
+  claim if result is some(lift) { rules.lands_on_a_road(job, lift) }
+
+  roads = Roads.new(job.site)
+  prove every lift in 0..job.panels.size {
+    roads.any_under(job.panels[lift].placed) == rules.lands_on_a_road(job, lift)
+  } by {
+    rules.lands_on_a_road_is_exact(job, lift)
+  }
+
+  job.panels.find_where(panel => roads.any_under(panel.placed))
 }
 
 fn invalid(path: Str, reason: Str) -> InvalidJob { InvalidJob { message: "\"{path}\": {reason}" } }

@@ -1,5 +1,6 @@
 import ./job_writer
-import ./random_jobs { Kind, driven_job, random_job, with_margin }
+import ./model
+import ./random_jobs { Kind, driven_job, random_job, with_margin, with_open_roads }
 
 const sample = """
   \{
@@ -39,9 +40,10 @@ test "a job reads back as it was written" (seed: u32, kind: Kind) {
   job = each(
     random_job(seed, kind),
     driven_job(seed, kind),
+    with_open_roads(driven_job(seed, kind)),
     with_margin(random_job(seed, kind), seed),
   )
-  if job.panels.is_empty() {
+  if job.panels.is_empty() or model.first_roadblock(job) is not none {
     expect read(job_writer.write(job)) fails InvalidJob(_)
   } else {
     expect read(job_writer.write(job)) == job

@@ -5,7 +5,7 @@ import ./job { Job }
 import ./job_writer
 import ./model
 import ./model_report
-import ./random_jobs { driven_job, edge_job, hard_job, random_job, with_margin }
+import ./random_jobs { driven_job, edge_job, hard_job, random_job, with_margin, with_open_roads }
 
 const bungalow: Str = embed "../examples/bungalow.json"
 const bungalow_report: Str = embed "../examples/bungalow.txt"
@@ -188,6 +188,7 @@ fn result_by_model(job: Job) -> CommandResult {
   }
 
   if model.first_stray(job) is some(index) { return off_the_plan(index) }
+  if model.first_roadblock(job) is some(index) { return on_the_road(index) }
   if model.refusal_for(job) is some(stdout) { return CommandResult { exit_code: 1, stdout } }
   CommandResult { stdout: model_report.report_for(job) else panic("every lift is possible") }
 }
@@ -203,8 +204,9 @@ test "the command agrees with the model, from the job file to the exit code" (se
 
 test "the command agrees with the model when the crane has to drive in" (seed: u32) with scenarios {
   with_tool(() => {
-    job = driven_job(seed, :varied)
-    expect run_job(job_writer.write(job)) == result_by_model(job)
+    for job in [driven_job(seed, :varied), with_open_roads(driven_job(seed, :varied))] {
+      expect run_job(job_writer.write(job)) == result_by_model(job)
+    }
   })
 }
 
@@ -1047,5 +1049,24 @@ test "a wall across a driveway doesn't shut the crane in" with scenarios {
     expect run_job(driveway.replace("RRRR..", "R.....")) == refused([
       "No place suits lift 1 (Wall): every free place that has both ends within reach is cut off from the road.",
     ])
+  })
+}
+
+test "a panel may touch a road, and may land on one without `driving`" with scenarios {
+  with_tool(() => {
+    beside = driveway.replace("RRRR..", "R.....")
+    expect run_job(beside.replace("[1.5, 1.5]", "[1.1, 1.5]")).exit_code == 1
+    expect run_job(beside.replace("[1.5, 1.5]", "[1.099, 1.5]")) == on_the_road(0)
+
+    driving = `"driving": {"length": 1, "width": 1, "turning_room": 1.5},`
+    expect run_job(driveway.replace(driving, "")).exit_code == 0
+  })
+}
+
+test "the first panel on a road is named, once the rest of the file is in order" with scenarios {
+  with_tool(() => {
+    blocked = gates.replace("[17, 9]", "[17, 22]")
+    expect run_job(blocked.replace("[21, 14]", "[21, 26]")) == on_the_road(3)
+    expect run_job(blocked.replace("[21, 14]", "[41, 14]")) == off_the_plan(9)
   })
 }

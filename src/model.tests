@@ -78,6 +78,21 @@ pub fn first_stray(job: Job) -> Int? {
   })
 }
 
+// Returns the road cells that the panel overlaps once it's placed.
+pub fn roads_under(site: Site, panel: Panel) -> List<Cell> {
+  size = site.cell_size
+  every_place(site).map(place => place.cell).filter(cell => {
+    square = sides(cell.column * size + size / 2, cell.row * size + size / 2, size, size)
+    site.rows[cell.row][cell.column] == :road and panel_sides(panel).meets(square)
+  })
+}
+
+// Returns the first panel that's placed on a road, if the crane has to drive in.
+pub fn first_roadblock(job: Job) -> Int? {
+  if job.crane.driving is none { return none }
+  job.panels.find_where(panel => not roads_under(job.site, panel).is_empty())
+}
+
 // Returns the panel at its delivery point, as its size is given and with the two figures swapped.
 fn waiting_sides(panel: Panel) -> List<Sides> {
   size = [panel.placed.width, panel.placed.depth]

@@ -1,5 +1,6 @@
 // Random jobs for comparing the program with the model.
 import random { Rng }
+import ./model
 import ./chart { Chart, Row }
 import ./geometry { Point, Rect }
 import ./job { Crane, Driving, Job, Panel }
@@ -175,6 +176,16 @@ pub fn with_driving(take job: Job, seed: u32) -> Job {
 }
 
 pub fn driven_job(seed: u32, kind: Kind) -> Job { with_driving(random_job(seed, kind), seed) }
+
+// The same job with firm ground in place of any road that a panel lands on, so that its file is
+// accepted.
+pub fn with_open_roads(take job: Job) -> Job {
+  for panel in job.panels {
+    for cell in model.roads_under(job.site, panel) { job.site.rows[cell.row][cell.column] = :firm }
+  }
+
+  job
+}
 
 // The same job with a `max_used`. Most are high enough to leave a plan, and the round ones often
 // put a load exactly at the limit.

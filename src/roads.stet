@@ -55,11 +55,7 @@ fn with_row(north: [Size], row: [Ground]) -> List<Size> {
 
 // Touching a road doesn't count.
 pub fn Roads.any_under(self, rect: Rect) -> Bool {
-  claim result == any row in 0..@site.rows.size {
-    any column in 0..@site.columns {
-      @site.rows[row][column] == :road and rect.overlaps(@site.square(Cell { column, row }))
-    }
-  }
+  claim result == @site.has_road_under(rect)
 
   (west, east) = @site.lines_around(rect.centre.x, rect.width, @site.columns)
   (north, south) = @site.lines_around(rect.centre.y, rect.depth, @site.rows.size)

@@ -142,6 +142,14 @@ pub spec fn Site.bears(self, footprint: Rect) -> Bool {
   }
 }
 
+pub spec fn Site.has_road_under(self, rect: Rect) -> Bool {
+  any row in 0..@rows.size {
+    any column in 0..@columns {
+      @rows[row][column] == :road and rect.overlaps(@square(Cell { column, row }))
+    }
+  }
+}
+
 // For each column of one row, the nearest column that has some kind of ground, on each side. The
 // column itself counts for both sides.
 type Nearest { west: List<Size?>, east: List<Size?> }

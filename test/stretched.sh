@@ -52,8 +52,31 @@ expect_way() {
   [ "$(grep '^Way in and out' out | tr -cd '(' | wc -c)" -eq $((1 + 2 * $2)) ]
 }
 
+# Every panel covers all the plan but its one road cell, so looking for a road under each mustn't go
+# by its cells or its rows. The arguments are the numbers of rows and panels.
+expect_no_plan() {
+  awk -v rows="$1" -v panels="$2" 'BEGIN {
+    printf "{\"site\": {\"cell_size\": 0.01, \"trench_clearance\": 0, \"plan\": [\"R\"\n"
+    for (y = 1; y < rows; y++) print ",\"#\""
+    printf "]}, \"crane\": {\"length\": 0.002, \"width\": 0.002, \"rigging\": 0,\n"
+    printf "\"driving\": {\"length\": 0.008, \"width\": 0.006, \"turning_room\": 0.01},\n"
+    printf "\"loads\": [{\"reach\": 0, \"capacity\": 500}]}, \"panels\": [\n"
+    for (i = 0; i < panels; i++) {
+      printf "%s{\"name\": \"P\", \"weight\": 500, \"delivery\": [-1, 0], ", i ? "," : ""
+      printf "\"position\": [0, %.3f], \"size\": [1, %.2f]}\n", (rows + 1) / 200, (rows - 1) / 100
+    }
+    print "]}"
+  }' > job.json
+
+  code=0
+  "$PROGRAM" job.json > out || code=$?
+  [ "$code" = 1 ] || { echo "exit code $code for the size $*"; exit 1; }
+  grep -q 'fits nowhere on the firm ground' out
+}
+
 expect_plan 1 500000 1
 expect_plan 1 1 200000
 expect_plan 2000000 1 1
 expect_way 500000 0
 expect_way 3 100000
+expect_no_plan 500000 200000

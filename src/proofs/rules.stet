@@ -111,6 +111,22 @@ pub proof fn can_stand_is_exact(job: Job, place: Place) {
   }
 }
 
+pub proof fn lands_on_a_road_is_exact(job: Job, lift: Int) {
+  require 0 <= lift < job.panels.size
+
+  claim lands_on_a_road(job, lift) == job.site.has_road_under(job.panels[lift].placed)
+
+  placed = job.panels[lift].placed
+  prove every row in 0..job.site.rows.size {
+    every column in 0..job.site.columns {
+      placed.overlaps(job.site.square(Cell { column, row }))
+        == share_ground(area_of(placed), cell_area(job.site, column, row))
+    }
+  } by {
+    overlaps_is_exact(placed, job.site.square(Cell { column, row }))
+  }
+}
+
 pub proof fn fitting_is_standing_with_no_clearance(job: Job, relaxed: Job, place: Place) {
   require relaxed.crane == job.crane and relaxed.site == Site { ..job.site, trench_clearance: 0 }
 
