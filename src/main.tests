@@ -1070,3 +1070,35 @@ test "the first panel on a road is named, once the rest of the file is in order"
     expect run_job(blocked.replace("[21, 14]", "[41, 14]")) == off_the_plan(9)
   })
 }
+
+// The only place in reach is round a corner, in a yard of 3 by 3 m.
+const tight_corner = """
+  \{
+    "site": \{
+      "cell_size": 1, "trench_clearance": 0,
+      "plan": ["#...##", "#.....", "#...##", "##.###", "##R###", "##.###"]
+    },
+    "crane": \{
+      "length": 3, "width": 1, "rigging": 0,
+      "driving": \{"length": 3, "width": 1, "turning_room": 3},
+      "loads": [\{"reach": 0, "capacity": 1000}, \{"reach": 2, "capacity": 1000}]
+    },
+    "panels": [
+      \{"name": "Post", "weight": 500, "delivery": [6, 2.5], "position": [6, 0.5], "size": [0.2, 0.2]}
+    ]
+  }
+  """
+
+fn too_little_room(diagonal: Str) -> CommandResult {
+  reason = "must be at least {diagonal} m, the diagonal of the driving length and width"
+  CommandResult { exit_code: 2, stderr: "crane: \"crane.driving.turning_room\": {reason}\n" }
+}
+
+test "the crane isn't told to turn where its corners would cross the boundary" with scenarios {
+  with_tool(() => {
+    expect run_job(tight_corner) == too_little_room("3.163")
+    expect run_job(tight_corner.replace(`room": 3`, `room": 3.163`)) == refused([
+      "No place suits lift 1 (Post): every free place that has both ends within reach is cut off from the road.",
+    ])
+  })
+}
