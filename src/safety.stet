@@ -3,7 +3,7 @@
 import ./chart
 import ./rules
 import ./geometry { Length, Point, Rect }
-import ./job { Job, Panel, Place }
+import ./job { Driving, Job, Panel, Place }
 import ./planner { Stop }
 import ./site { Cell, Ground, Site }
 
@@ -135,16 +135,27 @@ pub proof fn no_used_is_above_max_used(job: Job, stop: Stop, lift: Size) {
 spec fn is_between(value: Int, a: Int, b: Int) -> Bool { a <= value <= b or b <= value <= a }
 
 // The point is under the crane when its middle is at `middle`, on its way between the two places.
+// In a turn, it may be at any angle.
 spec fn is_driven_over(job: Job, from: Place, to: Place, middle: Point, point: Point) -> Bool {
   job.crane.driving is some(driving)
     and job.site.has(from.cell)
     and job.site.has(to.cell)
     and is_between(middle.x, job.site.centre(from.cell).x, job.site.centre(to.cell).x)
     and is_between(middle.y, job.site.centre(from.cell).y, job.site.centre(to.cell).y)
-    and match to.heading {
-      :east_west => is_inside(point, middle, driving.length, driving.width)
-      :north_south => is_inside(point, middle, driving.width, driving.length)
+    and if rules.is_a_turn(from, to) {
+      is_nearer_than_a_corner(point, middle, driving)
+    } else {
+      match to.heading {
+        :east_west => is_inside(point, middle, driving.length, driving.width)
+        :north_south => is_inside(point, middle, driving.width, driving.length)
+      }
     }
+}
+
+// As the crane turns about its middle, its corners swing out this far, whichever way it's facing.
+spec fn is_nearer_than_a_corner(point: Point, middle: Point, driving: Driving) -> Bool {
+  4 * distance_squared(point, middle)
+    < driving.length * driving.length + driving.width * driving.width
 }
 
 // This holds at every millimetre of a way, so the crane can't slip through a thin wall.

@@ -263,10 +263,15 @@ pub proof fn ways_ignore_weights(a: Job, b: Job, end: Place, placed: Int) {
 // Some part of what the crane covers between these two places.
 pub spec fn is_swept(job: Job, from: Place, to: Place, piece: Rect) -> Bool {
   job.crane.driving is some(driving)
-    and holds(
-      spanning(driving_area(job.site, driving, from), driving_area(job.site, driving, to)),
-      area_of(piece),
-    )
+    and holds(swept_area(job.site, driving, from, to), area_of(piece))
+}
+
+spec fn swept_area(site: Site, driving: Driving, from: Place, to: Place) -> Area {
+  if is_a_turn(from, to) {
+    turning_area(site, driving, from)
+  } else {
+    spanning(driving_area(site, driving, from), driving_area(site, driving, to))
+  }
 }
 
 spec fn holds(outer: Area, inner: Area) -> Bool {
@@ -300,9 +305,7 @@ pub proof fn swept_part_is_clear(
   }
 
   if job.crane.driving is some(driving) {
-    swept = spanning(driving_area(job.site, driving, from), driving_area(job.site, driving, to))
-    whole = if is_a_turn(from, to) { turning_area(job.site, driving, from) } else { swept }
-    part_is_clear(job, whole, area_of(piece), placed)
+    part_is_clear(job, swept_area(job.site, driving, from, to), area_of(piece), placed)
   }
 
   clear_is_exact(job, piece, placed)
