@@ -23,7 +23,8 @@ None.
 12. I'm only told that a place is cut off if the rules for driving allow no way to it.
 13. Neither the crane's footprint nor, with `driving`, its carrier is ever where the panel that it's
     lifting waits.
-14. With `driving`, no plan puts a panel on a road.
+14. With `driving`, no plan puts a panel on a road, or has a turn with less room than the crane's
+    diagonal.
 
 ## Other rules that a user would notice
 - Without `driving`, no way is checked, even if the plan has a road. A plan may then use an island of

@@ -169,7 +169,7 @@ rest of the panel may overhang.
 | `trench_clearance` | How far the crane has to stay from every trench, standing or driving. |
 | `length`, `width` | The footprint, with the outriggers out. The crane turns about its middle, which is tried at the middle of every cell, lying east-west and north-south. |
 | `rigging` | The weight of the hook block and slings, which is added to every panel. |
-| `driving` | The `length` and `width` with the outriggers in, and the `turning_room`, which is at least as much as each. All three are needed, and above 0. |
+| `driving` | The `length` and `width` with the outriggers in, and the `turning_room`, which is at least their diagonal: 8.382 m for a crane of 8 by 2.5 m. All three are needed, and above 0. |
 | `max_used` | The most that a lift may use of the table's capacity, as a percentage. It's a whole number from 1 to 100, with no decimal point. Without it, a lift may use all of the capacity. |
 | `loads` | Capacity against reach, in rising order of reach. The first and last rows are the near and far limits. Between two rows, the smaller capacity counts. |
 | `panels` | In lifting order. `delivery` is where the hook picks the panel up, and may be off the plan. `position` is the middle of the panel once it's placed, and `size` is the ground that it then covers, east-west and north-south. |
@@ -217,8 +217,9 @@ With `driving`:
 - No panel lands on a road cell. The crane is proved to get back to the cell where its way started,
   and you have to see that this is open to the street.
 - At every millimetre of a way, the crane is on firm ground or road, off every placed panel, and the
-  clearance from every trench. For a turn, that's proved of the `turning_room` square. Whether your
-  crane can turn within that square isn't checked.
+  clearance from every trench. For a turn, that's proved of the `turning_room` square, which holds
+  the crane at every angle as it turns about its middle. Whether your crane can steer that tightly
+  isn't checked.
 - A place only counts as cut off if the rules for driving allow no way to it, of any length.
 
 When there's no plan:

@@ -13,6 +13,12 @@ pub fn metres_text(millimetres: Int) -> Text {
   Metres.units(millimetres).text().without_trailing_zeros()
 }
 
+// It's rounded up to the millimetre, so that a distance just past a limit never looks to be on it.
+pub fn distance_text(squared: Int) -> Text {
+  root = squared.isqrt()
+  Metres.units(if root * root == squared { root } else { root + 1 }).text()
+}
+
 pub data Point { x: Coordinate, y: Coordinate }
 
 // A rectangle that's square to the grid. Its width runs east-west, and its depth north-south.

@@ -8,6 +8,11 @@ test "a squared distance is exact, even between the farthest corners" {
   expect corner.squared_distance(Point { x: -max_length, y: -max_length }) == 80_000_000_000_000_000
 }
 
+test "a distance is rounded up, and only if it has to be" {
+  expect [0, 24_999_999, 25_000_000, 25_000_001].map(distance_text)
+    == ["0.000", "5.000", "5.000", "5.001"]
+}
+
 test "rectangles may touch, but half a millimetre more is an overlap" {
   expect not square(0, 0, 1000).overlaps(square(1000, 0, 1000))
   expect not square(0, 0, 1000).overlaps(square(0, -1000, 1000))

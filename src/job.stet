@@ -3,9 +3,10 @@ import ./chart { Chart, Kilograms, Span }
 import ./geometry { Length, Point, Rect }
 import ./site { Cell, Site, Survey }
 
-// The crane with its outriggers in. `turning_room` is the side of the square that a turn takes.
+// The crane with its outriggers in. `turning_room` is the side of the square that a turn takes,
+// which has to hold the crane's diagonal.
 pub data Driving { length: Length, width: Length, turning_room: Length }
-  where 0 < length <= turning_room and 0 < width <= turning_room
+  where length > 0 and width > 0 and length * length + width * width <= turning_room * turning_room
 
 pub type Percent = Int where 1 <= it <= 100
 

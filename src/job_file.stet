@@ -3,7 +3,7 @@
 import json { Json }
 import ./rules
 import ./chart { Chart, Kilograms, Row, max_kilograms }
-import ./geometry { Metres, Point, Rect, max_length }
+import ./geometry { Metres, Point, Rect, distance_text, max_length }
 import ./job { Crane, Driving, Job, Panel, Percent }
 import ./roads { Roads }
 import ./site { Ground, Site }
@@ -149,11 +149,15 @@ fn CraneEntry.crane(self) -> Crane {
 }
 
 fn DrivingEntry.driving(self) -> Driving {
-  if @turning_room < @length or @turning_room < @width {
-    fail invalid("crane.driving.turning_room", "must be at least the driving length and width")
+  (length, width, turning_room) = (@length.units, @width.units, @turning_room.units)
+  diagonal_squared = length * length + width * width
+  if turning_room * turning_room < diagonal_squared {
+    diagonal = distance_text(diagonal_squared)
+    reason = "must be at least {diagonal} m, the diagonal of the driving length and width"
+    fail invalid("crane.driving.turning_room", reason)
   }
 
-  Driving { length: @length.units, width: @width.units, turning_room: @turning_room.units }
+  Driving { length, width, turning_room }
 }
 
 fn PanelEntry.panel(self) -> Panel {

@@ -115,11 +115,17 @@ fn driving_complaint(entry: Str) -> Text {
   complaint(`"rigging": 150,`, "\"rigging\": 150, \"driving\": {entry},")
 }
 
-test "the turning room has to take the driving length and width" {
-  expect driving_complaint(`{"length": 3, "width": 3, "turning_room": 3}`) == "accepted"
-  size = each(`"length": 3, "width": 2.5`, `"length": 2.5, "width": 3`)
-  expect driving_complaint("\{{size}, \"turning_room\": 2.999}")
-    == `"crane.driving.turning_room": must be at least the driving length and width`
+test "the turning room has to take the driving diagonal" {
+  (size, too_little, diagonal) = each(
+    (`"length": 4, "width": 3`, "4.999", "5.000"),
+    (`"length": 3, "width": 2.5`, "3.905", "3.906"),
+    (`"length": 2.5, "width": 3`, "2.999", "3.906"),
+    (`"length": 8, "width": 0.001`, "8", "8.001"),
+    (`"length": 80000, "width": 60000`, "99999.999", "100000.000"),
+  )
+  expect driving_complaint("\{{size}, \"turning_room\": {diagonal}}") == "accepted"
+  expect driving_complaint("\{{size}, \"turning_room\": {too_little}}")
+    == "\"crane.driving.turning_room\": must be at least {diagonal} m, the diagonal of the driving length and width"
 }
 
 test "driving needs all three fields, each above 0" {

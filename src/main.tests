@@ -496,10 +496,9 @@ fn lane_with_turning_room(metres: Str) -> Text {
 
 test "too little turning room is bad input" with scenarios {
   with_tool(() => {
-    expect run_job(lane_with_turning_room("2.999")) == CommandResult {
-      exit_code: 2,
-      stderr: "crane: \"crane.driving.turning_room\": must be at least the driving length and width\n",
-    }
+    expect run_job(lane_with_turning_room("2.999")) == too_little_room("3.906")
+    expect run_job(garden.replace("2.237", "2")) == too_little_room("2.237")
+    expect run_job(road_by_a_trench.replace("2.829", "2")) == too_little_room("2.829")
   })
 }
 
@@ -519,7 +518,7 @@ const garden = """
     "crane": \{
       "length": 2, "width": 2, "rigging": 100,
       "loads": [\{"reach": 1, "capacity": 3000}, \{"reach": 6, "capacity": 3000}],
-      "driving": \{"length": 2, "width": 1, "turning_room": 2}
+      "driving": \{"length": 2, "width": 1, "turning_room": 2.237}
     },
     "panels": [
       \{"name": "Garden wall", "weight": 1000, "delivery": [12, -1], "position": [12, 2], "size": [0.2, 4]},
@@ -546,7 +545,7 @@ const road_by_a_trench = """
     "crane": \{
       "length": 2, "width": 2, "rigging": 100,
       "loads": [\{"reach": 1, "capacity": 3000}, \{"reach": 7, "capacity": 1000}],
-      "driving": \{"length": 2, "width": 2, "turning_room": 2}
+      "driving": \{"length": 2, "width": 2, "turning_room": 2.829}
     },
     "panels": [
       \{"name": "Gable", "weight": 500, "delivery": [1, 5], "position": [3, 0.1], "size": [4, 0.2]}

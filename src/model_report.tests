@@ -20,7 +20,7 @@ pub fn metres(millimetres: Int) -> Text {
 }
 
 // Returns the shortest whole reach that isn't short of the exact one.
-fn rounded_up(squared: Int) -> Int {
+pub fn rounded_up(squared: Int) -> Int {
   var too_short = -1, enough = 1_000_000_000
   while enough - too_short > 1 {
     between = (too_short + enough) / 2

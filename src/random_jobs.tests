@@ -1,6 +1,7 @@
 // Random jobs for comparing the program with the model.
 import random { Rng }
 import ./model
+import ./model_report
 import ./chart { Chart, Row }
 import ./geometry { Point, Rect }
 import ./job { Crane, Driving, Job, Panel }
@@ -170,7 +171,8 @@ pub fn with_driving(take job: Job, seed: u32) -> Job {
   length = roughly(edit rng, half_lengths, half_cell)
   width = roughly(edit rng, half_widths, half_cell)
   spare = max(rng.below(5) - 2, 0)
-  turning_room = max(length, width) + roughly(edit rng, spare, half_cell)
+  diagonal = model_report.rounded_up(length * length + width * width)
+  turning_room = max(diagonal, max(length, width) + roughly(edit rng, spare, half_cell))
   job.crane.driving = Driving { length, width, turning_room }
   job
 }
@@ -200,8 +202,8 @@ pub fn with_margin(take job: Job, seed: u32) -> Job {
   job
 }
 
-// A crane of one cell, on a site with scattered posts and bits of road. Its ways wind, and often
-// tie.
+// A crane that turns in one cell, on a site with scattered posts and bits of road. Its ways wind,
+// and often tie.
 pub fn maze_job(seed: u32) -> Job {
   var job = random_job(seed, :crowded), rng = random.new(seed +% 3)
   var rows: List<List<Ground>> = List.filled_by(9, _ => {
@@ -210,6 +212,6 @@ pub fn maze_job(seed: u32) -> Job {
 
   for _ in 0..1 + rng.below(3) { rows[rng.below(9)][rng.below(9)] = :road }
   job.site = Site { ..job.site, columns: 9, rows }
-  job.crane.driving = Driving { length: 2, width: 2, turning_room: 2 }
+  job.crane.driving = Driving { length: 1, width: 1, turning_room: 2 }
   job
 }

@@ -2,7 +2,7 @@
 import printf
 import unicode
 import ./access { Access }
-import ./geometry { Metres, Point, metres_text }
+import ./geometry { Point, distance_text, metres_text }
 import ./job { Job }
 import ./obstacles { Shortfall }
 import ./planner { Stop }
@@ -94,8 +94,8 @@ fn lift_table(job: Job, stop: Stop) -> Text {
     rows.push([
       "{lift + 1}",
       panel.name,
-      reach_text(centre.squared_distance(panel.delivery)),
-      reach_text(centre.squared_distance(panel.placed.centre)),
+      distance_text(centre.squared_distance(panel.delivery)),
+      distance_text(centre.squared_distance(panel.placed.centre)),
       job.crane.load(panel).with_commas(),
       effort.capacity.with_commas(),
       "{effort.percent}%",
@@ -151,12 +151,6 @@ fn lift_name(job: Job, lift: Int) -> Text {
   require 0 <= lift < job.panels.size
 
   "lift {lift + 1} ({printf.replace_control_chars(job.panels[lift].name)})"
-}
-
-// A reach is rounded up to the millimetre, so that one just past a row never looks to be on it.
-fn reach_text(squared: Int) -> Text {
-  root = squared.isqrt()
-  Metres.units(if root * root == squared { root } else { root + 1 }).text()
 }
 
 fn coordinates(point: Point) -> Text { "({metres_text(point.x)}, {metres_text(point.y)})" }

@@ -1,11 +1,6 @@
 import ./planner
 import ./samples { driven, job_of, panel }
 
-test "a reach is rounded up, and only if it has to be" {
-  expect [0, 24_999_999, 25_000_000, 25_000_001].map(reach_text)
-    == ["0.000", "5.000", "5.000", "5.001"]
-}
-
 test "a position on ground that a later panel needs is pointed out" {
   job = job_of(["###..###"], [panel((0, 0), (2, 0)), panel((5, 0), (3, 0), weight: 333)])
   expect describe_plan(job, planner.plan(job)) == """

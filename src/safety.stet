@@ -176,10 +176,28 @@ pub proof fn the_crane_drives_over_nothing(
   }
 
   cell = job.site.cell_at(point) else Cell { column: 0, row: 0 }
+  speck_is_swept(job, from, to, middle, point)
   rules.swept_part_is_clear(job, from, to, placed, speck_at(point), cell)
 }
 
 spec fn speck_at(point: Point) -> Rect { Rect { centre: point, width: 1, depth: 1 } }
+
+proof fn speck_is_swept(job: Job, from: Place, to: Place, middle: Point, point: Point) {
+  require is_driven_over(job, from, to, middle, point)
+  require rules.is_a_turn(from, to) or rules.is_a_step(from, to)
+
+  claim rules.is_swept(job, from, to, speck_at(point))
+
+  if job.crane.driving is some(driving) and rules.is_a_turn(from, to) {
+    circle_fits_in_square(point.x - middle.x, point.y - middle.y, driving.turning_room)
+  }
+}
+
+proof fn circle_fits_in_square(east: Int, south: Int, side: Length) {
+  require 4 * (east * east + south * south) < side * side
+
+  claim -side < 2 * east < side and -side < 2 * south < side
+}
 
 pub proof fn the_crane_drives_near_no_trench(
   job: Job,
@@ -196,6 +214,7 @@ pub proof fn the_crane_drives_near_no_trench(
   claim distance_squared(point, dug) >= job.site.trench_clearance * job.site.trench_clearance
 
   if job.site.cell_at(dug) is some(cell) {
+    speck_is_swept(job, from, to, middle, point)
     rules.swept_part_is_clear(job, from, to, placed, speck_at(point), cell)
     clear_at_every_point(
       speck_at(point),

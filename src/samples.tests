@@ -38,10 +38,10 @@ pub fn job_of(rows: [Str], panels: [Panel]) -> Job {
   Job { site: site_of(rows), crane: Crane { length: 1000, width: 1000, rigging: 0, chart }, panels }
 }
 
-// By default the crane fills one cell as it drives, and can turn in it.
+// By default the crane can just turn in one cell.
 pub fn driven(
   take job: Job,
-  driving: Driving = Driving { length: 1000, width: 1000, turning_room: 1000 },
+  driving: Driving = Driving { length: 800, width: 600, turning_room: 1000 },
 ) -> Job {
   job.crane.driving = driving
   job

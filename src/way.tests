@@ -4,7 +4,7 @@ import ./job { Heading, Job }
 import ./random_jobs { Kind, driven_job, maze_job }
 import ./samples { driven, job_of }
 
-// Returns the columns and rows of the start and the turns, for a crane that fills one cell.
+// Returns the columns and rows of the start and the turns, for a crane that turns in one cell.
 fn corners(rows: [Str], column: Size, row: Size, heading: Heading) -> List<(Int, Int)> {
   tracks = Tracks.of(driven(job_of(rows, []))) else panic("the job has driving")
   way = find(tracks, Place { cell: Cell { column, row }, heading }, 0) else return []

@@ -41,7 +41,7 @@ expect_way() {
       printf "\"\n"
     }
     printf "]}, \"crane\": {\"length\": 0.002, \"width\": 0.002, \"rigging\": 0,\n"
-    printf "\"driving\": {\"length\": 0.01, \"width\": 0.01, \"turning_room\": 0.01},\n"
+    printf "\"driving\": {\"length\": 0.008, \"width\": 0.006, \"turning_room\": 0.01},\n"
     printf "\"loads\": [{\"reach\": 0, \"capacity\": 500}, {\"reach\": 0.015, \"capacity\": 500}]},\n"
     end = sprintf("[%.3f, %.3f]", columns / 100, bends / 50 + 0.005)
     printf "\"panels\": [{\"name\": \"P\", \"weight\": 500, \"size\": [0.002, 0.002],\n"
