@@ -1101,3 +1101,48 @@ test "the crane isn't told to turn where its corners would cross the boundary" w
     ])
   })
 }
+
+const hebrew_name = "\u{5e7}\u{5d9}\u{5e8} \u{5de}\u{5e2}\u{5e8}\u{5d1}\u{5d9}"
+
+const walls_by_a_lane = """
+  \{
+    "site": \{"cell_size": 3, "trench_clearance": 0, "plan": ["#.#", "#.#", "#.#", "RRR", "RRR"]},
+    "crane": \{
+      "length": 3, "width": 3, "rigging": 100,
+      "driving": \{"length": 4, "width": 3, "turning_room": 5},
+      "loads": [\{"reach": 2, "capacity": 4000}, \{"reach": 8, "capacity": 2500}]
+    },
+    "panels": [
+      \{"name": "West wall", "weight": 1500, "delivery": [4.5, 11], "position": [1, 7.5], "size": [0.2, 3]},
+      \{"name": "Garden wall", "weight": 900, "delivery": [4.5, 11], "position": [8, 7.5], "size": [0.2, 3]}
+    ]
+  }
+  """
+
+test "a Hebrew name doesn't turn its row's figures round" with scenarios {
+  with_tool(() => {
+    expect run_job(walls_by_a_lane.replace("West wall", hebrew_name)) == CommandResult {
+      stdout: """
+        2 lifts from 1 crane position.
+
+        Position 1: lifts 1 to 2, from (4.5, 7.5), lying north-south
+        Way in and out: 3 m from the road at (4.5, 10.5), lying north-south, with no turns.
+
+        Lift  Panel        Pick-up m  Set-down m  Load kg  Capacity kg  Used
+           1  {hebrew_name}\u{200e}        3.500       3.500    1,600        2,500   64%
+           2  Garden wall      3.500       3.500    1,000        2,500   40%
+
+        Workable places for position 1
+
+           0
+         0 # . #
+         3 # | #
+         6 P @ P
+         9 R D R
+        12 R R R
+
+        {model_report.key_with_road}
+        """,
+    }
+  })
+}
