@@ -40,6 +40,47 @@ fn unsafe_characters(text: Str) -> List<Char> {
   text.char_list().filter(character => character.is_unsafe_to_print())
 }
 
+// A piece of a name, as it's typed and as it's printed in a table, where it takes `columns`.
+table Piece        | typed: Str | printed: Str | columns: Int | runs_leftward: Bool {
+  latin            | "a"        | "a"          | 1            | false
+  digit            | "1"        | "1"          | 1            | false
+  space            | " "        | " "          | 1            | false
+  wide             | "\u{5c4b}" | "\u{5c4b}"   | 2            | false
+  hebrew           | "\u{5e7}"  | "\u{5e7}"    | 1            | true
+  arabic           | "\u{62c}"  | "\u{62c}"    | 1            | true
+  before_the_range | "\u{58f}"  | "\u{58f}"    | 1            | false
+  first_in_range   | "\u{590}"  | "\u{590}"    | 1            | true
+  last_in_range    | "\u{8ff}"  | "\u{8ff}"    | 0            | true
+  after_the_range  | "\u{900}"  | "\u{900}"    | 0            | false
+  arabic_mark      | "\u{61c}"  | ""           | 0            | false
+  leftward_mark    | "\u{200f}" | ""           | 0            | false
+  rightward_mark   | "\u{200e}" | ""           | 0            | false
+  override         | "\u{202e}" | "\u{fffd}"   | 1            | false
+  line_break       | "\n"       | "\u{fffd}"   | 1            | false
+}
+
+test "whatever the names, a row's figures run from left to right, under their headings" (
+  names: [List<Piece>; 2],
+) {
+  var job = job_of(["###.###"], [panel((2, 0), (4, 0)), panel((2, 0), (4, 0))])
+  for lift, name in names {
+    job.panels[lift].name = name.map(piece => piece.typed).join("")
+  }
+
+  widths = names.map(name => name.sum(piece => piece.columns))
+  widest = max("Panel".size, max(widths[0], widths[1]))
+  lines = describe_plan(job, planner.plan(job)).lines()
+  expect lines[4]
+    == "Lift  {"Panel".pad_end(widest)}  Pick-up m  Set-down m  Load kg  Capacity kg  Used"
+  for lift, name in names {
+    printed = name.map(piece => piece.printed).join("")
+    mark = if name.any(piece => piece.runs_leftward) { "\u{200e}" } else { "" }
+    padding = " ".repeat(widest - widths[lift])
+    expect lines[5 + lift]
+      == "   {lift + 1}  {printed}{mark}{padding}      1.000       1.000      500        1,000   50%"
+  }
+}
+
 test "each impossible lift is given its reason" {
   job = job_of(
     ["###.####"],
