@@ -51,6 +51,8 @@ None.
   reading order, with east-west before north-south. Later panels' ground comes before spare capacity
   because it's usually prepared for them.
 - Printed reaches are rounded up to the millimetre, and "Used" up to a whole percent.
+- A table of lifts leaves out a name's own direction marks. So U+061C, which is one, doesn't call for
+  the left-to-right mark.
 - A map's labels are in metres, and give a row's north edge or a column's west edge. Where two marks
   fall on one cell, the one that's higher in the key is shown.
 - A panel is a rectangle that's square to the grid. Give a slanted one the rectangle around it.

@@ -26,6 +26,10 @@ A map marks the chosen place with `@`. If that cell works the other way round to
 
     Workable places for position 1 (@ works lying east-west too)
 
+In a table of lifts, a name that's printed with any character from U+0590 to U+08FF, as Hebrew and
+Arabic are, is followed by U+200E, the left-to-right mark. That takes no width, and keeps the row's
+figures in order where right-to-left text is laid out.
+
 It exits with 0 for a plan, 1 if there's none, 2 for bad input and 3 if output was lost. If
 its reader goes away, as with `| head`, it ends quietly with 141. 102 means that memory ran out.
 
@@ -259,6 +263,7 @@ none of the program's rules. Its random jobs have up to 9 panels, on sites of up
 either way round, with cells of 2 mm to 6 km, and with or without `driving` and `max_used`. The
 printed maps and titles are also read back, and compared with the places that work in the model, and
 each printed "Used" with `max_used`. The way to every place is compared too, on those sites and in
-mazes of 9 by 9 cells. Random names are checked for control characters that reach the output, and
-damaged files for panics. Larger jobs, and the messages for bad files other than a position off the
-plan or a panel on a road, have only fixed examples.
+mazes of 9 by 9 cells. Random names are checked for control characters that reach the output, and for
+the left-to-right mark and the columns after it. Damaged files are checked for panics. Larger jobs, and
+the messages for bad files other than a position off the plan or a panel on a road, have only fixed
+examples.

@@ -80,11 +80,13 @@ fn way_text(job: Job, way: Way) -> Text {
   "Way in and out: {distance} m from the road at {from}, lying {start.heading.label}, {ending}."
 }
 
+type TableRow = [Text; 7]
+
 fn lift_table(job: Job, stop: Stop) -> Text {
   proved require stop.is_safe(job)
 
   centre = job.site.centre(stop.place.cell)
-  var rows: List<List<Text>> = [
+  var rows: List<TableRow> = [
     ["Lift", "Panel", "Pick-up m", "Set-down m", "Load kg", "Capacity kg", "Used"],
   ]
   for lift in stop.first..stop.end {
@@ -93,7 +95,7 @@ fn lift_table(job: Job, stop: Stop) -> Text {
     effort = job.crane.effort(panel, centre)
     rows.push([
       "{lift + 1}",
-      panel.name,
+      name_cell(panel.name),
       distance_text(centre.squared_distance(panel.delivery)),
       distance_text(centre.squared_distance(panel.placed.centre)),
       job.crane.load(panel).with_commas(),
@@ -102,7 +104,38 @@ fn lift_table(job: Job, stop: Stop) -> Text {
     ])
   }
 
-  unicode.format_table(rows, [:right, :left, :right, :right, :right, :right, :right])
+  line_up(rows)
+}
+
+const left_to_right_mark = "\u{200e}"
+
+// Without the mark, the figures after a Hebrew or Arabic name would run from right to left too.
+fn name_cell(name: Str) -> Text {
+  // As a table of one cell, the name loses its own direction marks and control characters.
+  printed = unicode.format_table([[name]], [:left]).trim_suffix("\n")
+  runs_leftward = printed.char_list().any(character => character is '\u{590}'..='\u{8ff}')
+  if runs_leftward { "{printed}{left_to_right_mark}" } else { printed }
+}
+
+// The names are aligned left, and the figures right. `unicode.format_table` would drop the marks.
+fn line_up(rows: [TableRow]) -> Text {
+  var widths = [0; 7], text = ""
+  for row in rows {
+    for column, cell in row {
+      widths[column] = max(widths[column], unicode.display_width(cell))
+    }
+  }
+
+  for row in rows {
+    text.add("{unicode.pad_start(row[0], widths[0])}  {unicode.pad_end(row[1], widths[1])}")
+    for column in 2..row.size {
+      text.add("  {unicode.pad_start(row[column], widths[column])}")
+    }
+
+    text.add("\n")
+  }
+
+  text
 }
 
 fn first_in_the_way(job: Job, stop: Stop) -> Int? {

@@ -30,7 +30,12 @@ test "a panel's name can't control the terminal" {
 test "no name adds a line or a control character to a plan or a refusal" (name: Text) {
   var job = job_of(["###..###"], [panel((0, 0), (2, 0)), panel((5, 0), (3, 0))])
   job.panels[1].name = name
-  expect unsafe_characters(describe_plan(job, planner.plan(job))) == List.filled(13, '\n')
+  var expected = List.filled(13, '\n')
+  if name.char_list().any(typed => 0x590 <= Int(typed) <= 0x8ff and typed != '\u{61c}') {
+    expected.insert(12, '\u{200e}')  // The program's own mark, in the last row.
+  }
+
+  expect unsafe_characters(describe_plan(job, planner.plan(job))) == expected
 
   job.panels[1].weight = 5000
   expect unsafe_characters(describe_no_plan(job)) == List.filled(2, '\n')
