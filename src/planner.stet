@@ -161,16 +161,7 @@ fn longest_stop(job: Job, stands: [Stand], access: Access, first: Size) -> Stop?
       if can_do(job, stand.place, first, end) { workable.has(stand) }
     }
 
-    prove every stand in workable {
-      access.suits(job, stand, end) == rules.can_lift(job, stand.place, end)
-    }
-
-    spec before = workable
-    workable.retain(stand => access.suits(job, stand, end))
-    prove every stand in before {
-      if rules.can_lift(job, stand.place, end) { workable.has(stand) }
-    }
-
+    keep_suited(job, access, edit workable, first, end)
     end += 1
   }
 
@@ -185,10 +176,29 @@ fn longest_stop(job: Job, stands: [Stand], access: Access, first: Size) -> Stop?
   best =
     workable.find_min_by(stand => drawbacks(job, stand, first, end)) else panic("a stand is left")
   place = workable[best].place
+  prove can_do(job, place, first, end)
   prove rules.can_lift(job, place, end - 1)
   way = access.way_to(job, place, end - 1)
   proof if way is some(found) { rules.way_was_clear_before(job, found.places, place, end) }
   Stop { first, end, place, workable: workable.map(stand => stand.place), way }
+}
+
+// Of stands that can do the lifts in first..lift, keeps those that can do this one too.
+fn keep_suited(job: Job, access: Access, edit stands: List<Stand>, first: Size, lift: Size) {
+  proved require first <= lift < job.panels.size and access.is_for(job)
+  proved require every stand in stands {
+    stand.is_on(job) and can_do(job, stand.place, first, lift)
+  }
+
+  claim every stand in stands {
+    stand.is_on(job) and can_do(job, stand.place, first, lift + 1)
+  }
+
+  claim every stand in old stands {
+    if rules.can_lift(job, stand.place, lift) { stands.has(stand) }
+  }
+
+  stands.retain(stand => access.suits(job, stand, lift))
 }
 
 // Ranks the workable places. The best is off the ground where later panels go, then has the most
