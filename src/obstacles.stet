@@ -109,7 +109,6 @@ pub fn find(job: Job, stands: [Stand], access: Access, lift: Size) -> Obstacle? 
       == (rules.is_cut_off(job, stand.place, lift)
         and rules.could_carry(job, stand.place, lift, job.crane.load(panel)))
   } by {
-    prove stand.can_lift(job, lift) == job.can_lift(stand.place, lift)
     rules.could_carry_its_own_load(job, stand.place, lift)
   }
 

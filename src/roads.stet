@@ -23,9 +23,9 @@ pub fn Roads.new(take site: Site) -> Roads {
 
   var counts: List<List<Size>> = [List.filled(site.columns + 1, 0)]
   for row, grounds in site.rows {
-    invariant counts.size == row + 1 and every line in counts { line.size == site.columns + 1 }
-    invariant every count in counts[row] { count <= row * max_length }
+    // Each row so far is counted, and no count can overflow.
     invariant every done in 0..row { adds_row(counts[done], site.rows[done], counts[done + 1]) }
+    invariant every count in counts[row] { count <= row * max_length }
 
     counts.push(with_row(counts[row], grounds))
   }
@@ -44,7 +44,6 @@ fn with_row(north: [Size], row: [Ground]) -> List<Size> {
   var south: List<Size> = [north[0]], in_row = 0
   for column, ground in row {
     invariant south.size == column + 1 and south[column] == north[column] + in_row
-    invariant 0 <= in_row <= column
 
     if ground == :road { in_row += 1 }
     south.push(north[column + 1] + in_row)
@@ -59,13 +58,6 @@ pub fn Roads.any_under(self, rect: Rect) -> Bool {
 
   (west, east) = @site.lines_around(rect.centre.x, rect.width, @site.columns)
   (north, south) = @site.lines_around(rect.centre.y, rect.depth, @site.rows.size)
-  prove every row in 0..@site.rows.size {
-    every column in 0..@site.columns {
-      rect.overlaps(@site.square(Cell { column, row }))
-        == (west <= column < east and north <= row < south)
-    }
-  }
-
   if west >= east or north >= south { return false }
 
   proof block_is_counted(self, west, east, north, south)

@@ -308,7 +308,6 @@ pub proof fn swept_part_is_clear(
     part_is_clear(job, swept_area(job.site, driving, from, to), area_of(piece), placed)
   }
 
-  clear_is_exact(job, piece, placed)
   corners_decide(area_of(piece), plan_area(job.site))
   if job.site.has(cell) { cell_allows_is_exact(job.site, cell, piece) }
 }

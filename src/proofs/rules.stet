@@ -140,6 +140,8 @@ proof fn waits_under_is_exact(panel: Panel, rect: Rect) {
 
   (width, depth) = (panel.placed.width, panel.placed.depth)
   overlaps_is_exact(rect, Rect { centre: panel.delivery, width, depth })
+
+  // The same goes for the other way round.
   overlaps_is_exact(rect, Rect { centre: panel.delivery, width: depth, depth: width })
 }
 
