@@ -1,60 +1,49 @@
 # Notes
 
-## Open questions about the spec
-None.
-
 ## Rules that must always hold
 1. Both ends of every lift are within the crane's reach, to the millimetre.
 2. The crane never lifts more than its table allows. Between two rows, the smaller capacity counts.
    With `max_used`, it never lifts more than that percentage of it, so no "Used" is above `max_used`.
 3. The crane never stands on forbidden ground or a road, over the edge of the plan or too near a
    trench. It may drive on a road.
-4. The crane never stands on a panel that's already placed, or sets one down on itself.
-5. Every panel is lifted once, in the order that I gave.
-6. I never pay for more crane positions than I need, and I'm only told "no plan" if there is none.
+4. The crane never stands on a panel. Its footprint is off those that are placed, and off the one that
+   it's lifting, both where that waits and where it's set down. With `driving`, its carrier is off the
+   ground where that panel waits too.
+5. Every panel is lifted once, in the order that I gave, and its middle is set down on the site plan.
+6. I never pay for more crane positions than I need.
 7. A position's map, with its title, shows every place that works, and no other.
-8. If I'm told that the best place can carry C kg, some place can do that lift with a load of C kg,
+8. I'm only told "no plan" if there is none, and every reason that I'm given is true. So a place is
+   only called cut off if the rules for driving allow no way to it.
+9. If I'm told that the best place can carry C kg, some place can do that lift with a load of C kg,
    and none can with more. A place that's cut off from the road doesn't count. With `max_used`, C is
    therefore what the margin allows, rounded down, and not the table's own figure.
-9. Every reason that I'm given for having no plan is true.
-10. I never get a plan that sets a panel's middle down off the site plan.
-11. With `driving`, the crane is never shut in: each way that I'm given can be driven, both before
-    that position's first lift and after its last.
-12. I'm only told that a place is cut off if the rules for driving allow no way to it.
-13. Neither the crane's footprint nor, with `driving`, its carrier is ever where the panel that it's
-    lifting waits.
-14. With `driving`, no plan puts a panel on a road, or has a turn with less room than the crane's
-    diagonal.
+10. With `driving`, the crane is never shut in. Each way that I'm given can be driven, both before
+    that position's first lift and after its last. No panel lands on a road, and no turn has less room
+    than the crane's diagonal.
 
 ## Other rules that a user would notice
-- Without `driving`, no way is checked, even if the plan has a road. A plan may then use an island of
-  firm ground, or a yard that the walls close in.
-- `driving` may be left out, but `"driving": null` is refused, so that the check isn't lost by accident.
-- `"max_used": null` is refused too, so that the margin isn't lost by accident.
-- With `max_used`, a cut-off place is only said to be able to do a lift if it could within the margin.
+- `driving` and `max_used` may be left out, but `null` is refused for both, so that a check isn't lost
+  by accident.
 - The driving length and width needn't be within the working footprint's. Both have to fit at a place.
 - Any road cell with room for the crane is a start, even one that no other road joins. So two
   positions may have their ways from different roads.
-- Without `driving`, a panel may be placed on a road.
 - The message for an unknown symbol in the plan lists `R` too, whether or not the job has a road.
 - Each panel arrives when it's needed, so a stack or a parked trailer has to be drawn as forbidden
   ground.
-- Every reach between a lift's two ends has to carry the load, even where the load table dips.
-- A place is the middle of a grid cell, with the crane lying east-west or north-south. "As few
-  positions as possible" and "the best place" are among those, so a finer grid may do better.
-- A footprint may touch a boundary, a panel or the edge of the plan, and be exactly at a trench's
-  clearance. A reach may be exactly at a limit, and a load exactly at capacity, or at `max_used`.
+- "As few positions as possible" and "the best place" are among the middles of cells, so a finer grid
+  may do better.
 - The crane may stand where a later panel goes. The report then names the lift that it must leave by.
-- Each position does as many lifts as it can before the crane moves.
 - Of the workable places, the chosen one is off the ground of later panels if it can be. Then it has
   the lowest "Used" in its hardest lift, then the shortest longest reach, and then comes first in
   reading order, with east-west before north-south. Later panels' ground comes before spare capacity
   because it's usually prepared for them.
 - Printed reaches are rounded up to the millimetre, and "Used" up to a whole percent.
-- A table of lifts leaves out a name's own direction marks. So U+061C, which is one, doesn't call for
-  the left-to-right mark.
+- A control character in a name is printed as U+FFFD. So is a direction mark in a sentence, but a table
+  of lifts leaves those out. U+061C is one, so it doesn't call for the left-to-right mark.
 - A map's labels are in metres, and give a row's north edge or a column's west edge. Where two marks
   fall on one cell, the one that's higher in the key is shown.
+- A delivery point on a grid line is marked in the cell that's east or south of it, so one on the
+  plan's east or south edge gets no `D`.
 - A panel is a rectangle that's square to the grid. Give a slanted one the rectangle around it.
 - A panel's position may be on forbidden ground or on another panel.
 - A position that's off the plan is only reported once the rest of the file is in order. A panel on a
