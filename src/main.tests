@@ -19,6 +19,16 @@ fn with_tool(scene: fn()) {
   scenarios.run(main, autostart: false, files: [("job.json", bungalow)], scene)
 }
 
+// Runs the command on a job file that has this text.
+pub fn run_file(text: Str) -> CommandResult {
+  var result = CommandResult {}
+  scenarios.run(main, autostart: false, files: [("job.json", text)], () => {
+    result = run_command("job.json")
+  })
+
+  result
+}
+
 test "the example needs two positions" with scenarios {
   with_tool(() => {
     expect run_command("job.json") == CommandResult { stdout: bungalow_report }
