@@ -135,13 +135,6 @@ test "the largest numbers don't overflow" with scenarios {
   })
 }
 
-// The example with its slab drawn as firm ground, and another weight for "Roof, west".
-fn bungalow_on_firm_slab(roof_weight: Int) -> Text {
-  bungalow
-    .replace(".############.", "..............")
-    .replace(`"Roof, west", "weight": 1100`, "\"Roof, west\", \"weight\": {roof_weight}")
-}
-
 // One row of 1 m cells, and a crane that fills a cell. It lifts 4,000 kg at 0 m, 1,000 kg less for
 // each metre out to 3 m, and 500 kg at 4 m. A panel is its name, its weight, the column that it's
 // delivered to and the column that it fills.
@@ -227,97 +220,6 @@ test "the command agrees with the model when there's a margin" (seed: u32) with 
   })
 }
 
-test "the best place for a roof isn't inside the house" with scenarios {
-  with_tool(() => {
-    expect run_job(bungalow_on_firm_slab(3000)) == refused([
-      "No place suits lift 8 (Roof, west): the load is 3,150 kg, and the best place can carry 2,200 kg.",
-    ])
-    expect run_job(bungalow_on_firm_slab(2051)) == refused([
-      "No place suits lift 8 (Roof, west): the load is 2,201 kg, and the best place can carry 2,200 kg.",
-    ])
-    expect run_job(bungalow_on_firm_slab(2050)).exit_code == 0
-  })
-}
-
-test "the best place isn't on the panel's delivery point or position" with scenarios {
-  with_tool(() => {
-    expect run_job(strip_job("...#", [("Wall", 5000, 2, 3), ("Gable", 5000, 3, 2)])) == refused([
-      "No place suits lift 1 (Wall): the load is 5,100 kg, and the best place can carry 2,000 kg.",
-      "No place suits lift 2 (Gable): the load is 5,100 kg, and the best place can carry 2,000 kg.",
-    ])
-  })
-}
-
-test "the best place isn't on an earlier panel, even one that can't be lifted" with scenarios {
-  with_tool(() => {
-    expect run_job(strip_job("...##", [("Wall", 5000, 4, 2), ("Gable", 5000, 4, 3)])) == refused([
-      "No place suits lift 1 (Wall): the load is 5,100 kg, and the best place can carry 1,000 kg.",
-      "No place suits lift 2 (Gable): the load is 5,100 kg, and the best place can carry 1,000 kg.",
-    ])
-  })
-}
-
-test "the best place may be where a later panel goes, and carries just that load" with scenarios {
-  with_tool(() => {
-    expect run_job(strip_job("....", [("Wall", 1901, 0, 1), ("Gable", 400, 3, 2)])) == refused([
-      "No place suits lift 1 (Wall): the load is 2,001 kg, and the best place can carry 2,000 kg.",
-    ])
-    expect run_job(strip_job("....", [("Wall", 1900, 0, 1), ("Gable", 400, 3, 2)]))
-      == CommandResult {
-        stdout: """
-          2 lifts from 2 crane positions.
-
-          Position 1: lift 1, from (2.5, 0.5), lying east-west
-
-          Lift  Panel  Pick-up m  Set-down m  Load kg  Capacity kg  Used
-             1  Wall       2.000       1.000    2,000        2,000  100%
-
-          The crane has to leave this place before lift 2 (Gable), which lands on it.
-
-          Position 2: lift 2, from (0.5, 0.5), lying east-west
-
-          Lift  Panel  Pick-up m  Set-down m  Load kg  Capacity kg  Used
-             2  Gable      3.000       2.000      500        1,000   50%
-
-          Workable places for position 1 (@ works lying north-south too)
-
-            0
-          0 D P @ .
-
-          Workable places for position 2 (@ works lying north-south too)
-
-            0
-          0 @ P P D
-
-          Key to the maps. A place is where the middle of the crane stands.
-            @  the chosen place
-            +  workable either way
-            |  workable, lying north-south
-            -  workable, lying east-west
-            D  delivery point
-            P  panel in place by the last lift
-            #  out of bounds
-            T  trench
-            .  firm ground
-
-          """,
-      }
-  })
-}
-
-test "a lift with no free place in reach is told so, whatever it weighs" with scenarios {
-  with_tool(() => {
-    panels = [("Wall", 400, 0, 1), ("Gable", 400, 0, 2), ("Roof", 5000, 0, 2), ("Porch", 400, 0, 9)]
-    expect run_job(strip_job("#.#", panels)) == off_the_plan(3)
-    expect run_job(strip_job("#.########", panels)) == refused([
-      "No place suits lift 1 (Wall): every place that has both ends within reach is on a placed panel, or where this panel waits or is set down.",
-      "No place suits lift 2 (Gable): every place that has both ends within reach is on a placed panel, or where this panel waits or is set down.",
-      "No place suits lift 3 (Roof): every place that has both ends within reach is on a placed panel, or where this panel waits or is set down.",
-      "No place suits lift 4 (Porch): the crane can't stand anywhere that has both ends within its reach.",
-    ])
-  })
-}
-
 // A strip job with a trench clearance, whose thin panels are delivered north of the plan. A panel
 // is its name, its weight and its position.
 fn trench_job(
@@ -337,28 +239,6 @@ fn trench_job(
   strip_job(row, [])
     .replace(`"trench_clearance": 0`, "\"trench_clearance\": {clearance}")
     .replace(`"panels": []`, "\"panels\": [{entries.join(", ")}]")
-}
-
-test "the clearance is blamed if the footprint would fit without it" with scenarios {
-  with_tool(() => {
-    expect run_job(bungalow.replace(`"trench_clearance": 2`, `"trench_clearance": 15`)) == refused([
-      "The crane's footprint fits on the firm ground, but nowhere that's 15 m clear of every trench.",
-    ])
-    expect run_job(trench_job("T...", "2.001")) == refused([
-      "The crane's footprint fits on the firm ground, but nowhere that's 2.001 m clear of every trench.",
-    ])
-    expect run_job(trench_job("T..", "1.500")) == refused([
-      "The crane's footprint fits on the firm ground, but nowhere that's 1.5 m clear of every trench.",
-    ])
-    expect run_job(trench_job("T...", "2")).exit_code == 0
-  })
-}
-
-test "the footprint is blamed if it only fits over a trench" with scenarios {
-  with_tool(() => {
-    expect run_job(trench_job(".T.", "1").replace(`"length": 1`, `"length": 2`))
-      == refused(["The crane's footprint fits nowhere on the firm ground."])
-  })
 }
 
 // A crane of 3 by 1 m, on a cross of firm ground whose middle takes it either way round.

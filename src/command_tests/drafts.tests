@@ -56,4 +56,25 @@ pub fn panel(name: Str, weight: Int, from: Pair, to: Pair, size: Pair = [1, 1]) 
 // With this, the crane can just turn in a cell of 1 m.
 pub const nimble = Driving { length: 0.8, width: 0.6, turning_room: 1 }
 
+// A crane that lifts 4,000 kg at 0 m, 1,000 kg less for each metre out to 3 m, and 500 kg at 4 m.
+pub const falling_loads: List<(Metres, Int)> = [
+  (0, 4000),
+  (1, 3000),
+  (2, 2000),
+  (3, 1000),
+  (4, 500),
+]
+
+pub const bungalow_file: Str = embed "../../examples/bungalow.json"
+
+pub fn bungalow() -> Draft { from_file(bungalow_file) }
+
+fn from_file(text: Str) -> Draft {
+  json.decode_strict<Draft>(text) catch e { panic("an example is a job file") }
+}
+
+pub fn Draft.named(self, name: Str) -> edit Panel {
+  @panels[@panels.find_where(entry => entry.name == name) else panic("a typo in a panel's name")]
+}
+
 pub fn run(job: Draft) -> CommandResult { run_file(json.encode(job)) }
