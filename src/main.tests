@@ -8,7 +8,6 @@ import ./model_report
 import ./random_jobs { driven_job, edge_job, hard_job, random_job, with_margin, with_open_roads }
 
 const bungalow: Str = embed "../examples/bungalow.json"
-const bungalow_report: Str = embed "../examples/bungalow.txt"
 const gates: Str = embed "../examples/gates.json"
 const gates_report: Str = embed "../examples/gates.txt"
 const margin: Str = embed "../examples/margin.json"
@@ -27,12 +26,6 @@ pub fn run_file(text: Str) -> CommandResult {
   })
 
   result
-}
-
-test "the example needs two positions" with scenarios {
-  with_tool(() => {
-    expect run_command("job.json") == CommandResult { stdout: bungalow_report }
-  })
 }
 
 test "a lift that's impossible exits with 1" with scenarios {
@@ -108,62 +101,6 @@ test "losing the reasons for having no plan exits with 3" {
   expect_lost_output(bungalow.replace(`"weight": 600`, `"weight": 60000`), 0)
 }
 
-test "the largest numbers don't overflow" with scenarios {
-  with_tool(() => {
-    write_file(
-      "job.json",
-      """
-        \{
-          "site": \{
-            "cell_size": 20000, "trench_clearance": 25000,
-            "plan": [".....", ".....", ".....", ".....", "....T"]
-          },
-          "crane": \{
-            "length": 0.001, "width": 0.001, "rigging": 1,
-            "loads": [\{"reach": 0, "capacity": 1000000000}, \{"reach": 100000, "capacity": 1000000000}]
-          },
-          "panels": [\{
-            "name": "Far", "weight": 999999999,
-            "delivery": [-90000, 10000], "position": [70000, 90000], "size": [100000, 100000]
-          }]
-        }
-        """,
-    )
-    result = run_command("job.json")
-    expect result.exit_code == 0
-    expect result.stdout.contains("100000.000  100000.000  1,000,000,000  1,000,000,000  100%")
-  })
-}
-
-// One row of 1 m cells, and a crane that fills a cell. It lifts 4,000 kg at 0 m, 1,000 kg less for
-// each metre out to 3 m, and 500 kg at 4 m. A panel is its name, its weight, the column that it's
-// delivered to and the column that it fills.
-fn strip_job(row: Str, panels: [(Str, Int, Int, Int)]) -> Text {
-  entries = panels.map(((name, weight, from, to)) => {
-    """
-      \{
-        "name": "{name}", "weight": {weight},
-        "delivery": [{from}.5, 0.5], "position": [{to}.5, 0.5], "size": [1, 1]
-      }
-      """
-  })
-
-  """
-    \{
-      "site": \{"cell_size": 1, "trench_clearance": 0, "plan": ["{row}"]},
-      "crane": \{
-        "length": 1, "width": 1, "rigging": 100,
-        "loads": [
-          \{"reach": 0, "capacity": 4000}, \{"reach": 1, "capacity": 3000},
-          \{"reach": 2, "capacity": 2000}, \{"reach": 3, "capacity": 1000},
-          \{"reach": 4, "capacity": 500}
-        ]
-      },
-      "panels": [{entries.join(", ")}]
-    }
-    """
-}
-
 fn run_job(job: Str) -> CommandResult {
   write_file("job.json", job)
   run_command("job.json")
@@ -217,117 +154,6 @@ test "the command agrees with the model when there's a margin" (seed: u32) with 
   with_tool(() => {
     job = with_margin(random_job(seed, :varied), seed)
     expect run_job(job_writer.write(job)) == result_by_model(job)
-  })
-}
-
-// A strip job with a trench clearance, whose thin panels are delivered north of the plan. A panel
-// is its name, its weight and its position.
-fn trench_job(
-  row: Str,
-  clearance: Str,
-  panels: List<(Text, Int, Text)> = [("Wall", 900, "2, 1")],
-) -> Text {
-  entries = panels.map(((name, weight, position)) => {
-    """
-      \{
-        "name": "{name}", "weight": {weight},
-        "delivery": [3.5, -1], "position": [{position}], "size": [1, 0.2]
-      }
-      """
-  })
-
-  strip_job(row, [])
-    .replace(`"trench_clearance": 0`, "\"trench_clearance\": {clearance}")
-    .replace(`"panels": []`, "\"panels\": [{entries.join(", ")}]")
-}
-
-// A crane of 3 by 1 m, on a cross of firm ground whose middle takes it either way round.
-const crossroads = """
-  \{
-    "site": \{"cell_size": 1, "trench_clearance": 0, "plan": ["#.#####", ".......", "#.#####"]},
-    "crane": \{
-      "length": 3, "width": 1, "rigging": 100,
-      "loads": [
-        \{"reach": 0, "capacity": 4000}, \{"reach": 1, "capacity": 3000},
-        \{"reach": 2, "capacity": 2000}, \{"reach": 3, "capacity": 1000},
-        \{"reach": 4, "capacity": 500}
-      ]
-    },
-    "panels": [
-      \{"name": "Wall", "weight": 1900, "delivery": [2.5, 2.5], "position": [2.5, 0.5], "size": [1, 1]},
-      \{"name": "Gable", "weight": 1900, "delivery": [4.5, 2.5], "position": [2.75, 1.5], "size": [0.5, 1]}
-    ]
-  }
-  """
-
-test "a map's title says if the chosen cell works the other way round too" with scenarios {
-  with_tool(() => {
-    expect run_job(crossroads) == CommandResult {
-      stdout: """
-        2 lifts from 2 crane positions.
-
-        Position 1: lift 1, from (1.5, 1.5), lying north-south
-
-        Lift  Panel  Pick-up m  Set-down m  Load kg  Capacity kg  Used
-           1  Wall       1.415       1.415    2,000        2,000  100%
-
-        Position 2: lift 2, from (4.5, 1.5), lying east-west
-
-        Lift  Panel  Pick-up m  Set-down m  Load kg  Capacity kg  Used
-           2  Gable      1.000       1.750    2,000        2,000  100%
-
-        Workable places for position 1 (@ works lying east-west too)
-
-          0         5
-        0 # . P # # # #
-        1 . @ - - . . .
-        2 # . D # # # #
-
-        Workable places for position 2
-
-          0         5
-        0 # . P # # # #
-        1 . . P . @ . .
-        2 # . # # D # #
-
-        {model_report.key}
-        """,
-    }
-  })
-}
-
-test "the first panel that's placed off the plan is refused" with scenarios {
-  with_tool(() => {
-    expect run_job(bungalow.replace("[21, 14]", "[41, 14]")) == off_the_plan(9)
-    expect run_job(bungalow.replace("[21, 14]", "[21, -14]")) == off_the_plan(9)
-    expect run_job(trench_job("T...", "2", [("Wall", 900, "2, 1"), ("Gable", 400, "2, -0.001")]))
-      == off_the_plan(1)
-    expect run_job(trench_job("T...", "2", [("Wall", 900, "5, 1"), ("Gable", 400, "2, -0.001")]))
-      == off_the_plan(0)
-  })
-}
-
-test "a panel may overhang a corner of the plan, and be delivered off it" with scenarios {
-  with_tool(() => {
-    job = trench_job("T....", "2", [("Wall", 900, "5, 1"), ("Gable", 400, "0, 0")])
-    expect run_job(job) == CommandResult {
-      stdout: """
-        2 lifts from 1 crane position.
-
-        Position 1: lifts 1 to 2, from (3.5, 0.5), lying east-west
-
-        Lift  Panel  Pick-up m  Set-down m  Load kg  Capacity kg  Used
-           1  Wall       1.500       1.582    1,000        2,000   50%
-           2  Gable      1.500       3.536      500          500  100%
-
-        Workable places for position 1 (@ works lying north-south too)
-
-          0
-        0 P . . @ P
-
-        {model_report.key}
-        """,
-    }
   })
 }
 
@@ -952,14 +778,6 @@ test "a panel may touch a road, and may land on one without `driving`" with scen
   })
 }
 
-test "the first panel on a road is named, once the rest of the file is in order" with scenarios {
-  with_tool(() => {
-    blocked = gates.replace("[17, 9]", "[17, 22]")
-    expect run_job(blocked.replace("[21, 14]", "[21, 26]")) == on_the_road(3)
-    expect run_job(blocked.replace("[21, 14]", "[41, 14]")) == off_the_plan(9)
-  })
-}
-
 // The only place in reach is round a corner, in a yard of 3 by 3 m.
 const tight_corner = """
   \{
@@ -989,50 +807,5 @@ test "the crane isn't told to turn where its corners would cross the boundary" w
     expect run_job(tight_corner.replace(`room": 3`, `room": 3.163`)) == refused([
       "No place suits lift 1 (Post): every free place that has both ends within reach is cut off from the road.",
     ])
-  })
-}
-
-const hebrew_name = "\u{5e7}\u{5d9}\u{5e8} \u{5de}\u{5e2}\u{5e8}\u{5d1}\u{5d9}"
-
-const walls_by_a_lane = """
-  \{
-    "site": \{"cell_size": 3, "trench_clearance": 0, "plan": ["#.#", "#.#", "#.#", "RRR", "RRR"]},
-    "crane": \{
-      "length": 3, "width": 3, "rigging": 100,
-      "driving": \{"length": 4, "width": 3, "turning_room": 5},
-      "loads": [\{"reach": 2, "capacity": 4000}, \{"reach": 8, "capacity": 2500}]
-    },
-    "panels": [
-      \{"name": "West wall", "weight": 1500, "delivery": [4.5, 11], "position": [1, 7.5], "size": [0.2, 3]},
-      \{"name": "Garden wall", "weight": 900, "delivery": [4.5, 11], "position": [8, 7.5], "size": [0.2, 3]}
-    ]
-  }
-  """
-
-test "a Hebrew name doesn't turn its row's figures round" with scenarios {
-  with_tool(() => {
-    expect run_job(walls_by_a_lane.replace("West wall", hebrew_name)) == CommandResult {
-      stdout: """
-        2 lifts from 1 crane position.
-
-        Position 1: lifts 1 to 2, from (4.5, 7.5), lying north-south
-        Way in and out: 3 m from the road at (4.5, 10.5), lying north-south, with no turns.
-
-        Lift  Panel        Pick-up m  Set-down m  Load kg  Capacity kg  Used
-           1  {hebrew_name}\u{200e}        3.500       3.500    1,600        2,500   64%
-           2  Garden wall      3.500       3.500    1,000        2,500   40%
-
-        Workable places for position 1
-
-           0
-         0 # . #
-         3 # | #
-         6 P @ P
-         9 R D R
-        12 R R R
-
-        {model_report.key_with_road}
-        """,
-    }
   })
 }

@@ -14,3 +14,8 @@ pub fn bad_input(message: Str) -> CommandResult {
 pub fn off_the_plan(index: Int) -> CommandResult {
   bad_input("\"panels[{index}].position\": is off the plan")
 }
+
+pub fn on_the_road(index: Int) -> CommandResult {
+  advice = "Draw a driveway as firm ground, since every 'R' is taken to be open to the street"
+  bad_input("\"panels[{index}]\": lands on the road. {advice}")
+}
