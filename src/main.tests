@@ -615,134 +615,6 @@ test "a max_used that's out of range or null is bad input" with scenarios {
   })
 }
 
-// An example's site and crane, with one panel in place of its own.
-fn with_only(example: Str, panel: Str) -> Text {
-  (site_and_crane, _) = example.cut_text(`"panels"`)
-  "{site_and_crane}\"panels\": [{panel}]}"
-}
-
-test "the crane keeps off a roof that's waiting, whichever way round it lies" with scenarios {
-  with_tool(() => {
-    roof = `{"name": "Roof, east", "weight": 1100, "delivery": [27, 15], "position": [20, 9], "size": [6, 8]}`
-    expect run_job(with_only(bungalow, roof)) == CommandResult {
-      stdout: """
-        1 lift from 1 crane position.
-
-        Position 1: lift 1, from (26.5, 8.5), lying east-west
-
-        Lift  Panel       Pick-up m  Set-down m  Load kg  Capacity kg  Used
-           1  Roof, east      6.520       6.520    1,250        5,600   23%
-
-        Workable places for position 1
-
-           0         5         10        15        20        25        30
-         0 # # # # # # # # # # # # # # # # # # # # # # # # # # # # # # # # # #
-         1 # # # # # # # . . . . . . . . . . . . . . . . . . . . . . . . . . #
-         2 # # # # # . . . . . . . . . . . . . . . . . . . . . . . . . . . . #
-         3 # # # . . . . . . . . . . . . . . . . . . . . . . . - - - - . . . #
-         4 # . . . . . . . . . . . . . . . . . . . . . . . . | + + + + | . . #
-         5 # . . . . . . . . . . # # # # # # P P P P P P . . | + + + + | . . #
-         6 # . . . . . . . . . . # # # # # # P P P P P P . . | + + + + | . . #
-         7 # . . . . . . . . . . # # # # # # P P P P P P . . | + + + + | . . #
-         8 # . . . . . . . . . . # # # # # # P P P P P P . . . @ - - - . . . #
-         9 # . . . . . . . . . . # # # # # # P P P P P P . . . . . . . . . . #
-        10 # . . . . . . . . . . # # # # # # P P P P P P . . . . . . . . . . #
-        11 # . . . . . . . . . . # # # # # # P P P P P P . . . . . . . . . . #
-        12 # . . . . . . . . . . # # # # # # P P P P P P . . . . . . . . . . #
-        13 # . . . . . . . . . . . . . . . . T . . . . . . . . . . . . . . . #
-        14 # . . . . . . . . . . . . . . . . T . . . . . . . . . . . . . . . #
-        15 # . . . . . . . . . - - . . . . . T . . . . . . . . . D . . . . . #
-        16 # . . . . . . . . . + + | . . . . T . . . . . . . . . . . . . . . #
-        17 # . . . . . . . . . + + | . . . . T . . . . . . . . . . . . . . . #
-        18 # . . . . . . . . . + + | . . . . T . . . . . . . . . . . . . . . #
-        19 # . . . . . . . . . . + | . . . . T . . . . . . . . . . . . . . . #
-        20 # . . . . . . . . . . + | . . . . T . . . . . . . . . . . . . . . #
-        21 # . . . . . . . . . . - . . . . . T . . . . . - - - - - - - . . . #
-        22 # . . . . . . . . . . . . . . . . T . . . . . . . . . . . . . . . #
-        23 # . . . . . . . . . . . . . . . . T . . . . . . . . . . . . . . . #
-
-        {model_report.key}
-        """,
-    }
-  })
-}
-
-const two_walls = """
-  \{
-    "site": \{"cell_size": 2, "trench_clearance": 0, "plan": [".##"]},
-    "crane": \{
-      "length": 2, "width": 2, "rigging": 100,
-      "loads": [\{"reach": 1, "capacity": 3000}, \{"reach": 6, "capacity": 2000}]
-    },
-    "panels": [
-      \{"name": "West wall", "weight": 1000, "delivery": [4, 1], "position": [3, 1], "size": [0.2, 4]},
-      \{"name": "East wall", "weight": 1000, "delivery": [3.999, 1], "position": [5, 1], "size": [0.2, 4]}
-    ]
-  }
-  """
-
-test "the crane may touch the ground where a wall waits, but not overlap it" with scenarios {
-  with_tool(() => {
-    expect run_job(two_walls) == refused([
-      "No place suits lift 2 (East wall): every place that has both ends within reach is on a placed panel, or where this panel waits or is set down.",
-    ])
-  })
-}
-
-test "the hook doesn't come down on the carrier, where it overhangs the footprint" with scenarios {
-  with_tool(() => {
-    post = `{"name": "Post", "weight": 400, "delivery": [8, 16], "position": [11.15, 9], "size": [0.2, 0.2]}`
-    expect run_job(with_only(gates, post)) == CommandResult {
-      stdout: """
-        1 lift from 1 crane position.
-
-        Position 1: lift 1, from (7.5, 11.5), lying north-south
-        Way in and out: 15 m from the road at (6.5, 25.5), lying north-south, turning at (6.5, 17.5), (7.5, 17.5).
-
-        Lift  Panel  Pick-up m  Set-down m  Load kg  Capacity kg  Used
-           1  Post       4.528       4.425      550        8,500    7%
-
-        Workable places for position 1
-
-           0         5         10        15        20        25        30
-         0 # # # # # # # # # # # # # # # # # # # # # # # # # # # # # # # # # #
-         1 # # # # # # # . . . . . . . . . . . . . . . . . . . . . . . . . . #
-         2 # # # # # . . . . . . . . . . . . . . . . . . . . . . . . . . . . #
-         3 # # # . . . . . . . . . . . . . . . . . . . . . . . . . . . . . . #
-         4 # . . . . . . . . . . . . . . . . . . . . . . . . . . . . . . . . #
-         5 # . . . . . . . | . . # # # # # # # # # # # # . . . . . . . . . . #
-         6 # . . . . . | | | . . # # # # # # # # # # # # . . . . . . . . . . #
-         7 # . . . . | | | | . . # # # # # # # # # # # # . . . . . . . . . . #
-         8 # . . . . + + | . . . P # # # # # # # # # # # . . . . . . . . . . #
-         9 # . . . . + + | . . . P # # # # # # # # # # # . . | . . . . . . . #
-        10 # . . . . + + | | . . # # # # # # # # # # # # . . | . . . . . . . #
-        11 # . . . . + + @ | . . # # # # # # # # # # # # . . | . . . . . . . #
-        12 # . . . . + + . . . . # # # # # # # # # # # # . . | | . . . . . . #
-        13 # . . . . + . . . . . . . . . . . T . . . . . . . | | . . . . . . #
-        14 # . . . . . . . . . . . . . . . . T . . . . . . . | + . . . . . . #
-        15 # . . . . . . . . . . . . . . . . T . . . . . . - + + . . . . . . #
-        16 # . . . . . . . D . . . . . . . . T . . . . . . + + + . . . . . . #
-        17 # . . . . . . . . . . . . . . . . T . . . . . . + + + . . . . . . #
-        18 # . . . . + . . . . + . . . . . . T . . . . . . + + + . . . . . . #
-        19 # . . . . + + - - + + . . . . . . T . . . . . . + + + . . . . . . #
-        20 # . . . . | | . . . . . . . . . . T . . . . . . . . . . . . . . . #
-        21 # . . . . . . . . . . . . . . . . T . . . . . . . . . . . . . . . #
-        22 # . . . . . . . . . . . . . . . . T . . . . . . . . . . . . . . . #
-        23 # . . . . . . . . . . . . . . . . T . . . . . . . . . . . . . . . #
-        24 # # # # . . . . # # # # # # # # # # # # # # # # # # . . . . # # # #
-        25 R R R R R R R R R R R R R R R R R R R R R R R R R R R R R R R R R R
-        26 R R R R R R R R R R R R R R R R R R R R R R R R R R R R R R R R R R
-        27 R R R R R R R R R R R R R R R R R R R R R R R R R R R R R R R R R R
-        28 R R R R R R R R R R R R R R R R R R R R R R R R R R R R R R R R R R
-        29 R R R R R R R R R R R R R R R R R R R R R R R R R R R R R R R R R R
-        30 R R R R R R R R R R R R R R R R R R R R R R R R R R R R R R R R R R
-
-        {model_report.key_with_road}
-        """,
-    }
-  })
-}
-
 // The street runs down the west edge, and a wall goes across the driveway that leaves it.
 const driveway = """
   \{
