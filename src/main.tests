@@ -10,8 +10,6 @@ import ./random_jobs { driven_job, edge_job, hard_job, random_job, with_margin, 
 const bungalow: Str = embed "../examples/bungalow.json"
 const gates: Str = embed "../examples/gates.json"
 const gates_report: Str = embed "../examples/gates.txt"
-const margin: Str = embed "../examples/margin.json"
-const margin_report: Str = embed "../examples/margin.txt"
 
 // Runs a test's commands on a machine that has the example as job.json.
 fn with_tool(scene: fn()) {
@@ -443,175 +441,6 @@ test "the crane leaves the house before the last wall shuts it in" with scenario
         {model_report.key_with_road}
         """,
     }
-  })
-}
-
-test "a margin of 85% costs the heavier bungalow a position" with scenarios {
-  with_tool(() => {
-    expect run_job(margin) == CommandResult { stdout: margin_report }
-
-    without = run_job(margin.replace(`"max_used": 85,`, "")).stdout
-    expect without.starts_with("10 lifts from 2 crane positions.\n\n")
-    expect without.contains("3,500        3,900   90%")
-  })
-}
-
-// A wall goes on the second cell of a row, and is delivered to the first. `more` is the entries of
-// any later panels.
-fn margin_job(max_used: Str, wall_weight: Int, more: Str = "") -> Text {
-  """
-    \{
-      "site": \{"cell_size": 1, "trench_clearance": 0, "plan": ["##........."]},
-      "crane": \{
-        "length": 1, "width": 1, "rigging": 100, "max_used": {max_used},
-        "loads": [
-          \{"reach": 1, "capacity": 4000}, \{"reach": 3, "capacity": 3000},
-          \{"reach": 5, "capacity": 2000}, \{"reach": 8, "capacity": 1000}
-        ]
-      },
-      "panels": [
-        \{"name": "Wall", "weight": {wall_weight}, "delivery": [0.5, 0.5], "position": [1.5, 0.5], "size": [1, 1]}
-        {more}
-      ]
-    }
-    """
-}
-
-test "a place that's exactly at the margin is on the map" with scenarios {
-  with_tool(() => {
-    expect run_job(margin_job("85", 1600)) == CommandResult {
-      stdout: """
-        1 lift from 1 crane position.
-        No lift may use more than 85% of the load table.
-
-        Position 1: lift 1, from (2.5, 0.5), lying east-west
-
-        Lift  Panel  Pick-up m  Set-down m  Load kg  Capacity kg  Used
-           1  Wall       2.000       1.000    1,700        3,000   57%
-
-        Workable places for position 1 (@ works lying north-south too)
-
-          0         5         10
-        0 D P @ + + + . . . . .
-
-        {model_report.key}
-        """,
-    }
-  })
-}
-
-test "85% of 2,010 kg doesn't allow 1,709 kg" with scenarios {
-  with_tool(() => {
-    expect run_job(margin_job("85", 1609).replace("2000", "2010")) == CommandResult {
-      stdout: """
-        1 lift from 1 crane position.
-        No lift may use more than 85% of the load table.
-
-        Position 1: lift 1, from (2.5, 0.5), lying east-west
-
-        Lift  Panel  Pick-up m  Set-down m  Load kg  Capacity kg  Used
-           1  Wall       2.000       1.000    1,709        3,000   57%
-
-        Workable places for position 1 (@ works lying north-south too)
-
-          0         5         10
-        0 D P @ + . . . . . . .
-
-        {model_report.key}
-        """,
-    }
-  })
-}
-
-test "a margin can leave only places that a later panel lands on" with scenarios {
-  with_tool(() => {
-    porch = `, {"name": "Porch", "weight": 400, "delivery": [0.5, 0.5], "position": [3, 0.5], "size": [2, 1]}`
-    expect run_job(margin_job("85", 1700, porch)) == CommandResult {
-      stdout: """
-        2 lifts from 2 crane positions.
-        No lift may use more than 85% of the load table.
-
-        Position 1: lift 1, from (2.5, 0.5), lying east-west
-
-        Lift  Panel  Pick-up m  Set-down m  Load kg  Capacity kg  Used
-           1  Wall       2.000       1.000    1,800        3,000   60%
-
-        The crane has to leave this place before lift 2 (Porch), which lands on it.
-
-        Position 2: lift 2, from (4.5, 0.5), lying east-west
-
-        Lift  Panel  Pick-up m  Set-down m  Load kg  Capacity kg  Used
-           2  Porch      4.000       1.500      500        2,000   25%
-
-        Workable places for position 1 (@ works lying north-south too)
-
-          0         5         10
-        0 D P @ + . . . . . . .
-
-        Workable places for position 2 (@ works lying north-south too)
-
-          0         5         10
-        0 D P P P @ + + + + . .
-
-        {model_report.key}
-        """,
-    }
-  })
-}
-
-test "a max_used of 100 is stated too" with scenarios {
-  with_tool(() => {
-    expect run_job(margin_job("100", 1900)) == CommandResult {
-      stdout: """
-        1 lift from 1 crane position.
-        No lift may use more than 100% of the load table.
-
-        Position 1: lift 1, from (2.5, 0.5), lying east-west
-
-        Lift  Panel  Pick-up m  Set-down m  Load kg  Capacity kg  Used
-           1  Wall       2.000       1.000    2,000        3,000   67%
-
-        Workable places for position 1 (@ works lying north-south too)
-
-          0         5         10
-        0 D P @ + + + . . . . .
-
-        {model_report.key}
-        """,
-    }
-  })
-}
-
-const margin_of_85 = "No lift may use more than 85% of the load table."
-
-test "the margin is stated when there's no plan, whatever the reason" with scenarios {
-  with_tool(() => {
-    shed = `, {"name": "Shed", "weight": 400, "delivery": [-9, 0.5], "position": [1.5, 0.5], "size": [1, 1]}`
-    expect run_job(margin_job("85", 1600, shed)) == refused([
-      margin_of_85,
-      "No place suits lift 2 (Shed): the crane can't stand anywhere that has both ends within its reach.",
-    ])
-    expect run_job(margin_job("85", 1600).replace(".........", "#########"))
-      == refused([margin_of_85, "The crane's footprint fits nowhere on the firm ground."])
-  })
-}
-
-test "the best place's figure is the most that the margin allows" with scenarios {
-  with_tool(() => {
-    expect run_job(margin_job("85", 2459).replace("3000", "3010")) == refused([
-      margin_of_85,
-      "No place suits lift 1 (Wall): the load is 2,559 kg, and the best place can carry 2,558 kg.",
-    ])
-    expect run_job(margin_job("85", 2458).replace("3000", "3010")).exit_code == 0
-  })
-}
-
-test "a max_used that's out of range or null is bad input" with scenarios {
-  with_tool(() => {
-    expect run_job(margin_job("101", 1600))
-      == CommandResult { exit_code: 2, stderr: "crane: \"crane.max_used\": must be 1 to 100\n" }
-    expect run_job(margin_job("null", 1600))
-      == CommandResult { exit_code: 2, stderr: "crane: \"crane.max_used\": is null\n" }
   })
 }
 

@@ -71,7 +71,7 @@ pub const gates_file: Str = embed "../../examples/gates.json"
 pub fn bungalow() -> Draft { from_file(bungalow_file) }
 pub fn gates() -> Draft { from_file(gates_file) }
 
-fn from_file(text: Str) -> Draft {
+pub fn from_file(text: Str) -> Draft {
   json.decode_strict<Draft>(text) catch e { panic("an example is a job file") }
 }
 
