@@ -2,14 +2,9 @@
 // output. What it answers for each kind of job is tested in src/command_tests.
 import json
 import system { FakeDisk, FakeEnv, FakeLog, FakeStdout }
-import server/scenarios { CommandResult, run_command, start_command, write_file }
-import ./command_tests/answers { off_the_plan, on_the_road }
+import server/scenarios { CommandResult, run_command, start_command }
+import ./command_tests/answers
 import ./command_tests/drafts { bungalow, bungalow_file }
-import ./job { Job }
-import ./job_writer
-import ./model
-import ./model_report
-import ./random_jobs { driven_job, edge_job, hard_job, random_job, with_margin, with_open_roads }
 
 // Runs a test's commands on a machine that has the example as job.json.
 fn with_tool(scene: fn()) {
@@ -90,44 +85,4 @@ test "losing the tables or the maps exits with 3" { expect_lost_output(bungalow_
 
 test "losing the reasons for having no plan exits with 3" {
   expect_lost_output(file_with_no_plan(), 0)
-}
-
-fn run_job(job: Str) -> CommandResult {
-  write_file("job.json", job)
-  run_command("job.json")
-}
-
-fn result_by_model(job: Job) -> CommandResult {
-  if job.panels.is_empty() {
-    return CommandResult { exit_code: 2, stderr: "crane: \"panels\": needs at least one panel\n" }
-  }
-
-  if model.first_stray(job) is some(index) { return off_the_plan(index) }
-  if model.first_roadblock(job) is some(index) { return on_the_road(index) }
-  if model.refusal_for(job) is some(stdout) { return CommandResult { exit_code: 1, stdout } }
-  CommandResult { stdout: model_report.report_for(job) else panic("every lift is possible") }
-}
-
-test "the command agrees with the model, from the job file to the exit code" (seed: u32)
-    with scenarios {
-  with_tool(() => {
-    for job in [random_job(seed, :varied), hard_job(seed, :varied), edge_job(seed, :varied)] {
-      expect run_job(job_writer.write(job)) == result_by_model(job)
-    }
-  })
-}
-
-test "the command agrees with the model when the crane has to drive in" (seed: u32) with scenarios {
-  with_tool(() => {
-    for job in [driven_job(seed, :varied), with_open_roads(driven_job(seed, :varied))] {
-      expect run_job(job_writer.write(job)) == result_by_model(job)
-    }
-  })
-}
-
-test "the command agrees with the model when there's a margin" (seed: u32) with scenarios {
-  with_tool(() => {
-    job = with_margin(random_job(seed, :varied), seed)
-    expect run_job(job_writer.write(job)) == result_by_model(job)
-  })
 }

@@ -1,14 +1,12 @@
-// Compares the planner with a slow model that's written from the spec's words. The model calls none
-// of the program's rules, and tries every way to divide the lifts.
+// A slow model of planning, which follows README.md and NOTES.md word by word. It calls none of the
+// program's rules, and tries every way to divide the lifts.
+//
+// model_driving.tests has its rules for driving, and model_report.tests has all of its wording.
+// agreement.tests compares the program with it.
 import ./model_driving
-import ./model_report
-import ./report
-import ./chart { Chart, Row }
-import ./job { Crane, Heading, Job, Panel, Place }
-import ./planner { NoPlace, Stop }
-import ./random_jobs {
-  Kind, driven_job, hard_job, random_job, trenched_job, with_driving, with_margin,
-}
+import ./chart { Row }
+import ./job { Job, Panel, Place }
+import ./planner { Stop }
 import ./site { Cell, Ground, Site }
 import ./way { Way }
 
@@ -158,39 +156,8 @@ fn is_safe(job: Job, place: Place, lift: Int) -> Bool {
     and ground_is_good(job.site, crane_sides(job, place))
 }
 
-// Returns none if the lift is possible. `allowed` has the places that the ground allows.
-fn reason_for(job: Job, allowed: [Place], lift: Int) -> Text? {
-  in_reach = allowed.filter(place => capacity_for(job, place, lift) is not none)
-  if in_reach.is_empty() {
-    return "the crane can't stand anywhere that has both ends within its reach"
-  }
-
-  free = in_reach.filter(place => is_off_panels(job, place, lift))
-  if free.is_empty() {
-    return "every place that has both ends within reach is on a placed panel, or where this panel waits or is set down"
-  }
-
-  reachable = model_driving.reachable(job, lift + 1)
-  open = free.filter(place => reachable.has(place))
-  best = open
-      .filter_map(place => capacity_for(job, place, lift))
-      .map(capacity => heaviest_load(job, capacity))
-      .max()
-    else return "every free place that has both ends within reach is cut off from the road"
-
-  load = job.panels[lift].weight + job.crane.rigging
-  if load <= best { return none }
-
-  told = "the load is {load.with_commas()} kg, and the best place can carry {best.with_commas()} kg"
-  if free.any(place => not reachable.has(place) and is_safe(job, place, lift)) {
-    return "{told}. A place that's cut off from the road could do it"
-  }
-
-  told
-}
-
 // Returns the fewest groups that the lifts from `first` on can be divided into.
-fn fewest(safe_places: [List<Place>], first: Int) -> Int {
+pub fn fewest(safe_places: [List<Place>], first: Int) -> Int {
   if first == safe_places.size { return 0 }
 
   var best = Int.max_value()
@@ -275,145 +242,42 @@ pub fn stops_for(job: Job, safe_places: [List<Place>]) -> List<Stop> {
   stops
 }
 
-// Returns the number of stops, or none if there's no plan.
-fn compare_with_model(job: Job) -> Int? {
-  safe_places = safe_places_for(job)
-  if safe_places.find_where(found => found.is_empty()) is some(lift) {
-    expect planner.plan(job) fails NoPlace { lift }
-    return none
-  }
+// One of these stands in for the reasons of all the lifts.
+pub type JobReason = fits_nowhere | only_near_trenches | no_road
 
-  stops = planner.plan(job)
-  expect stops.size == fewest(safe_places, 0)
-  expect stops == stops_for(job, safe_places)
-  stops.size
+pub type LiftReason =
+  | out_of_reach
+  | none_free
+  | cut_off
+  | too_heavy(best: Int, cut_off_place_could: Bool)
+
+// Returns the places that the ground allows.
+pub fn allowed_places(job: Job) -> List<Place> {
+  every_place(job.site).filter(place => ground_is_good(job.site, crane_sides(job, place)))
 }
 
-test "the planner agrees with the model" (seed: u32) {
-  for kind in Kind.all { _ = compare_with_model(random_job(seed, kind)) }
-}
-
-test "the random jobs include impossible ones, and plans of one, two and three stops" {
-  kind = each(Kind.all)
-  outcomes = List.filled_by(200, seed => compare_with_model(random_job(u32(seed), kind)))
-  for expected in [none, 1, 2, 3] { expect outcomes.count(outcome => outcome == expected) >= 10 }
-}
-
-// Returns what the builder is told, or none if there's a plan.
-pub fn refusal_for(job: Job) -> Text? {
-  allowed = every_place(job.site).filter(place => ground_is_good(job.site, crane_sides(job, place)))
-  var reasons = ""
-  for lift in 0..job.panels.size {
-    reason = reason_for(job, allowed, lift) else continue
-    reasons.add("No place suits lift {lift + 1} ({job.panels[lift].name}): {reason}.\n")
-  }
-
-  if reasons.is_empty() { return none }
+pub fn reason_for_job(job: Job, allowed: [Place]) -> JobReason? {
   if allowed.is_empty() {
-    reasons = reason_for_no_place(job)
-  } else if model_driving.reachable(job, 0).is_empty() {
-    reasons = "The plan has no road with room for the crane, clear of the trenches.\n"
+    relaxed = Job { ..job, site: Site { ..job.site, trench_clearance: 0 } }
+    return if allowed_places(relaxed).is_empty() { :fits_nowhere } else { :only_near_trenches }
   }
 
-  "There's no plan.\n{model_report.margin_line(job)}{reasons}"
+  if model_driving.reachable(job, 0).is_empty() { :no_road } else { none }
 }
 
-// The ground allows no place at all.
-fn reason_for_no_place(job: Job) -> Text {
-  relaxed = Site { ..job.site, trench_clearance: 0 }
-  if not every_place(relaxed).any(place => ground_is_good(relaxed, crane_sides(job, place))) {
-    return "The crane's footprint fits nowhere on the firm ground.\n"
-  }
+// Returns none if the lift is possible.
+pub fn reason_for_lift(job: Job, allowed: [Place], lift: Int) -> LiftReason? {
+  in_reach = allowed.filter(place => capacity_for(job, place, lift) is not none)
+  if in_reach.is_empty() { return :out_of_reach }
 
-  clearance = model_report.metres(job.site.trench_clearance)
-  "The crane's footprint fits on the firm ground, but nowhere that's {clearance} m clear of every trench.\n"
-}
+  free = in_reach.filter(place => is_off_panels(job, place, lift))
+  if free.is_empty() { return :none_free }
 
-// Returns the refusal, which is empty if there's a plan.
-fn compare_reasons_with_model(job: Job) -> Text {
-  refusal = refusal_for(job) else {
-    expect planner.plan(job) succeeds
-    return ""
-  }
+  reachable = model_driving.reachable(job, lift + 1)
+  open = free.filter(place => reachable.has(place))
+  capacities = open.filter_map(place => capacity_for(job, place, lift))
+  best = capacities.map(capacity => heaviest_load(job, capacity)).max() else return :cut_off
+  if job.panels[lift].weight + job.crane.rigging <= best { return none }
 
-  expect planner.plan(job) fails NoPlace(_)
-  expect report.describe_no_plan(job) == refusal
-  refusal
-}
-
-test "the reasons for having no plan agree with the model" (seed: u32) {
-  for kind in Kind.all { _ = compare_reasons_with_model(hard_job(seed, kind)) }
-}
-
-test "the reasons agree with the model when the trenches need a wide berth" (seed: u32) {
-  for kind in Kind.all { _ = compare_reasons_with_model(trenched_job(seed, kind)) }
-}
-
-test "the trenched jobs include both reasons for having no place, and jobs that have one" {
-  kind = each(Kind.all)
-  told = List.filled_by(200, seed => compare_reasons_with_model(trenched_job(u32(seed), kind)))
-  for words in ["fits nowhere", "clear of every trench", "No place suits"] {
-    expect told.count(reasons => reasons.contains(words)) >= 10
-  }
-}
-
-test "the hard jobs include every reason" {
-  kind = each(Kind.all)
-  told = List.filled_by(200, seed => compare_reasons_with_model(hard_job(u32(seed), kind)))
-  for words in ["fits nowhere", "can't stand anywhere", "on a placed panel", "can carry"] {
-    expect told.count(reasons => reasons.contains(words)) >= 10
-  }
-}
-
-test "the planner agrees with the model when the crane has to drive in" (seed: u32) {
-  for kind in Kind.all { _ = compare_with_model(driven_job(seed, kind)) }
-}
-
-test "the driven jobs include impossible ones, and plans of one, two and three stops" {
-  kind = each(Kind.all)
-  outcomes = List.filled_by(400, seed => compare_with_model(driven_job(u32(seed), kind)))
-  for expected in [none, 1, 2, 3] { expect outcomes.count(outcome => outcome == expected) >= 5 }
-}
-
-test "the reasons agree with the model when the crane has to drive in" (seed: u32, kind: Kind) {
-  for job in [random_job(seed, kind), hard_job(seed, kind), trenched_job(seed, kind)] {
-    _ = compare_reasons_with_model(with_driving(job, seed))
-  }
-}
-
-test "the hard jobs with driving include every reason" {
-  kind = each(Kind.all)
-  told = List.filled_by(400, seed => {
-    compare_reasons_with_model(with_driving(hard_job(u32(seed), kind), u32(seed)))
-  })
-
-  old_reasons = ["fits nowhere", "can't stand anywhere", "on a placed panel", " kg.\n"]
-  for words in old_reasons { expect told.count(reasons => reasons.contains(words)) >= 5 }
-  for words in ["no road with room", "every free place", "could do it"] {
-    expect told.count(reasons => reasons.contains(words)) >= 5
-  }
-}
-
-test "the planner agrees with the model when there's a margin" (seed: u32, kind: Kind) {
-  for job in [random_job(seed, kind), driven_job(seed, kind)] {
-    _ = compare_with_model(with_margin(job, seed))
-  }
-}
-
-test "the margins include ones that cost nothing, cost a position and leave no plan" {
-  kind = each(Kind.all)
-  outcomes = List.filled_by(400, seed => {
-    job = random_job(u32(seed), kind)
-    (compare_with_model(job), compare_with_model(with_margin(job, u32(seed))))
-  })
-
-  expect outcomes.count(((before, after)) => before is not none and after == before) >= 5
-  expect outcomes.count(((before, after)) => before is some(a) and after is some(b) and b > a) >= 2
-  expect outcomes.count(((before, after)) => before is not none and after is none) >= 5
-}
-
-test "the reasons agree with the model when there's a margin" (seed: u32, kind: Kind) {
-  for job in [hard_job(seed, kind), trenched_job(seed, kind), driven_job(seed, kind)] {
-    _ = compare_reasons_with_model(with_margin(job, seed))
-  }
+  :too_heavy(best, free.any(place => not reachable.has(place) and is_safe(job, place, lift)))
 }

@@ -1,5 +1,5 @@
-// A slow model of driving, written from the ticket's words. It calls none of the program's rules.
-// `placed` is always the number of panels that are in place.
+// The slow model's rules for driving, as README.md gives them. It calls none of the program's
+// rules. `placed` is always the number of panels that are in place.
 import ./model { Sides, middle, sides }
 import ./job { Driving, Job, Place }
 import ./site { Cell }

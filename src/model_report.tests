@@ -1,11 +1,9 @@
-// Writes out the model's plan, and compares it with the program's report, character by character.
-// Like the model, this calls none of the program's rules or formatting.
-import ./model
+// All of the slow model's wording: for a plan, for having none, and for bad input. Like the rest of
+// the model, this calls none of the program's rules or formatting.
+import ./model { JobReason, LiftReason }
 import ./model_driving
-import ./report
 import ./job { Job, Place }
 import ./planner { Stop }
-import ./random_jobs { Kind, driven_job, random_job, with_margin }
 import ./site { Cell }
 
 fn three_decimals(millimetres: Int) -> Text {
@@ -90,7 +88,7 @@ fn lift_table(job: Job, stop: Stop) -> Text {
   text
 }
 
-pub fn margin_line(job: Job) -> Text {
+fn margin_line(job: Job) -> Text {
   match job.crane.max_used {
     none => ""
     some(percent) => "No lift may use more than {percent}% of the load table.\n"
@@ -193,71 +191,60 @@ pub fn report_for(job: Job) -> Text? {
   "{text}\n{if has_road { key_with_road } else { key }}"
 }
 
-// Returns the report, which is empty if there's no plan.
-fn compare_report_with_model(job: Job) -> Text {
-  expected = report_for(job) else return ""
-  stops = planner.plan(job)
-  expect report.describe_plan(job, stops) + report.describe_maps(job, stops) == expected
-  expected
-}
-
-test "the tables and maps agree with the model" (seed: u32) {
-  for kind in Kind.all { _ = compare_report_with_model(random_job(seed, kind)) }
-}
-
-test "the reports include every mark, both kinds of title and a place that the crane has to leave" {
-  kind = each(Kind.all)
-  bodies = List.filled_by(200, seed => {
-    compare_report_with_model(random_job(u32(seed), kind))
-      .replace(key, "")
-      .replace(key_with_road, "")
-  })
-
-  for words in [" @", " +", " |", " -", " D", " P ", " #", " T ", " R ", "100%", "has to leave"] {
-    expect bodies.count(body => body.contains(words)) >= 5
-  }
-
-  for ending in ["position 1\n", "north-south too)\n"] {
-    expect bodies.count(body => body.contains(ending)) >= 5
+fn job_reason_text(job: Job, reason: JobReason) -> Text {
+  match reason {
+    :fits_nowhere => "The crane's footprint fits nowhere on the firm ground"
+    :only_near_trenches => {
+      clearance = metres(job.site.trench_clearance)
+      "The crane's footprint fits on the firm ground, but nowhere that's {clearance} m clear of every trench"
+    }
+    :no_road => "The plan has no road with room for the crane, clear of the trenches"
   }
 }
 
-test "the report agrees with the model when the crane has to drive in" (seed: u32) {
-  for kind in Kind.all { _ = compare_report_with_model(driven_job(seed, kind)) }
-}
+fn lift_reason_text(load: Int, reason: LiftReason) -> Text {
+  match reason {
+    :out_of_reach => "the crane can't stand anywhere that has both ends within its reach"
+    :none_free => "every place that has both ends within reach is on a placed panel, or where this panel waits or is set down"
+    :cut_off => "every free place that has both ends within reach is cut off from the road"
+    :too_heavy(best, cut_off_place_could) => {
+      more = if cut_off_place_could {
+        ". A place that's cut off from the road could do it"
+      } else {
+        ""
+      }
 
-test "the reports include ways with no turns, one turn and several" {
-  kind = each(Kind.all)
-  reports = List.filled_by(400, seed => compare_report_with_model(driven_job(u32(seed), kind)))
-  for words in ["with no turns.", "turning at", "), ("] {
-    expect reports.count(text => text.contains(words)) >= 5
+      "the load is {load.with_commas()} kg, and the best place can carry {best.with_commas()} kg{more}"
+    }
   }
 }
 
-// Reads the "Used" column back from a report's tables.
-fn printed_shares(text: Str) -> List<Int> {
-  text.lines().filter(line => line.ends_with("%")).map(line => {
-    line.trim_suffix("%").words().last()?.to_int() else panic("a row ends with its share")
-  })
+// Returns all that's printed when there's no plan, or none if there is one.
+pub fn no_plan_for(job: Job) -> Text? {
+  allowed = model.allowed_places(job)
+  var lines = ""
+  for lift, panel in job.panels {
+    reason = model.reason_for_lift(job, allowed, lift) else continue
+    words = lift_reason_text(panel.weight + job.crane.rigging, reason)
+    lines.add("No place suits lift {lift + 1} ({panel.name}): {words}.\n")
+  }
+
+  if lines.is_empty() { return none }
+  if model.reason_for_job(job, allowed) is some(reason) {
+    lines = "{job_reason_text(job, reason)}.\n"
+  }
+
+  "There's no plan.\n{margin_line(job)}{lines}"
 }
 
-test "with a margin, the report agrees with the model, and no Used is above it" (
-  seed: u32,
-  kind: Kind,
-) {
-  job = with_margin(each(random_job(seed, kind), driven_job(seed, kind)), seed)
-  max_used = job.crane.max_used else panic("the job has a margin")
-  expect printed_shares(compare_report_with_model(job)).all(share => share <= max_used)
-}
+// Returns the message for a job whose file is refused, or none if it's accepted.
+pub fn complaint_for(job: Job) -> Text? {
+  if job.panels.is_empty() { return `"panels": needs at least one panel` }
+  if model.first_stray(job) is some(index) {
+    return "\"panels[{index}].position\": is off the plan"
+  }
 
-test "the reports include lifts that use just what the margin allows" {
-  kind = each(Kind.all)
-  jobs = List.filled_by(400, seed => with_margin(random_job(u32(seed), kind), u32(seed)))
-  at_the_limit = jobs.count(job => {
-    job.crane.max_used is some(max_used)
-      and max_used < 100
-      and printed_shares(compare_report_with_model(job)).has(max_used)
-  })
-
-  expect at_the_limit >= 5
+  index = try model.first_roadblock(job)
+  advice = "Draw a driveway as firm ground, since every 'R' is taken to be open to the street"
+  "\"panels[{index}]\": lands on the road. {advice}"
 }

@@ -27,7 +27,9 @@ test "a panel's name can't control the terminal" {
   expect not describe_plan(job, planner.plan(job)).has(0x1b)
 }
 
-test "no name adds a line or a control character to a plan or a refusal" (name: Text) {
+test "no name adds a line or a control character to a plan or the reasons for having none" (
+  name: Text,
+) {
   var job = job_of(["###..###"], [panel((0, 0), (2, 0)), panel((5, 0), (3, 0))])
   job.panels[1].name = name
   var expected = List.filled(13, '\n')
