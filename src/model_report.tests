@@ -176,12 +176,8 @@ pub const key = """
 
 pub const key_with_road = key.replace("  .  firm", "  R  road, for driving only\n  .  firm")
 
-// Returns all that's printed for a plan, or none if there's no plan.
-pub fn report_for(job: Job) -> Text? {
-  safe_places = model.safe_places_for(job)
-  if safe_places.any(places => places.is_empty()) { return none }
-
-  stops = model.stops_for(job, safe_places)
+// Returns all that's printed for the model's plan.
+pub fn report_for(job: Job, stops: [Stop]) -> Text {
   var text = tables(job, stops)
   for index, stop in stops {
     text.add("\nWorkable places for position {index + 1}{remark(stop)}\n\n{map(job, stop)}")

@@ -1,10 +1,6 @@
-// Reads the printed report as a driver would, and checks the places that it offers against the
-// model's. It knows what the key and the titles mean, and nothing of how a map is drawn.
-import ./model
-import ./planner
-import ./report
-import ./job { Heading, Job, Place }
-import ./random_jobs { Kind, driven_job, random_job }
+// Reads the printed report back, as a driver would. It knows what the key and the titles mean, and
+// nothing of how a map is drawn.
+import ./job { Heading, Place }
 import ./site { Cell }
 
 table words(heading: Heading) -> Str {
@@ -24,7 +20,7 @@ fn offers(symbol: Str, titles: [Str], heading: Heading) -> Bool {
 }
 
 // Returns the places that are offered for one position, in reading order.
-fn read_places(printed: Str, number: Int) -> List<Place> {
+pub fn places(printed: Str, number: Int) -> List<Place> {
   lines = printed.lines()
   position = lines.find_where(line => line.starts_with("Position {number}:"))
     else panic("a position has a title")
@@ -32,36 +28,24 @@ fn read_places(printed: Str, number: Int) -> List<Place> {
     else panic("a position has a map")
 
   // A blank line and the ruler come before the rows, and a label starts each one.
-  var places = List<Place>()
+  var offered = List<Place>()
   for row, line in lines[map + 3..] {
     if line.is_empty() { break }
     for column, symbol in line.words().list()[1..] {
       for heading in Heading.all {
         if offers(symbol, [lines[position], lines[map]], heading) {
-          places.push(Place { cell: Cell { column, row }, heading })
+          offered.push(Place { cell: Cell { column, row }, heading })
         }
       }
     }
   }
 
-  places
+  offered
 }
 
-fn check_maps(job: Job) {
-  safe_places = model.safe_places_for(job)
-  if safe_places.any(places => places.is_empty()) { return }
-
-  stops = planner.plan(job)
-  printed = report.describe_plan(job, stops) + report.describe_maps(job, stops)
-  for index, stop in model.stops_for(job, safe_places) {
-    expect read_places(printed, index + 1) == stop.workable
-  }
-}
-
-test "a map, with its title, shows every place that works and no other" (seed: u32) {
-  for kind in Kind.all { check_maps(random_job(seed, kind)) }
-}
-
-test "a map leaves out just the places that are cut off" (seed: u32) {
-  for kind in Kind.all { check_maps(driven_job(seed, kind)) }
+// Returns the "Used" column of all the tables.
+pub fn shares(printed: Str) -> List<Int> {
+  printed.lines().filter(line => line.ends_with("%")).map(line => {
+    line.trim_suffix("%").words().last()?.to_int() else panic("a row ends with its share")
+  })
 }
