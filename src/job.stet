@@ -39,22 +39,29 @@ pub table Heading | label: Str {
 // The crane turns about the middle of this cell.
 pub data Place { cell: Cell, heading: Heading }
 
-// What the crane covers with its outriggers in.
-pub fn Driving.carrier(self, centre: Point, heading: Heading) -> Rect {
-  match heading {
-    :east_west => Rect { centre, width: @length, depth: @width }
-    :north_south => Rect { centre, width: @width, depth: @length }
+// Returns a rectangle about the middle of the cell, whose length runs along the heading.
+fn Place.rect(self, site: Site, length: Length, width: Length) -> Rect {
+  require site.has(@cell)
+
+  centre = site.centre(@cell)
+  match @heading {
+    :east_west => Rect { centre, width: length, depth: width }
+    :north_south => Rect { centre, width, depth: length }
   }
 }
 
+// What the crane covers with its outriggers out.
 pub fn Job.footprint(self, place: Place) -> Rect {
   require @site.has(place.cell)
 
-  centre = @site.centre(place.cell)
-  match place.heading {
-    :east_west => Rect { centre, width: @crane.length, depth: @crane.width }
-    :north_south => Rect { centre, width: @crane.width, depth: @crane.length }
-  }
+  place.rect(@site, @crane.length, @crane.width)
+}
+
+// What the crane covers with its outriggers in.
+pub fn Driving.carrier(self, site: Site, place: Place) -> Rect {
+  require site.has(place.cell)
+
+  place.rect(site, @length, @width)
 }
 
 pub fn Crane.load(self, panel: Panel) -> Int { panel.weight + @rigging }
@@ -67,9 +74,11 @@ pub fn Panel.waits_under(self, rect: Rect) -> Bool {
 }
 
 // Returns true if the panel waits under the footprint, or under the carrier that may overhang it.
-fn Crane.is_on_waiting(self, panel: Panel, footprint: Rect, heading: Heading) -> Bool {
+fn Job.covers_waiting_panel(self, panel: Panel, place: Place, footprint: Rect) -> Bool {
+  require @site.has(place.cell)
+
   panel.waits_under(footprint)
-    or (@driving is some(driving) and panel.waits_under(driving.carrier(footprint.centre, heading)))
+    or (@crane.driving is some(driving) and panel.waits_under(driving.carrier(@site, place)))
 }
 
 pub fn Panel.span_from(self, crane: Point) -> Span {
@@ -119,7 +128,7 @@ pub spec fn Job.can_stand(self, place: Place) -> Bool {
 pub spec fn Job.is_free(self, place: Place, lift: Int) -> Bool {
   0 <= lift < @panels.size
     and @can_stand(place)
-    and not @crane.is_on_waiting(@panels[lift], @footprint(place), place.heading)
+    and not @covers_waiting_panel(@panels[lift], place, @footprint(place))
     and every placed in 0..lift + 1 { not @footprint(place).overlaps(@panels[placed].placed) }
 }
 
@@ -152,7 +161,7 @@ pub fn Stand.is_free(self, job: Job, lift: Size) -> Bool {
 
   claim if @is_on(job) { result == job.is_free(@place, lift) }
 
-  lift < @first_clash and not job.crane.is_on_waiting(job.panels[lift], @footprint, @place.heading)
+  lift < @first_clash and not job.covers_waiting_panel(job.panels[lift], @place, @footprint)
 }
 
 pub inline fn Stand.can_lift(self, job: Job, lift: Size) -> Bool {

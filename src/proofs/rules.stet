@@ -160,7 +160,7 @@ pub proof fn is_free_is_exact(job: Job, place: Place, lift: Int) {
     if 0 <= lift < job.panels.size {
       waits_under_is_exact(job.panels[lift], job.footprint(place))
       if job.crane.driving is some(driving) {
-        waits_under_is_exact(job.panels[lift], tracks.body(job.site, driving, place))
+        waits_under_is_exact(job.panels[lift], driving.carrier(job.site, place))
       }
     }
   }
