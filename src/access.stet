@@ -6,7 +6,7 @@ part proofs/access
 
 import ./numbering
 import ./rules
-import ./job { Job, Place, Stand }
+import ./job { Job, Place }
 import ./tracks { Move, Tracks }
 import ./way { Way }
 
@@ -41,15 +41,6 @@ pub fn Access.cuts_off(self, place: Place, lift: Size) -> Bool {
   tracks = @tracks else return false
   site = tracks.job.site
   not site.has(place.cell) or @closes_at[numbering.of_place(site, place)] <= lift + 1
-}
-
-// The whole rule for one lift.
-pub inline fn Access.suits(self, job: Job, stand: Stand, lift: Size) -> Bool {
-  require lift < job.panels.size
-
-  claim if @is_for(job) and stand.is_on(job) { result == rules.can_lift(job, stand.place, lift) }
-
-  stand.can_lift(job, lift) and not @cuts_off(stand.place, lift)
 }
 
 // Returns true if the crane needs a way, and none can start even with no panel placed.

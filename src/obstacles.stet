@@ -1,8 +1,10 @@
 // Works out why a lift is impossible, so that the builder knows what to change.
+import ./lifting
 import ./rules
 import ./access { Access }
-import ./job { Job, Place, Stand }
+import ./job { Job, Place }
 import ./site { Site }
+import ./standing { Stand }
 
 pub type Obstacle =
   | no_ground          // The footprint fits nowhere on the firm ground.
@@ -62,32 +64,34 @@ spec fn Shortfall.is_true(self, job: Job, lift: Size) -> Bool {
 // Returns none if some stand can do the lift.
 pub fn find(job: Job, stands: [Stand], access: Access, lift: Size) -> Obstacle? {
   require lift < job.panels.size
-  proved require job.lists_every_stand(stands) and access.is_for(job)
+  proved require standing.lists_every_stand(job, stands) and access.is_for(job)
 
   claim (result is none) == any place: Place { rules.can_lift(job, place, lift) }
   claim if result is some(obstacle) { explains(job, lift, obstacle) }
 
-  if stands.any(stand => access.suits(job, stand, lift)) { return none }
+  if stands.any(stand => lifting.can_lift(job, access, stand, lift)) { return none }
   if stands.is_empty() {
     return if fits_somewhere(job) { :too_near_trenches } else { :no_ground }
   }
 
   if access.lacks_a_road() { return :no_road }
 
-  if not stands.any(stand => stand.reaches(job, lift)) { return :out_of_reach }
+  if not stands.any(stand => lifting.reaches(job, stand, lift)) { return :out_of_reach }
 
   panel = job.panels[lift]
   capacities = stands.filter_map(stand => {
-    if not stand.reaches(job, lift) { return none }
-    if not stand.is_free(job, lift) or access.cuts_off(stand.place, lift) { return none }
+    if not lifting.reaches(job, stand, lift) { return none }
+    if not lifting.is_free(job, stand, lift) or access.cuts_off(stand.place, lift) { return none }
     job.crane.chart.capacity(panel.span_from(stand.footprint.centre))
   })
 
   // Without `driving` nothing is cut off, which saves another pass over the stands.
   drives = job.crane.driving is not none
   best_in_table = capacities.max() else {
-    is_any_free =
-      drives and stands.any(stand => stand.reaches(job, lift) and stand.is_free(job, lift))
+    is_any_free = drives
+      and stands.any(
+        stand => lifting.reaches(job, stand, lift) and lifting.is_free(job, stand, lift)
+      )
 
     prove if is_any_free {
       any stand in stands { is_free_and_in_reach(job, stand.place, lift) }
@@ -96,16 +100,17 @@ pub fn find(job: Job, stands: [Stand], access: Access, lift: Size) -> Obstacle? 
     return if is_any_free { :cut_off } else { :panels_in_the_way }
   }
 
-  best = job.crane.allowed_load(best_in_table)
+  best = lifting.allowed_load(job.crane, best_in_table)
   prove any stand in stands { rules.could_lift(job, stand.place, lift, best) }
 
   // The best place in the table is still the best with the margin.
-  prove every capacity in capacities { job.crane.allowed_load(capacity) <= best }
+  prove every capacity in capacities { lifting.allowed_load(job.crane, capacity) <= best }
 
   // No stand suits the lift, so any that could do it is cut off.
-  cut_off_place_could = drives and stands.any(stand => stand.can_lift(job, lift))
+  cut_off_place_could =
+    drives and stands.any(stand => lifting.can_lift_once_there(job, stand, lift))
   prove every stand in stands {
-    stand.can_lift(job, lift)
+    lifting.can_lift_once_there(job, stand, lift)
       == (rules.is_cut_off(job, stand.place, lift)
         and rules.could_carry(job, stand.place, lift, job.crane.load(panel)))
   } by {
@@ -127,7 +132,7 @@ fn fits_somewhere(job: Job) -> Bool {
     rules.fitting_is_standing_with_no_clearance(job, relaxed, place)
   }
 
-  not relaxed.stands().is_empty()
+  not standing.find_stands(relaxed).is_empty()
 }
 
 // A builder redesigns a panel on the figure that's given. The lift then becomes possible if its
@@ -139,7 +144,7 @@ pub proof fn the_best_capacity_can_be_relied_on(
   lift: Size,
   redesigned: Job,
 ) {
-  require lift < job.panels.size and job.lists_every_stand(stands) and access.is_for(job)
+  require lift < job.panels.size and standing.lists_every_stand(job, stands) and access.is_for(job)
   require differs_only_in_weights(job, redesigned)
 
   claim if find(job, stands, access, lift) is some(:too_heavy(shortfall)) {

@@ -3,9 +3,11 @@
 // Whether a place suits a lift doesn't depend on where the crane stood before, since it always
 // comes from the road. So it never pays to move early, and each stop simply goes on until no place
 // can do one more lift.
+import ./lifting
 import ./rules
 import ./access { Access }
-import ./job { Job, Place, Stand }
+import ./job { Job, Place }
+import ./standing { Stand }
 import ./way { Way }
 
 // One crane position, for the lifts in first..end. `workable` has every place that can do them all.
@@ -87,7 +89,7 @@ pub fn plan(job: Job) -> List<Stop> {
     lift < job.panels.size and every place: Place { not rules.can_lift(job, place, lift) }
   }
 
-  stands = job.stands()
+  stands = standing.find_stands(job)
   access = Access.new(job)
   var stops = List<Stop>(), first: Size = 0
   while first < job.panels.size {
@@ -136,7 +138,9 @@ proof fn stays_ahead(job: Job, stops: [Stop], rival: [Stop], i: Int) {
 }
 
 fn longest_stop(job: Job, stands: [Stand], access: Access, first: Size) -> Stop? {
-  proved require first < job.panels.size and job.lists_every_stand(stands) and access.is_for(job)
+  proved require first < job.panels.size
+    and standing.lists_every_stand(job, stands)
+    and access.is_for(job)
 
   claim if result is none {
     every place: Place { not rules.can_lift(job, place, first) }
@@ -151,10 +155,11 @@ fn longest_stop(job: Job, stands: [Stand], access: Access, first: Size) -> Stop?
       and has_its_way(job, stop)
   }
 
-  var workable = stands.filter(stand => access.suits(job, stand, first)), end = first + 1
+  var workable = stands.filter(stand => lifting.can_lift(job, access, stand, first))
+  var end = first + 1
   if workable.is_empty() { return none }
 
-  while end < job.panels.size and workable.any(stand => access.suits(job, stand, end)) {
+  while end < job.panels.size and workable.any(stand => lifting.can_lift(job, access, stand, end)) {
     invariant first < end <= job.panels.size and workable.size > 0
     invariant every stand in workable { stand.is_on(job) and can_do(job, stand.place, first, end) }
     invariant every stand in stands {
@@ -198,7 +203,7 @@ fn keep_suited(job: Job, access: Access, edit stands: List<Stand>, first: Size, 
     if rules.can_lift(job, stand.place, lift) { stands.has(stand) }
   }
 
-  stands.retain(stand => access.suits(job, stand, lift))
+  stands.retain(stand => lifting.can_lift(job, access, stand, lift))
 }
 
 // Ranks the workable places. The best is off the ground where later panels go, then has the most
@@ -208,7 +213,7 @@ fn drawbacks(job: Job, stand: Stand, first: Size, end: Size) -> (Bool, Int, Int)
 
   var peak_percent = 0, longest_squared = 0
   for lift in first..end {
-    effort = job.crane.effort(job.panels[lift], stand.footprint.centre)
+    effort = lifting.effort(job.crane, job.panels[lift], stand.footprint.centre)
     peak_percent = max(peak_percent, effort.percent)
     longest_squared = max(longest_squared, effort.span.far_squared)
   }

@@ -4,10 +4,12 @@ import unicode
 import ./access { Access }
 import ./geometry { Point, distance_text, metres_text }
 import ./job { Job }
+import ./lifting
 import ./obstacles { Shortfall }
 import ./planner { Stop }
 import ./rules
 import ./site_map
+import ./standing
 import ./way { Way }
 
 pub fn describe_plan(job: Job, stops: [Stop]) -> Text {
@@ -92,7 +94,7 @@ fn lift_table(job: Job, stop: Stop) -> Text {
   for lift in stop.first..stop.end {
     prove rules.can_lift(job, stop.place, lift)
     panel = job.panels[lift]
-    effort = job.crane.effort(panel, centre)
+    effort = lifting.effort(job.crane, panel, centre)
     rows.push([
       "{lift + 1}",
       name_cell(panel.name),
@@ -147,7 +149,7 @@ fn first_in_the_way(job: Job, stop: Stop) -> Int? {
 pub fn describe_no_plan(job: Job) -> Text {
   claim terminates
 
-  stands = job.stands()
+  stands = standing.find_stands(job)
   access = Access.new(job)
   var text = "There's no plan.\n{margin_line(job)}"
   for lift, panel in job.panels {

@@ -1,6 +1,7 @@
 // What must never happen on site. These are stated point by point, and apart from the rules that
 // the planner applies, so that a slip in one of those rules can't hide here too.
 import ./chart
+import ./lifting
 import ./rules
 import ./geometry { Length, Point, Rect }
 import ./job { Driving, Job, Panel, Place }
@@ -126,7 +127,7 @@ pub proof fn the_crane_is_never_overloaded(job: Job, place: Place, lift: Size, h
 pub proof fn no_used_is_above_max_used(job: Job, stop: Stop, lift: Size) {
   require stop.is_safe(job) and stop.first <= lift < stop.end
 
-  claim job.crane.effort(job.panels[lift], job.site.centre(stop.place.cell)).percent
+  claim lifting.effort(job.crane, job.panels[lift], job.site.centre(stop.place.cell)).percent
     <= (job.crane.max_used else 100)
 
   prove rules.can_lift(job, stop.place, lift)

@@ -1,6 +1,8 @@
 // Proves that the program's own tests allow just what the rules do: no more, and no less.
 part of rules
 
+import ../lifting
+import ../standing
 import ../chart { Chart, Span }
 import ../geometry { Length }
 import ../job { Percent }
@@ -96,7 +98,7 @@ proof fn cell_allows_is_exact(site: Site, cell: Cell, footprint: Rect) {
 
 pub proof fn can_stand_is_exact(job: Job, place: Place) {
   about can_stand
-  claim can_stand(job, place) == job.can_stand(place)
+  claim can_stand(job, place) == standing.can_stand(job, place)
 
   corners_decide(crane_area(job, place), plan_area(job.site))
   if job.site.has(place.cell) {
@@ -136,7 +138,7 @@ pub proof fn fitting_is_standing_with_no_clearance(job: Job, relaxed: Job, place
 proof fn waits_under_is_exact(panel: Panel, rect: Rect) {
   require rect.width > 0 and rect.depth > 0
 
-  claim panel.waits_under(rect) == not is_off_waiting_ground(area_of(rect), panel)
+  claim lifting.waits_under(panel, rect) == not is_off_waiting_ground(area_of(rect), panel)
 
   (width, depth) = (panel.placed.width, panel.placed.depth)
   overlaps_is_exact(rect, Rect { centre: panel.delivery, width, depth })
@@ -147,7 +149,7 @@ proof fn waits_under_is_exact(panel: Panel, rect: Rect) {
 
 pub proof fn is_free_is_exact(job: Job, place: Place, lift: Int) {
   about is_free
-  claim is_free(job, place, lift) == job.is_free(place, lift)
+  claim is_free(job, place, lift) == lifting.place_is_free(job, place, lift)
 
   if job.site.has(place.cell) {
     prove every panel in job.panels {
@@ -208,7 +210,7 @@ pub proof fn is_in_reach_is_exact(job: Job, place: Place, lift: Int) {
   about is_in_reach
   claim is_in_reach(job, place, lift)
     == (0 <= lift < job.panels.size
-      and job.can_stand(place)
+      and standing.can_stand(job, place)
       and job.crane.chart.reaches(job.panels[lift].span_from(job.footprint(place).centre)))
 
   if 0 <= lift < job.panels.size and job.site.has(place.cell) {
@@ -222,12 +224,12 @@ pub proof fn is_in_reach_is_exact(job: Job, place: Place, lift: Int) {
 pub proof fn could_carry_is_exact(job: Job, place: Place, lift: Int, load: Int) {
   about could_carry
   claim could_carry(job, place, lift, load)
-    == (job.is_free(place, lift)
+    == (lifting.place_is_free(job, place, lift)
       and job.crane.chart.capacity(job.panels[lift].span_from(job.footprint(place).centre))
         is some(capacity)
-      and load <= job.crane.allowed_load(capacity))
+      and load <= lifting.allowed_load(job.crane, capacity))
 
-  if job.is_free(place, lift) {
+  if lifting.place_is_free(job, place, lift) {
     squared_distance_is_exact(job, place, job.panels[lift].delivery)
 
     // The same goes for the other end.
@@ -244,11 +246,12 @@ pub proof fn could_carry_is_exact(job: Job, place: Place, lift: Int, load: Int) 
 pub proof fn can_lift_is_exact(job: Job, place: Place, lift: Int) {
   about can_lift
   claim can_lift(job, place, lift)
-    == (job.can_lift(place, lift) and not is_cut_off(job, place, lift))
+    == (lifting.place_can_lift_once_there(job, place, lift) and not is_cut_off(job, place, lift))
 }
 
 pub proof fn could_carry_its_own_load(job: Job, place: Place, lift: Size) {
   require lift < job.panels.size
 
-  claim could_carry(job, place, lift, job.crane.load(job.panels[lift])) == job.can_lift(place, lift)
+  claim could_carry(job, place, lift, job.crane.load(job.panels[lift]))
+    == lifting.place_can_lift_once_there(job, place, lift)
 }

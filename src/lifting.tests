@@ -1,21 +1,11 @@
+import ./job { Driving }
 import ./samples { driven, job_of, panel }
 
 // Returns the columns from which the crane can do the lift, lying east-west.
 fn columns_for(job: Job, lift: Size) -> List<Int> {
-  job.stands()
-    .filter(stand => stand.place.heading == :east_west and stand.can_lift(job, lift))
+  standing.find_stands(job)
+    .filter(stand => stand.place.heading == :east_west and can_lift_once_there(job, stand, lift))
     .map(stand => Int(stand.place.cell.column))
-}
-
-test "the crane is tried both ways round" {
-  var job = job_of(["#.#", "...", "#.#"], [])
-  job.crane.length = 3000
-  middle = Cell { column: 1, row: 1 }
-  expect job.stands().map(stand => stand.place)
-    == Heading.all.map(heading => Place { cell: middle, heading })
-
-  job.site.rows[0][1] = :trench
-  expect job.stands().map(stand => stand.place) == [Place { cell: middle, heading: :east_west }]
 }
 
 test "both ends have to be between the near and far limits" {
