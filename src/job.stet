@@ -39,12 +39,9 @@ pub table Heading | label: Str {
 // The crane turns about the middle of this cell.
 pub data Place { cell: Cell, heading: Heading }
 
-// Returns a rectangle about the middle of the cell, whose length runs along the heading.
-fn Place.rect(self, site: Site, length: Length, width: Length) -> Rect {
-  require site.has(@cell)
-
-  centre = site.centre(@cell)
-  match @heading {
+// Returns a rectangle whose length runs along this heading.
+fn Heading.lay(self, centre: Point, length: Length, width: Length) -> Rect {
+  match self {
     :east_west => Rect { centre, width: length, depth: width }
     :north_south => Rect { centre, width, depth: length }
   }
@@ -54,14 +51,16 @@ fn Place.rect(self, site: Site, length: Length, width: Length) -> Rect {
 pub fn Job.footprint(self, place: Place) -> Rect {
   require @site.has(place.cell)
 
-  place.rect(@site, @crane.length, @crane.width)
+  place.heading.lay(@site.centre(place.cell), @crane.length, @crane.width)
 }
 
 // What the crane covers with its outriggers in.
-pub fn Driving.carrier(self, site: Site, place: Place) -> Rect {
-  require site.has(place.cell)
+pub fn Driving.carrier(self, centre: Point, heading: Heading) -> Rect {
+  heading.lay(centre, @length, @width)
+}
 
-  place.rect(site, @length, @width)
+pub fn Driving.carrier_at(self, site: Site, place: Place) -> Rect {
+  @carrier(site.centre(place.cell), place.heading)
 }
 
 pub fn Crane.load(self, panel: Panel) -> Int { panel.weight + @rigging }

@@ -5,7 +5,7 @@ import ./rules
 import ./access { Access }
 import ./chart { Kilograms, Span }
 import ./geometry { Point, Rect }
-import ./job { Crane, Job, Panel, Place }
+import ./job { Crane, Heading, Job, Panel, Place }
 import ./standing { Stand }
 
 // The whole rule, which includes getting to the place.
@@ -43,15 +43,14 @@ pub fn is_free(job: Job, stand: Stand, lift: Size) -> Bool {
   claim if stand.is_on(job) { result == place_is_free(job, stand.place, lift) }
 
   lift < stand.first_clash
-    and not covers_waiting_panel(job, stand.place, stand.footprint, job.panels[lift])
+    and not covers_waiting_panel(job.crane, stand.footprint, stand.place.heading, job.panels[lift])
 }
 
 // The carrier counts too, since it may overhang the footprint.
-fn covers_waiting_panel(job: Job, place: Place, footprint: Rect, panel: Panel) -> Bool {
-  require job.site.has(place.cell)
-
+fn covers_waiting_panel(crane: Crane, footprint: Rect, heading: Heading, panel: Panel) -> Bool {
   waits_under(panel, footprint)
-    or (job.crane.driving is some(driving) and waits_under(panel, driving.carrier(job.site, place)))
+    or (crane.driving is some(driving)
+      and waits_under(panel, driving.carrier(footprint.centre, heading)))
 }
 
 // Returns true if the rectangle overlaps the ground where the panel waits. That's about its

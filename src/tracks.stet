@@ -78,7 +78,7 @@ fn room_by_place(site: Site, survey: Survey, driving: Driving) -> List<Bool> {
 
     place = numbering.nth_place(site, number)
     proof rules.has_room_is_exact(site, survey.site, driving, place)
-    room.push(survey.bears(place.cell, driving.carrier(site, place)))
+    room.push(survey.bears(place.cell, driving.carrier_at(site, place)))
   }
 
   room
@@ -98,7 +98,7 @@ fn start(job: Job, driving: Driving, room: [Bool], place: Place) -> Size {
 
   is_road = job.site.rows[place.cell.row][place.cell.column] == :road
   if not (is_road and room[numbering.of_place(job.site, place)]) { return 0 }
-  closed_by_panels(job, driving.carrier(job.site, place))
+  closed_by_panels(job, driving.carrier_at(job.site, place))
 }
 
 // The ground allows a step if it allows both ends, but a thin panel can lie between them.
@@ -214,7 +214,7 @@ fn behind(place: Place) -> Place? {
 
 // All that the crane covers in a step to the place ahead.
 pub fn sweep(site: Site, driving: Driving, place: Place) -> Rect {
-  var rect = driving.carrier(site, place)
+  var rect = driving.carrier_at(site, place)
   match place.heading {
     :east_west => {
       rect.centre.x += site.cell_size / 2

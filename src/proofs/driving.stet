@@ -45,9 +45,9 @@ pub spec fn has_room(site: Site, driving: Driving, place: Place) -> Bool {
 pub proof fn has_room_is_exact(site: Site, paved: Site, driving: Driving, place: Place) {
   require paved.is_with_firm_roads(site) and site.has(place.cell)
 
-  claim has_room(site, driving, place) == paved.bears(driving.carrier(site, place))
+  claim has_room(site, driving, place) == paved.bears(driving.carrier_at(site, place))
 
-  drivable_is_exact(site, paved, driving.carrier(site, place))
+  drivable_is_exact(site, paved, driving.carrier_at(site, place))
 }
 
 pub proof fn start_is_exact(job: Job, driving: Driving, place: Place, placed: Int) {
@@ -56,9 +56,9 @@ pub proof fn start_is_exact(job: Job, driving: Driving, place: Place, placed: In
   claim can_start(job, place, placed)
     == (job.site.rows[place.cell.row][place.cell.column] == :road
       and has_room(job.site, driving, place)
-      and misses_panels(job, driving.carrier(job.site, place), placed))
+      and misses_panels(job, driving.carrier_at(job.site, place), placed))
 
-  clear_is_exact(job, driving.carrier(job.site, place), placed)
+  clear_is_exact(job, driving.carrier_at(job.site, place), placed)
 }
 
 pub proof fn turn_is_exact(

@@ -6,7 +6,7 @@ part of lifting
 pub spec fn place_is_free(job: Job, place: Place, lift: Int) -> Bool {
   0 <= lift < job.panels.size
     and standing.can_stand(job, place)
-    and not covers_waiting_panel(job, place, job.footprint(place), job.panels[lift])
+    and not covers_waiting_panel(job.crane, job.footprint(place), place.heading, job.panels[lift])
     and every placed in 0..lift + 1 { not job.footprint(place).overlaps(job.panels[placed].placed) }
 }
 

@@ -162,7 +162,7 @@ pub proof fn is_free_is_exact(job: Job, place: Place, lift: Int) {
     if 0 <= lift < job.panels.size {
       waits_under_is_exact(job.panels[lift], job.footprint(place))
       if job.crane.driving is some(driving) {
-        waits_under_is_exact(job.panels[lift], driving.carrier(job.site, place))
+        waits_under_is_exact(job.panels[lift], driving.carrier_at(job.site, place))
       }
     }
   }
