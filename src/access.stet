@@ -7,6 +7,7 @@ part proofs/access
 import ./numbering
 import ./rules
 import ./job { Job, Place }
+import ./standing { Stand }
 import ./tracks { Move, Tracks }
 import ./way { Way }
 
@@ -41,6 +42,17 @@ pub fn Access.cuts_off(self, place: Place, lift: Size) -> Bool {
   tracks = @tracks else return false
   site = tracks.job.site
   not site.has(place.cell) or @closes_at[numbering.of_place(site, place)] <= lift + 1
+}
+
+// Returns true if some stand that passes the test is cut off for this lift. Without `driving` none
+// is, which saves a pass over the stands.
+pub inline fn Access.any_cut_off(
+  self,
+  stands: [Stand],
+  lift: Size,
+  test: fn(Stand) -> Bool,
+) -> Bool {
+  @tracks is not none and stands.any(stand => test(stand) and @cuts_off(stand.place, lift))
 }
 
 // Returns true if the crane needs a way, and none can start even with no panel placed.

@@ -24,12 +24,16 @@ pub inline fn can_lift_once_there(job: Job, stand: Stand, lift: Size) -> Bool {
 
   claim if stand.is_on(job) { result == place_can_lift_once_there(job, stand.place, lift) }
 
-  reaches(job, stand, lift)
-    and is_free(job, stand, lift)
+  reaches_and_is_free(job, stand, lift)
     and can_carry(job.crane, job.panels[lift], stand.footprint.centre)
 }
 
-// Most stands on a large site are out of reach, and this is quicker to test than `is_free`.
+// Most stands on a large site are out of reach, and that's the quicker test, so it comes first.
+pub inline fn reaches_and_is_free(job: Job, stand: Stand, lift: Size) -> Bool {
+  reaches(job, stand, lift) and is_free(job, stand, lift)
+}
+
+// Returns true if both ends of the lift are between the near and far limits.
 pub fn reaches(job: Job, stand: Stand, lift: Size) -> Bool {
   require lift < job.panels.size
 
@@ -37,7 +41,7 @@ pub fn reaches(job: Job, stand: Stand, lift: Size) -> Bool {
 }
 
 // Returns true if the crane is off every earlier panel, and off this one at both ends of its lift.
-pub fn is_free(job: Job, stand: Stand, lift: Size) -> Bool {
+fn is_free(job: Job, stand: Stand, lift: Size) -> Bool {
   require lift < job.panels.size
 
   claim if stand.is_on(job) { result == place_is_free(job, stand.place, lift) }

@@ -5,7 +5,7 @@ import ./access { Access }
 import ./geometry { Point, distance_text, metres_text }
 import ./job { Job }
 import ./lifting
-import ./obstacles { Shortfall }
+import ./obstacles { JobObstacle, LiftObstacle, Shortfall }
 import ./planner { Stop }
 import ./rules
 import ./site_map
@@ -145,34 +145,44 @@ fn first_in_the_way(job: Job, stop: Stop) -> Int? {
   job.panels.find_where(panel => footprint.overlaps(panel.placed))
 }
 
-// Gives the reason for every impossible lift, and not only the first.
 pub fn describe_no_plan(job: Job) -> Text {
   claim terminates
 
   stands = standing.find_stands(job)
   access = Access.new(job)
   var text = "There's no plan.\n{margin_line(job)}"
-  for lift, panel in job.panels {
-    obstacle = obstacles.find(job, stands, access, lift) else continue
-    reason: Text = match obstacle {
-      :no_ground => return text + "The crane's footprint fits nowhere on the firm ground.\n"
-      :too_near_trenches => {
-        clearance = metres_text(job.site.trench_clearance)
-        return text
-          + "The crane's footprint fits on the firm ground, but nowhere that's {clearance} m clear of every trench.\n"
-      }
-      :no_road =>
-        return text + "The plan has no road with room for the crane, clear of the trenches.\n"
-      :out_of_reach => "the crane can't stand anywhere that has both ends within its reach"
-      :panels_in_the_way => "every place that has both ends within reach is on a placed panel, or where this panel waits or is set down"
-      :cut_off => "every free place that has both ends within reach is cut off from the road"
-      :too_heavy(shortfall) => shortfall_text(job.crane.load(panel), shortfall)
-    }
+  if obstacles.of_job(job, stands, access) is some(obstacle) {
+    return "{text}{job_obstacle_text(job, obstacle)}.\n"
+  }
 
+  // Every impossible lift gets its reason, and not only the first.
+  for lift, panel in job.panels {
+    obstacle = obstacles.of_lift(job, stands, access, lift) else continue
+    reason = lift_obstacle_text(job.crane.load(panel), obstacle)
     text.add("No place suits {lift_name(job, lift)}: {reason}.\n")
   }
 
   text
+}
+
+fn job_obstacle_text(job: Job, obstacle: JobObstacle) -> Text {
+  match obstacle {
+    :no_ground => "The crane's footprint fits nowhere on the firm ground"
+    :too_near_trenches => {
+      clearance = metres_text(job.site.trench_clearance)
+      "The crane's footprint fits on the firm ground, but nowhere that's {clearance} m clear of every trench"
+    }
+    :no_road => "The plan has no road with room for the crane, clear of the trenches"
+  }
+}
+
+fn lift_obstacle_text(load: Int, obstacle: LiftObstacle) -> Text {
+  match obstacle {
+    :out_of_reach => "the crane can't stand anywhere that has both ends within its reach"
+    :panels_in_the_way => "every place that has both ends within reach is on a placed panel, or where this panel waits or is set down"
+    :cut_off => "every free place that has both ends within reach is cut off from the road"
+    :too_heavy(shortfall) => shortfall_text(load, shortfall)
+  }
 }
 
 fn shortfall_text(load: Int, shortfall: Shortfall) -> Text {
