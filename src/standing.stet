@@ -1,7 +1,8 @@
 // Finds the places where the ground bears the crane, whatever it's lifting.
 import ./geometry { Rect }
 import ./job { Job, Place }
-import ./site { Cell, Survey }
+import ./site { Cell }
+import ./survey { Survey }
 
 pub spec fn can_stand(job: Job, place: Place) -> Bool {
   job.site.has(place.cell) and job.site.bears(job.footprint(place))

@@ -9,7 +9,8 @@ import ./numbering
 import ./rules
 import ./geometry { Rect }
 import ./job { Driving, Heading, Job, Place }
-import ./site { Cell, Site, Survey }
+import ./site { Cell, Site }
+import ./survey { Survey }
 
 // A turn, or a step of one cell along the crane's heading.
 pub data Move { to: Place, closes_at: Size }

@@ -3,19 +3,19 @@ part of rules
 
 import ../tracks
 
-proof fn drivable_is_exact(site: Site, paved: Site, rect: Rect) {
-  require paved.is_with_firm_roads(site) and rect.width > 0 and rect.depth > 0
+proof fn drivable_is_exact(site: Site, with_firm_roads: Site, rect: Rect) {
+  require with_firm_roads.is_with_firm_roads(site) and rect.width > 0 and rect.depth > 0
 
-  claim is_drivable(site, area_of(rect)) == paved.bears(rect)
+  claim is_drivable(site, area_of(rect)) == with_firm_roads.bears(rect)
 
   corners_decide(area_of(rect), plan_area(site))
   prove every row in 0..site.rows.size {
     every column in 0..site.columns {
-      paved.cell_allows(Cell { column, row }, rect)
+      with_firm_roads.cell_allows(Cell { column, row }, rect)
         == (site.rows[row][column] == :road or cell_permits(site, column, row, area_of(rect)))
     }
   } by {
-    cell_allows_is_exact(paved, Cell { column, row }, rect)
+    cell_allows_is_exact(with_firm_roads, Cell { column, row }, rect)
   }
 }
 
@@ -42,12 +42,12 @@ pub spec fn has_room(site: Site, driving: Driving, place: Place) -> Bool {
   is_drivable(site, driving_area(site, driving, place))
 }
 
-pub proof fn has_room_is_exact(site: Site, paved: Site, driving: Driving, place: Place) {
-  require paved.is_with_firm_roads(site) and site.has(place.cell)
+pub proof fn has_room_is_exact(site: Site, with_firm_roads: Site, driving: Driving, place: Place) {
+  require with_firm_roads.is_with_firm_roads(site) and site.has(place.cell)
 
-  claim has_room(site, driving, place) == paved.bears(driving.carrier_at(site, place))
+  claim has_room(site, driving, place) == with_firm_roads.bears(driving.carrier_at(site, place))
 
-  drivable_is_exact(site, paved, driving.carrier_at(site, place))
+  drivable_is_exact(site, with_firm_roads, driving.carrier_at(site, place))
 }
 
 pub proof fn start_is_exact(job: Job, driving: Driving, place: Place, placed: Int) {
@@ -63,21 +63,21 @@ pub proof fn start_is_exact(job: Job, driving: Driving, place: Place, placed: In
 
 pub proof fn turn_is_exact(
   job: Job,
-  paved: Site,
+  with_firm_roads: Site,
   driving: Driving,
   from: Place,
   to: Place,
   placed: Int,
 ) {
-  require job.crane.driving == driving and paved.is_with_firm_roads(job.site)
+  require job.crane.driving == driving and with_firm_roads.is_with_firm_roads(job.site)
   require job.site.has(from.cell) and is_a_turn(from, to)
 
   claim can_move(job, from, to, placed)
-    == (paved.bears(tracks.turning_square(job.site, driving, from.cell))
+    == (with_firm_roads.bears(tracks.turning_square(job.site, driving, from.cell))
       and misses_panels(job, tracks.turning_square(job.site, driving, from.cell), placed))
 
   square = tracks.turning_square(job.site, driving, from.cell)
-  drivable_is_exact(job.site, paved, square)
+  drivable_is_exact(job.site, with_firm_roads, square)
 }
 
 proof fn edges_decide(a: Area, b: Area) {
