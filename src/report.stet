@@ -25,11 +25,7 @@ pub fn describe_plan(job: Job, stops: [Stop]) -> Text {
     if stop.way is some(way) { text.add("{way_text(job, way)}\n") }
 
     text.add("\n{lift_table(job, stop)}")
-    if first_in_the_way(job, stop) is some(lift) {
-      text.add(
-        "\nThe crane has to leave this place before {lift_name(job, lift)}, which lands on it.\n"
-      )
-    }
+    text.add(warning_to_leave(job, stop))
   }
 
   text
@@ -60,7 +56,7 @@ fn map_title(stop: Stop, number: Int) -> Text {
   "{text} (@ works lying {heading.label} too)"
 }
 
-pub fn title(job: Job, stop: Stop, number: Int) -> Text {
+fn title(job: Job, stop: Stop, number: Int) -> Text {
   lifts = if stop.end == stop.first + 1 {
     "lift {stop.end}"
   } else {
@@ -82,56 +78,66 @@ fn way_text(job: Job, way: Way) -> Text {
   "Way in and out: {distance} m from the road at {from}, lying {start.heading.label}, {ending}."
 }
 
-type TableRow = [Text; 7]
+// It's empty unless a later panel lands where the crane stands.
+fn warning_to_leave(job: Job, stop: Stop) -> Text {
+  lift = job.first_clash(job.footprint(stop.place))
+  if lift == job.panels.size { return "" }
+  "\nThe crane has to leave this place before {lift_name(job, lift)}, which lands on it.\n"
+}
+
+// The columns of a table of lifts, from left to right.
+table Column | heading: Str  | alignment: unicode.Align {
+  number     | "Lift"        | :right
+  name       | "Panel"       | :left
+  pick_up    | "Pick-up m"   | :right
+  set_down   | "Set-down m"  | :right
+  load       | "Load kg"     | :right
+  capacity   | "Capacity kg" | :right
+  used       | "Used"        | :right
+}
+
+type TableRow = List<Text> where it.size == Column.all.size
 
 fn lift_table(job: Job, stop: Stop) -> Text {
   proved require stop.is_safe(job)
 
   centre = job.site.centre(stop.place.cell)
-  var rows: List<TableRow> = [
-    ["Lift", "Panel", "Pick-up m", "Set-down m", "Load kg", "Capacity kg", "Used"],
-  ]
+  var rows: List<TableRow> = [Column.all.map(column => "{column.heading}")]
   for lift in stop.first..stop.end {
     prove rules.can_lift(job, stop.place, lift)
-    panel = job.panels[lift]
-    effort = lifting.effort(job.crane, panel, centre)
-    rows.push([
-      "{lift + 1}",
-      name_cell(panel.name),
-      distance_text(centre.squared_distance(panel.delivery)),
-      distance_text(centre.squared_distance(panel.placed.centre)),
-      job.crane.load(panel).with_commas(),
-      effort.capacity.with_commas(),
-      "{effort.percent}%",
-    ])
+    rows.push(lift_row(job, lift, centre))
   }
 
   line_up(rows)
 }
 
-const left_to_right_mark = "\u{200e}"
+fn lift_row(job: Job, lift: Size, centre: Point) -> TableRow {
+  proved require lift < job.panels.size and lifting.can_carry(job.crane, job.panels[lift], centre)
 
-// Without the mark, the figures after a Hebrew or Arabic name would run from right to left too.
-fn name_cell(name: Str) -> Text {
-  // As a table of one cell, the name loses its own direction marks and control characters.
-  printed = unicode.format_table([[name]], [:left]).trim_suffix("\n")
-  runs_leftward = printed.char_list().any(character => character is '\u{590}'..='\u{8ff}')
-  if runs_leftward { "{printed}{left_to_right_mark}" } else { printed }
+  panel = job.panels[lift]
+  effort = lifting.effort(job.crane, panel, centre)
+  Column.all.map(column => match column {
+    :number => "{lift + 1}"
+    :name => name_in_a_table(panel.name)
+    :pick_up => distance_text(centre.squared_distance(panel.delivery))
+    :set_down => distance_text(centre.squared_distance(panel.placed.centre))
+    :load => job.crane.load(panel).with_commas()
+    :capacity => effort.capacity.with_commas()
+    :used => "{effort.percent}%"
+  })
 }
 
-// The names are aligned left, and the figures right. `unicode.format_table` would drop the marks.
+// `unicode.format_table` can't do this, since it would drop the mark after a right-to-left name.
 fn line_up(rows: [TableRow]) -> Text {
-  var widths = [0; 7], text = ""
+  var widths = [0; Column.all.size], text = ""
   for row in rows {
-    for column, cell in row {
-      widths[column] = max(widths[column], unicode.display_width(cell))
-    }
+    for at, cell in row { widths[at] = max(widths[at], unicode.display_width(cell)) }
   }
 
   for row in rows {
-    text.add("{unicode.pad_start(row[0], widths[0])}  {unicode.pad_end(row[1], widths[1])}")
-    for column in 2..row.size {
-      text.add("  {unicode.pad_start(row[column], widths[column])}")
+    for at, column in Column.all {
+      if at > 0 { text.add("  ") }
+      add_cell(edit text, row[at], widths[at], column.alignment)
     }
 
     text.add("\n")
@@ -140,9 +146,11 @@ fn line_up(rows: [TableRow]) -> Text {
   text
 }
 
-fn first_in_the_way(job: Job, stop: Stop) -> Int? {
-  footprint = job.footprint(stop.place)
-  job.panels.find_where(panel => footprint.overlaps(panel.placed))
+// This pads in place, since `unicode.pad_start` would allocate for every cell of a long table.
+fn add_cell(edit text: Text, cell: Str, width: Int, alignment: unicode.Align) {
+  if alignment == :left { text.add(cell) }
+  for _ in unicode.display_width(cell)..width { text.push(' ') }
+  if alignment == :right { text.add(cell) }
 }
 
 pub fn describe_no_plan(job: Job) -> Text {
@@ -195,7 +203,22 @@ fn shortfall_text(load: Int, shortfall: Shortfall) -> Text {
 fn lift_name(job: Job, lift: Int) -> Text {
   require 0 <= lift < job.panels.size
 
-  "lift {lift + 1} ({printf.replace_control_chars(job.panels[lift].name)})"
+  "lift {lift + 1} ({name_in_a_sentence(job.panels[lift].name)})"
+}
+
+// A name is made safe to print in two ways. Both turn a control character into U+FFFD, and they
+// differ only over direction marks. In a sentence, a name's own marks become U+FFFD too.
+fn name_in_a_sentence(name: Str) -> Text { printf.replace_control_chars(name) }
+
+const left_to_right_mark = "\u{200e}"
+
+// In a table, a name's own marks are left out, as `unicode.format_table` does for any cell. A
+// Hebrew or Arabic name then gets one of ours, or the figures after it would run from right to left
+// too.
+fn name_in_a_table(name: Str) -> Text {
+  printed = unicode.format_table([[name]], [:left]).trim_suffix("\n")
+  runs_leftward = printed.char_list().any(character => character is '\u{590}'..='\u{8ff}')
+  if runs_leftward { "{printed}{left_to_right_mark}" } else { printed }
 }
 
 fn coordinates(point: Point) -> Text { "({metres_text(point.x)}, {metres_text(point.y)})" }
