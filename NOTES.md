@@ -30,9 +30,6 @@
 - The message for an unknown symbol in the plan lists `R` too, whether or not the job has a road.
 - Each panel arrives when it's needed, so a stack or a parked trailer has to be drawn as forbidden
   ground.
-- "As few positions as possible" and "the best place" are among the middles of cells, so a finer grid
-  may do better.
-- The crane may stand where a later panel goes. The report then names the lift that it must leave by.
 - Of the workable places, the chosen one is off the ground of later panels if it can be. Then it has
   the lowest "Used" in its hardest lift, then the shortest longest reach, and then comes first in
   reading order, with east-west before north-south. Later panels' ground comes before spare capacity
@@ -45,7 +42,7 @@
 - A delivery point on a grid line is marked in the cell that's east or south of it, so one on the
   plan's east or south edge gets no `D`.
 - A panel is a rectangle that's square to the grid. Give a slanted one the rectangle around it.
-- A panel's position may be on forbidden ground or on another panel.
+- A panel's position may be out of bounds or on another panel.
 - A position that's off the plan is only reported once the rest of the file is in order. A panel on a
   road is reported last of all.
 - A cell's size is an even number of millimetres, so that its middle is exact.

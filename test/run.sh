@@ -29,6 +29,13 @@ diff "$examples/gates.txt" out
 expect_exit 0 "$PROGRAM" "$examples/margin.json"
 diff "$examples/margin.txt" out
 
+# README.md's first job has to run as it's shown.
+readme_block() { sed -n "/^\`\`\`$1\$/,/^\`\`\`\$/p" "$examples/../README.md" | grep -v '^```'; }
+readme_block json > job.json
+readme_block text > shown
+expect_exit 0 "$PROGRAM" job.json
+diff shown out
+
 sed 's/"weight": 600/"weight": 60000/' "$examples/bungalow.json" > heavy.json
 expect_exit 1 "$PROGRAM" heavy.json
 expect_text out "There's no plan."
