@@ -137,6 +137,7 @@ fn could_any_cut_off_stand(job: Job, stands: [Stand], access: Access, lift: Size
     lifting.can_lift_once_there(job, stand, lift)
       == rules.could_carry(job, stand.place, lift, job.crane.load(job.panels[lift]))
   } by {
+    // The rules ask about any load, and the program only about the panel's own.
     rules.could_carry_its_own_load(job, stand.place, lift)
   }
 

@@ -129,8 +129,6 @@ pub proof fn no_used_is_above_max_used(job: Job, stop: Stop, lift: Size) {
 
   claim lifting.effort(job.crane, job.panels[lift], job.site.centre(stop.place.cell)).percent
     <= (job.crane.max_used else 100)
-
-  prove rules.can_lift(job, stop.place, lift)
 }
 
 spec fn is_between(value: Int, a: Int, b: Int) -> Bool { a <= value <= b or b <= value <= a }

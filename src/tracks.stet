@@ -52,6 +52,8 @@ pub fn Tracks.of(job: Job) -> Tracks? {
   var starts = List<Size>(), steps = List<Size>(), turns = List<Size>()
   for number in 0..room.size {
     invariant starts.size == number and are_starts(job, starts)
+
+    // The same goes for the steps.
     invariant steps.size == number and are_steps(job, steps)
 
     place = numbering.nth_place(job.site, number)
